@@ -1,0 +1,96 @@
+// What a fish's history has made of it: its tolerance and its energy. Other modules can only change
+// a Body through these methods, so the rules here hold however the fish swims.
+import ./grades { Grade, gap, is_mixed, strain }
+
+pub const capacity = 2000
+pub const starting_energy = 1100
+
+// A fish in comfortable water finds enough scraps to get back to this level. Only fruit takes it
+// any higher.
+pub const grazing_level = 800
+
+const upkeep = 3
+const scraps = 12
+
+// Tolerance moves a step when the exposure reaches this, which takes 8 beats in mixed water, and 24
+// in either river.
+const exposure_per_step = 24
+
+pub type Energy = Int where 0 <= it <= capacity
+
+// `exposure` is the progress toward the next step, and is positive toward browner water.
+pub type Body {
+  pub readonly tolerance: Grade,
+  pub readonly exposure: Int = 0,
+  pub readonly energy: Energy = starting_energy,
+  pub readonly from_fruit: Int = 0,
+  pub readonly grazed: Int = 0,
+  pub readonly spent: Int = 0,
+}
+  claim -exposure_per_step < @exposure < exposure_per_step
+  claim @energy == starting_energy + @from_fruit + @grazed - @spent
+
+pub fn Body.new(tolerance: Grade) -> Body {
+  claim result.tolerance == tolerance and result.from_fruit == 0
+
+  Body { tolerance }
+}
+
+// Spends one beat, which is half a second, in this water.
+pub fn Body.soak(edit self, water: Grade) {
+  // Tolerance moves by at most one step, and only toward the water.
+  claim gap(@tolerance, old @tolerance) <= 1
+  claim min(old @tolerance, water) <= @tolerance <= max(old @tolerance, water)
+
+  // It never moves on two beats running, and every beat in other water brings the next step nearer.
+  claim if @tolerance != old @tolerance { old @exposure != 0 and @exposure == 0 }
+  claim if water > @tolerance == old @tolerance { @exposure > max(old @exposure, 0) }
+  claim if water < @tolerance == old @tolerance { @exposure < min(old @exposure, 0) }
+
+  // Straining water costs its strain on top of the upkeep, and no water feeds a fish as fruit does.
+  spec cost = strain(old @tolerance, water)
+  claim if cost > 0 { @energy == max(old @energy - cost - upkeep, 0) }
+  claim @energy <= max(old @energy, grazing_level) and @from_fruit == old @from_fruit
+
+  discomfort = strain(@tolerance, water)
+  @spend(upkeep + discomfort)
+  if discomfort == 0 { @graze() }
+  @adjust_to(water)
+}
+
+fn Body.spend(edit self, cost: Size) {
+  paid = min(cost, @energy)
+  @energy -= paid
+  @spent += paid
+}
+
+fn Body.graze(edit self) {
+  found = (grazing_level - @energy).clamp(0, scraps)
+  @energy += found
+  @grazed += found
+}
+
+// Progress toward one river is lost as soon as the fish is in water that lies the other way.
+fn Body.adjust_to(edit self, water: Grade) {
+  direction = (water - @tolerance).clamp(-1, 1)
+  pace = if is_mixed(water) { 3 } else { 1 }
+  progress = max(@exposure * direction, 0) + pace
+  if direction != 0 and progress >= exposure_per_step {
+    @tolerance += direction
+    @exposure = 0
+  } else {
+    @exposure = progress * direction
+  }
+}
+
+// Eats as much of the offered energy as there's room for, and returns that amount.
+pub fn Body.swallow(edit self, offered: Size) -> Size {
+  claim result == min(offered, capacity - old @energy)
+  claim @energy == old @energy + result and @from_fruit == old @from_fruit + result
+  claim @tolerance == old @tolerance and @exposure == old @exposure
+
+  eaten = min(offered, capacity - @energy)
+  @energy += eaten
+  @from_fruit += eaten
+  eaten
+}
