@@ -1,0 +1,50 @@
+// Whether other water is worth entering. A fish asks this when it chooses where to go, and again
+// before every stroke, since the water keeps moving.
+import ./body { Body }
+import ./grades { Grade, gap, strain }
+
+// A fish has to be able to pay the strain for this many beats before it takes it on.
+const reserve_beats = 4
+
+pub type Worth = Int where 0 <= it <= 1000
+
+// What a fish expects to find where it's going. `through` is the strangest water on the way there.
+pub data Prospect { food: Worth = 0, company: Worth = 0, through: Grade }
+
+// What the fish stands to gain by leaving the water `here` for `there`. Food and company only count
+// for water that's on the way to them. The relief of leaving counts if `there` is nearer to home.
+pub fn benefit(body: Body, prospect: Prospect, here: Grade, there: Grade) -> Size {
+  spec lure = prospect.food + prospect.company
+  claim result <= lure + strain(body.tolerance, here)
+  claim if gap(body.tolerance, there) >= gap(body.tolerance, here) { result <= lure }
+
+  is_on_the_way = gap(body.tolerance, there) <= gap(body.tolerance, prospect.through)
+  is_homeward = gap(body.tolerance, there) < gap(body.tolerance, here)
+  attraction = if is_on_the_way { prospect.food + prospect.company } else { 0 }
+  relief = if is_homeward { strain(body.tolerance, here) } else { 0 }
+  attraction + relief
+}
+
+// Staying in the same water isn't a crossing, and nor is moving to water that's no strain at all.
+pub fn is_willing(body: Body, prospect: Prospect, here: Grade, there: Grade) -> Bool {
+  spec cost = strain(body.tolerance, there)
+  spec lure = prospect.food + prospect.company
+
+  // It only crosses when the benefit exceeds the strain.
+  claim if result and there != here and cost > 0 { benefit(body, prospect, here, there) > cost }
+
+  // It's never trapped: however tired it is, it may always swim toward its own water.
+  claim if gap(body.tolerance, there) < gap(body.tolerance, here) { result }
+
+  // It never takes on worse water for nothing, or when it couldn't pay for it.
+  claim if result and cost > strain(body.tolerance, here) { lure > cost and body.energy > cost }
+
+  // A fish that has the energy does go where the food and company outweigh the strain.
+  claim if there == prospect.through and lure > cost and body.energy >= 400 { result }
+
+  discomfort = strain(body.tolerance, there)
+  if there == here or discomfort == 0 { return true }
+  can_afford =
+    discomfort < strain(body.tolerance, here) or body.energy >= discomfort * reserve_beats
+  can_afford and benefit(body, prospect, here, there) > discomfort
+}
