@@ -1,0 +1,72 @@
+// The accounts of all the fish and all the fruit. Energy can only pass from one to the other by
+// `bite`, and the claim on the type holds whatever other modules do.
+import ./body { Body }
+import ./grades { Grade }
+
+pub const bite_size = 120
+
+pub type FishId = Size
+pub type FruitId = Int
+
+// `fruit` has the energy that's left in each one. `dropped` is all that fruit ever contained, and
+// `washed_away` is what was still in it when it left the river.
+pub type Ledger {
+  pub readonly bodies: List<Body>,
+  pub readonly fruit: Map<FruitId, Size> = Map(),
+  pub readonly dropped: Int = 0,
+  pub readonly washed_away: Int = 0,
+  next_id: FruitId = 0,
+}
+  claim @dropped == @bodies.sum(fish => fish.from_fruit) + @fruit.values().sum() + @washed_away
+  claim every id, _ in @fruit { id < @next_id }
+
+pub fn Ledger.new(tolerances: [Grade]) -> Ledger {
+  Ledger { bodies: tolerances.map(tolerance => Body(tolerance)) }
+}
+
+pub fn Ledger.left_in(self, id: FruitId) -> Size { @fruit.get(id) else 0 }
+
+pub fn Ledger.soak(edit self, fish: FishId, water: Grade) {
+  require fish < @bodies.size
+  claim every other in 0..@bodies.size { other == fish or @bodies[other] == (old @bodies)[other] }
+
+  @bodies[fish].soak(water)
+}
+
+pub fn Ledger.drop_fruit(edit self, energy: Size) -> FruitId {
+  claim not (old @fruit).has(result) and @left_in(result) == energy
+  claim @dropped == old @dropped + energy and identical(@bodies, old @bodies)
+
+  id = @next_id
+  @next_id += 1
+  @fruit[id] = energy
+  @dropped += energy
+  id
+}
+
+// Returns the energy that passed from the fruit to the fish.
+pub fn Ledger.bite(edit self, fish: FishId, id: FruitId) -> Size {
+  require fish < @bodies.size
+
+  // The fish gains exactly what the fruit loses, and that's a whole bite if it can be.
+  claim @bodies[fish].energy == old @bodies[fish].energy + result
+  claim @left_in(id) == old @left_in(id) - result
+  claim result == min(bite_size, min(old @left_in(id), body.capacity - old @bodies[fish].energy))
+
+  // No other fish or fruit is touched.
+  claim every other in 0..@bodies.size { other == fish or @bodies[other] == (old @bodies)[other] }
+  claim every other, left in old @fruit { other == id or @left_in(other) == left }
+
+  left = @fruit.get(id) else return 0
+  eaten = @bodies[fish].swallow(min(left, bite_size))
+  @fruit[id] = left - eaten
+  eaten
+}
+
+// Takes a fruit out of the river, along with anything that's left in it.
+pub fn Ledger.wash_away(edit self, id: FruitId) {
+  claim not @fruit.has(id) and @washed_away == old @washed_away + old @left_in(id)
+  claim identical(@bodies, old @bodies)
+
+  @washed_away += @fruit.swap_remove(id) else 0
+}
