@@ -23,6 +23,30 @@ pub fn Field.at(self, place: Vec2) -> F32 {
   mix(above, below, y - F32(row))
 }
 
+// The same from the sixteen nearest squares, along Catmull-Rom curves. It blurs far less, and may
+// overshoot a little.
+pub fn Field.sharply_at(self, place: Vec2) -> F32 {
+  (x, y) = ((place.x - 0.5).clamp(1, length - 2), (place.y - 0.5).clamp(1, breadth - 2))
+  (column, row) = (x.to_int_clamped(1, length - 3), y.to_int_clamped(1, breadth - 3))
+  (cell, across) = (row * length + column, x - F32(column))
+  curve(
+    @along_row(cell - length, across),
+    @along_row(cell, across),
+    @along_row(cell + length, across),
+    @along_row(cell + 2 * length, across),
+    y - F32(row),
+  )
+}
+
+fn Field.along_row(self, cell: Int, t: F32) -> F32 {
+  curve(@values[cell - 1], @values[cell], @values[cell + 1], @values[cell + 2], t)
+}
+
+// Goes from b to c as t goes from 0 to 1.
+fn curve(a: F32, b: F32, c: F32, d: F32, t: F32) -> F32 {
+  b + 0.5 * t * (c - a + t * (2 * a - 5 * b + 4 * c - d + t * (3 * (b - c) + d - a)))
+}
+
 // Replaces each value that's within a square around `center` with `changed(place, value)`.
 pub fn Field.change_around(edit self, center: Vec2, reach: F32, changed: fn(Vec2, F32) -> F32) {
   (top, bottom) = (center.y - reach, center.y + reach + 1)
@@ -37,6 +61,6 @@ pub fn Field.change_around(edit self, center: Vec2, reach: F32, changed: fn(Vec2
 
 test "a field blends between squares, and holds its value past the edges" {
   field = Field.of(at => at.x + at.y * 1000)
-  expect field.at(vec2(20.25, 7.0)) == 7020.25
+  expect field.at(vec2(20.25, 7.0)) == 7020.25 and field.sharply_at(vec2(20.25, 7.0)) == 7020.25
   expect field.at(vec2(-9, -9)) == 500.5 and field.at(vec2(999, 999)) == 89659.5
 }

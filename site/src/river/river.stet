@@ -8,14 +8,21 @@ import ../rules/grades { Grade }
 import ./channel
 import ./eddies { Eddy }
 import ./field { Field, cell_count, center_of }
+import ./sandbars { Sandbar }
+
+pub const most_sandbars = 5
 
 // How quickly half-mixed water sorts itself into black and brown again.
-const settling_rate: F32 = 1.1
+const settling_rate: F32 = 0.65
+
+// How quickly the water in a sandbar's lee blends with the water beside it.
+const blending_rate: F32 = 2.6
 
 // `silt` runs from 0 in the black river to 1 in the brown one. `calm` and `openness` never change:
 // they're the stream function with no eddies, and how much of an eddy the banks allow.
 pub type River {
   pub readonly silt: Field,
+  pub readonly sandbars: List<Sandbar> = [],
   stream: Field,
   calm: Field,
   openness: Field,
@@ -61,7 +68,42 @@ pub fn River.current_in(self, cell: Int) -> Vec2 {
   vec2(levels[below] - levels[above], levels[inside - 1] - levels[inside + 1]) / 2
 }
 
+// How sheltered a place is by the sandbars, from 0 to 1.
+pub fn River.shelter_at(self, at: Vec2) -> F32 { min(@sandbars.sum(bar => bar.shelter_at(at)), 1) }
+
+// ## Sandbars
+
+// Returns false if there's no room. If that makes too many, the oldest sinks.
+pub fn River.raise_sandbar(edit self, at: Vec2) -> Bool {
+  if not sandbars.has_room(at) { return false }
+  if @sandbars.count(bar => not bar.is_sinking) == most_sandbars
+      and @sandbars.find_where(bar => not bar.is_sinking) is some(oldest) {
+    @sandbars[oldest].is_sinking = true
+  }
+
+  @sandbars.push(Sandbar { at })
+  true
+}
+
+pub fn River.sandbar_at(self, at: Vec2) -> Int? {
+  @sandbars.find_where(bar => not bar.is_sinking and bar.distance_to(at) < 1.5)
+}
+
+// Returns false if there's none there.
+pub fn River.sink_sandbar(edit self, at: Vec2) -> Bool {
+  found = @sandbar_at(at) else return false
+  @sandbars[found].is_sinking = true
+  true
+}
+
+// ## Flowing
+
 pub fn River.step(edit self, seconds: F32) {
+  for edit bar in @sandbars {
+    if bar.step(seconds) is some(eddy) { @eddies.push(eddy) }
+  }
+
+  @sandbars.retain(bar => not bar.is_gone())
   @shed_eddies(seconds)
   @move_eddies(seconds)
   @shape_stream()
@@ -73,11 +115,11 @@ fn River.shed_eddies(edit self, seconds: F32) {
   @next_eddy_in -= seconds
   if @next_eddy_in > 0 { return }
   (size, vigor) = @rng.float32_pair()
-  @next_eddy_in = 2.2 + size * 2.6
+  @next_eddy_in = 3 + size * 2.6
   @eddies.push(Eddy {
     at: channel.tip() + vec2(3, 0),
-    full_radius: 8 + size * 9,
-    spin: 0.8 + vigor * 0.9,
+    full_radius: 9 + size * 8,
+    spin: 1.3 + vigor * 0.8,
     lifespan: 38,
   })
 }
@@ -98,20 +140,32 @@ fn River.shape_stream(edit self) {
   for cell in 0..cell_count {
     @stream.values[cell] = @calm.values[cell] + @stream.values[cell] * @openness.values[cell]
   }
+
+  for bar in @sandbars { bar.part(edit @stream) }
 }
 
-// Each square takes the silt from the place that its water has just come from.
+// The water upstream of the tip never changes, and feeds the rest.
 fn River.carry_silt(edit self, seconds: F32) {
   values = List.filled_by(cell_count, cell => {
-    at = center_of(cell)
-    if at.x < channel.tip_x {
-      @silt.values[cell]
-    } else {
-      settle(@silt.at(at - @current_in(cell) * seconds), seconds)
-    }
+    if center_of(cell).x < channel.tip_x { @silt.values[cell] } else { @next_silt(cell, seconds) }
   })
 
   @silt = Field { values }
+}
+
+// A square takes its silt from the place that its water has just come from.
+fn River.next_silt(self, cell: Int, seconds: F32) -> F32 {
+  source = center_of(cell) - @current_in(cell) * seconds
+  rough = @silt.at(source)
+
+  // Only water near the seam is worth the slower, sharper sample.
+  carried = if 0.002 < rough < 0.998 { @silt.sharply_at(source) } else { rough }
+  shelter = @shelter_at(source)
+  if shelter < 0.02 { return settle(carried, seconds) }
+
+  // Blending across the current spreads the seam into a wide ramp of every grade.
+  beside = (@silt.at(source - vec2(0, 4)) + @silt.at(source + vec2(0, 4))) / 2
+  mix(settle(carried, seconds * (1 - shelter)), beside, shelter * blending_rate * seconds)
 }
 
 // The brown water is colder and heavier, so the two part again unless something stirs them.

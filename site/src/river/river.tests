@@ -25,3 +25,33 @@ test "both rivers run downstream, the brown one faster, and the land is still" {
   expect river.current_at(vec2(80, 3)) == Vec2.zero()
   expect (river.current_in(30 * 160 + 80) - river.current_at(vec2(80.5, 30.5))).length() < 0.001
 }
+
+test "a sandbar on the seam makes a wide lee with every grade of water in it" {
+  var plain = River(1), barred = River(1)
+  expect barred.raise_sandbar(vec2(70, 43))
+  flow_for(edit plain, 20)
+  flow_for(edit barred, 20)
+  lee = List.filled_by(20, k => 85 + k)
+  expect lee.sum(x => mixed_width(barred, x)) > 2 * lee.sum(x => mixed_width(plain, x))
+  expect barred.current_at(vec2(70, 43)).length() < 0.1
+
+  seen = lee.flat_map(x => List.filled_by(30, k => barred.grade_at(vec2(F32(x), F32(28 + k)))))
+  expect Set.of(seen).size == 9
+}
+
+test "a sandbar needs open water, and can be sunk again" {
+  var river = River(1)
+  expect not river.raise_sandbar(vec2(80, 4)) and not river.raise_sandbar(vec2(12, 46))
+  expect river.raise_sandbar(vec2(80, 40))
+  flow_for(edit river, 2)
+  expect not river.sink_sandbar(vec2(80, 50)) and river.sink_sandbar(vec2(82, 41))
+  flow_for(edit river, 2)
+  expect river.sandbars.is_empty()
+}
+
+test "a sixth sandbar sinks the oldest" {
+  var river = River(1)
+  for k in 0..7 { expect river.raise_sandbar(vec2(40 + F32(k) * 15, 44)) }
+  flow_for(edit river, 2)
+  expect river.sandbars.map(bar => bar.at.x) == [70, 85, 100, 115, 130]
+}

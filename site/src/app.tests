@@ -1,0 +1,50 @@
+import shading { Vec2, vec2 }
+import test_tabs { BrowserTab, TestColor, css, open_blank_tab, open_tab, wait }
+
+with test_tabs
+
+// At this size, each unit of the river is four pixels.
+fn open_river(width: Int = 640, height: Int = 360) -> BrowserTab {
+  tab = open_blank_tab()
+  tab.add_gpu()
+  tab.resize(width, height)
+  tab.set_frame_rate(10)
+  tab.visit("/")
+  wait(300ms)
+  tab
+}
+
+fn color_of(tab: BrowserTab, at: Vec2) -> TestColor {
+  tab.color_at(css("canvas"), at.x * 4, at.y * 4)
+}
+
+fn is_black_water(color: TestColor) -> Bool { color.r < 50 and color.r < color.b < 80 }
+
+fn is_brown_water(color: TestColor) -> Bool { color.r > 150 and color.r > color.g > color.b > 60 }
+
+test "the black river runs above the brown one" {
+  set_time_limit(2m)
+  tab = open_river()
+  expect is_black_water(color_of(tab, vec2(8, 24)))
+  expect is_brown_water(color_of(tab, vec2(8, 68)))
+}
+
+test "in an upright window they run side by side" {
+  set_time_limit(2m)
+  tab = open_river(width: 360, height: 640)
+  expect is_black_water(color_of(tab, vec2(24, 8)))
+  expect is_brown_water(color_of(tab, vec2(68, 8)))
+}
+
+test "a browser with no GPU is told why there's no picture" {
+  tab = open_tab("/")
+  wait(100ms)
+  expect tab.is_visible("This page needs WebGPU.")
+}
+
+fn is_sand(color: TestColor) -> Bool { color.r > 215 and color.g > 200 and 160 < color.b < color.g }
+
+test "the river starts with one sandbar" {
+  set_time_limit(2m)
+  expect is_sand(color_of(open_river(), vec2(101.7, 46)))
+}
