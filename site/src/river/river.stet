@@ -71,6 +71,18 @@ pub fn River.current_in(self, cell: Int) -> Vec2 {
 // How sheltered a place is by the sandbars, from 0 to 1.
 pub fn River.shelter_at(self, at: Vec2) -> F32 { min(@sandbars.sum(bar => bar.shelter_at(at)), 1) }
 
+// Points away from any bank or sandbar that's within `margin`. Its length is 1 at the water's edge.
+pub fn River.away_from_land(self, at: Vec2, margin: F32) -> Vec2 {
+  nearness = 1 - channel.offshore(at) / margin
+  var push = if nearness > 0 { channel.toward_open_water(at) * nearness } else { Vec2.zero() }
+  for bar in @sandbars {
+    outward = ((at - bar.at) * vec2(0.3, 1)).normalize_or_zero()
+    push += outward * (saturate(1 - bar.distance_to(at) / margin) * bar.height)
+  }
+
+  push
+}
+
 // ## Sandbars
 
 // Returns false if there's no room. If that makes too many, the oldest sinks.

@@ -1,0 +1,71 @@
+// How one fish moves. Only two things change its place: the river, which it can't refuse, and its
+// own strokes, each of which has to pass the rule for crossing.
+import math
+import shading { Vec2, mix, vec2 }
+import ../river/channel
+import ../river/river { River }
+import ../rules/body { Body }
+import ../rules/crossing { Prospect, benefit, is_willing }
+import ../rules/grades { strain }
+import ../rules/ledger { FishId }
+
+// Fish swim low, where they feel only this much of the current.
+const drag: F32 = 0.45
+
+const slowest: F32 = 2.5
+const turning_rate: F32 = 6.5
+
+// Where a fish means to go, and what it expects of the trip.
+pub data Plan { goal: Vec2, prospect: Prospect }
+
+// `heading` has a length of 1. `beat` is the angle that its tail has reached in its cycle, and
+// `bend` is how sharply it's turning.
+pub type Fish {
+  pub readonly id: FishId,
+  pub readonly at: Vec2,
+  pub readonly heading: Vec2 = vec2(-1, 0),
+  pub readonly speed: F32 = slowest,
+  pub readonly beat: F32 = 0,
+  pub readonly bend: F32 = 0,
+  pub plan: Plan,
+}
+
+pub fn Fish.new(id: FishId, at: Vec2, body: Body) -> Fish {
+  Fish { id, at, plan: Plan { goal: at, prospect: Prospect { through: body.tolerance } } }
+}
+
+// The current carries it, and the land turns it aside.
+pub fn Fish.drift(edit self, river: River, seconds: F32) {
+  @at += river.current_at(@at) * (drag * seconds)
+  @at += river.away_from_land(@at, 1) * (24 * seconds)
+  @at.x = @at.x.clamp(1, channel.length - 1)
+}
+
+// Turns and changes pace, so as to travel at the `wanted` velocity in spite of the current.
+pub fn Fish.steer(edit self, wanted: Vec2, top_speed: F32, river: River, seconds: F32) {
+  effort = wanted - river.current_at(@at) * drag
+  off_course = @heading.cross(effort).atan2(@heading.dot(effort))
+  @bend = mix(@bend, (off_course * 0.9).clamp(-1, 1), seconds * 14)
+  @heading = @heading.rotate(shading.direction(@bend * turning_rate * seconds)).normalize_or_zero()
+
+  // It slows for a sharp turn.
+  pace = effort.length() * (1 - off_course.abs() * 0.2)
+  @speed = mix(@speed, min(max(pace, slowest), top_speed), seconds * 4)
+  @beat = shading.modulo(@beat + (5 + @speed * 1.7) * seconds, math.tau)
+}
+
+pub fn Fish.would_enter(self, place: Vec2, body: Body, river: River) -> Bool {
+  is_willing(body, @plan.prospect, river.grade_at(@at), river.grade_at(place))
+}
+
+// Swims forward, unless that would take it into water that isn't worth the strain.
+pub fn Fish.stroke(edit self, body: Body, river: River, seconds: F32) {
+  spec here = river.grade_at(old @at)
+  claim if river.grade_at(@at) != here and strain(body.tolerance, river.grade_at(@at)) > 0 {
+    benefit(body, @plan.prospect, here, river.grade_at(@at))
+      > strain(body.tolerance, river.grade_at(@at))
+  }
+
+  ahead = @at + @heading * (@speed * seconds)
+  if @would_enter(ahead, body, river) { @at = ahead }
+}

@@ -1,0 +1,32 @@
+import ../rules/grades { black, brown }
+
+// Swims straight for the brown river for three seconds, and returns the water that it ends up in.
+fn charge_the_seam(prospect: Prospect) -> Int {
+  (river, body) = (River(1), Body(black))
+  var fish = Fish(0, vec2(60, 35), body)
+  fish.plan.prospect = prospect
+  for _ in 0..180 {
+    fish.drift(river, 1.0 / 60.0)
+    fish.steer(vec2(0, 10), 12, river, 1.0 / 60.0)
+    fish.stroke(body, river, 1.0 / 60.0)
+  }
+
+  river.grade_at(fish.at)
+}
+
+test "a fish stops at the seam unless there's enough for it on the other side" {
+  expect charge_the_seam(Prospect { food: 99, through: brown }) == brown
+  expect charge_the_seam(Prospect { food: 98, through: brown }) < brown
+  expect charge_the_seam(Prospect { through: brown }) <= 2
+}
+
+test "a sandbar that rises under a fish pushes it clear" {
+  var river = River(1), fish = Fish(0, vec2(60, 30.5), Body(black))
+  expect river.raise_sandbar(vec2(60, 30))
+  for _ in 0..60 {
+    river.step(0.05)
+    fish.drift(river, 0.05)
+  }
+
+  expect river.sandbars[0].distance_to(fish.at) > 0
+}
