@@ -48,3 +48,21 @@ test "the river starts with one sandbar" {
   set_time_limit(2m)
   expect is_sand(color_of(open_river(), vec2(101.7, 46)))
 }
+
+// Whether any pixel passes the test, on a short line across the river through `center`.
+fn shows_near(tab: BrowserTab, center: Vec2, is_wanted: fn(TestColor) -> Bool) -> Bool {
+  List
+    .filled_by(25, k => center + vec2(0, F32(k - 12) * 0.25))
+    .any(at => is_wanted(color_of(tab, at)))
+}
+
+fn is_cyan(color: TestColor) -> Bool { color.r < 130 and color.g > 150 and color.b > 170 }
+
+fn is_crimson(color: TestColor) -> Bool { color.r > 140 and color.g < 70 and color.b < 70 }
+
+test "fish of the black river are cyan, and those of the brown river are crimson" {
+  set_time_limit(2m)
+  tab = open_river()
+  expect shows_near(tab, vec2(56, 26), is_cyan) and not shows_near(tab, vec2(72, 26), is_cyan)
+  expect shows_near(tab, vec2(72, 64), is_crimson) and not shows_near(tab, vec2(56, 64), is_crimson)
+}

@@ -12,7 +12,7 @@ import ../rules/ledger { FishId }
 // Fish swim low, where they feel only this much of the current.
 const drag: F32 = 0.45
 
-const slowest: F32 = 2.5
+const slowest: F32 = 1.8
 const turning_rate: F32 = 6.5
 
 // Where a fish means to go, and what it expects of the trip.

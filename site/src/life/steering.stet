@@ -1,46 +1,57 @@
 // Which way a fish would like to swim at this moment, to follow its plan and keep with its shoal.
-import shading { Vec2, direction, noise, smoothstep, vec2 }
+import shading { Vec2, direction, mix, random, smoothstep, sqrt, vec2 }
 import ../river/river { River }
 import ../rules/body { Body }
 import ../rules/grades { gap, strain }
 import ./fish { Fish }
 
-const cruising_speed: F32 = 7
+const cruising_speed: F32 = 6.5
 const dashing_speed: F32 = 17
-const elbow_room: F32 = 2.3
+const elbow_room: F32 = 2.7
 const sight: F32 = 8
 
-pub fn wanted_velocity(fish: Fish, body: Body, mates: [Fish], river: River, time: F32) -> Vec2 {
-  wander = direction(noise(vec2(F32(fish.id) * 7.3, time * 0.4)) * 14) * 1.5
+// `crowd` has the places of the fish of every shoal.
+pub fn wanted_velocity(fish: Fish, body: Body, mates: [Fish], crowd: [Vec2], river: River) -> Vec2 {
   land = river.away_from_land(fish.at + fish.heading * 2, 3.5) * 22
-  toward_goal(fish) + with_mates(fish, mates) + shy_of_water(fish, body, river) + land + wander
+  toward_goal(fish)
+    + with_mates(fish, mates)
+    + clear_of(fish, crowd)
+    + shy_of_water(fish, body, river)
+    + land
 }
 
 // A spent fish is slow.
-pub fn top_speed(body: Body) -> F32 {
-  shading.mix(8, dashing_speed, smoothstep(0, 600, F32(body.energy)))
-}
+pub fn top_speed(body: Body) -> F32 { mix(8, dashing_speed, smoothstep(0, 600, F32(body.energy))) }
 
-// The more food it expects, the harder it swims.
+// The more food it expects, the harder it swims, and the less it keeps to its own place in the
+// shoal, which is long and narrow so as to lie along the current.
 fn toward_goal(fish: Fish) -> Vec2 {
-  offset = fish.plan.goal - fish.at
-  eagerness = smoothstep(14, 40, F32(fish.plan.prospect.food))
-  limit = shading.mix(cruising_speed, dashing_speed, eagerness)
-  offset.normalize_or_zero() * min(offset.length() * (0.7 + eagerness * 5), limit)
+  eagerness = smoothstep(16, 36, F32(fish.plan.prospect.food))
+  slot = direction(F32(fish.id) * 2.4) * vec2(12, 4.5) * sqrt(random(fish.id + 900))
+  offset = fish.plan.goal + slot * (1 - eagerness) - fish.at
+  limit = mix(cruising_speed, dashing_speed, eagerness)
+  offset.normalize_or_zero() * min(offset.length() * (0.55 + eagerness * 5), limit)
 }
 
-// It keeps clear of the nearest, and falls in with the others that it can see.
+// It falls in with the mates that it can see.
 fn with_mates(fish: Fish, mates: [Fish]) -> Vec2 {
-  var apart = Vec2.zero(), together = Vec2.zero(), seen: F32 = 0
+  var headings = Vec2.zero()
   for mate in mates {
-    offset = mate.at - fish.at
-    if mate.id == fish.id or offset.length_squared() > sight * sight { continue }
-    apart -= offset.normalize_or_zero() * max(1 - offset.length() / elbow_room, 0)
-    together += mate.heading * (mate.speed * 0.55) + offset * 0.25
-    seen += 1
+    if (mate.at - fish.at).length_squared() < sight * sight { headings += mate.heading }
   }
 
-  apart * 11 + together / max(seen, 1)
+  headings.normalize_or_zero() * 2.2
+}
+
+fn clear_of(fish: Fish, crowd: [Vec2]) -> Vec2 {
+  var push = Vec2.zero()
+  for other in crowd {
+    (x, y) = (fish.at.x - other.x, fish.at.y - other.y)
+    if x * x + y * y >= elbow_room * elbow_room { continue }
+    push += vec2(x, y).normalize_or_zero() * (1 - vec2(x, y).length() / elbow_room)
+  }
+
+  push * 7
 }
 
 // It feels the water ahead, and veers from any that it wouldn't enter. If strange water has swept

@@ -5,6 +5,7 @@ import shading { black, transparent }
 import ../river/channel
 import ../viewport { Viewport }
 import ../world { World }
+import ./fishes
 import ./sand
 import ./silt
 import ./water
@@ -25,6 +26,7 @@ pub fn draw(world: World, canvas: HTMLCanvasElement, seconds: F32) {
       water.color(seen.r, seen.g, at)
     })
 
+    fishes.draw(edit pass, world, fine_silt, viewport.camera.size.x / F32(long))
     sand.draw(edit pass, world.river.sandbars, world.time())
   })
 

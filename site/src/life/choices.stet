@@ -1,0 +1,74 @@
+// How a fish chooses where to go. It weighs each place that it might make for, and takes the best
+// of those that are worth their strain.
+import shading { Vec2, vec2 }
+import ../river/channel
+import ../river/river { River }
+import ../rules/body { Body }
+import ../rules/crossing { Prospect, Worth, is_willing }
+import ../rules/grades { Grade, gap, strain }
+import ./fish { Fish, Plan }
+
+// Companions count if they're bound for somewhere this near.
+const company_range: F32 = 7
+
+// A place to make for, and the food that's expected there.
+pub data Attraction { at: Vec2, food: Worth }
+
+pub fn choose(
+  fish: Fish,
+  body: Body,
+  mates: [Fish],
+  attractions: [Attraction],
+  river: River,
+) -> Plan {
+  here = river.grade_at(fish.at)
+  plans = attractions.map(attraction => plan_for(attraction, fish, body, mates, river))
+  plans
+      .filter(plan => is_willing(body, plan.prospect, here, plan.prospect.through))
+      .max_by(plan => appeal(plan, body, river))
+    else retreat(fish, body, river)
+}
+
+fn plan_for(attraction: Attraction, fish: Fish, body: Body, mates: [Fish], river: River) -> Plan {
+  companions = mates.count(mate => {
+    mate.id != fish.id and (mate.plan.goal - attraction.at).length() < company_range
+  })
+
+  prospect = Prospect {
+    food: attraction.food,
+    company: min(companions * 2 / 3, 1000),
+    through: strangest_water(fish.at, attraction.at, body.tolerance, river),
+  }
+
+  Plan { goal: attraction.at, prospect }
+}
+
+fn strangest_water(from: Vec2, to: Vec2, tolerance: Grade, river: River) -> Grade {
+  var strangest = tolerance
+  for k in 1..=6 {
+    water = river.grade_at(from.mix(to, F32(k) / 6))
+    if gap(tolerance, water) > gap(tolerance, strangest) { strangest = water }
+  }
+
+  strangest
+}
+
+// The water at the goal matters more than the water on the way, since the fish will stay in it.
+fn appeal(plan: Plan, body: Body, river: River) -> Int {
+  Prospect { food, company, through } = plan.prospect
+  on_arrival = strain(body.tolerance, river.grade_at(plan.goal))
+  3 * (food + company) - 2 * on_arrival - strain(body.tolerance, through)
+}
+
+// With nowhere worth going, a fish draws back into the river that suits it better.
+fn retreat(fish: Fish, body: Body, river: River) -> Plan {
+  sides = [-16.0, 16.0].map(aside => vec2(fish.at.x, channel.midline(fish.at.x) + F32(aside)))
+  goal = if gap(body.tolerance, river.grade_at(sides[0]))
+      < gap(body.tolerance, river.grade_at(sides[1])) {
+    sides[0]
+  } else {
+    sides[1]
+  }
+
+  Plan { goal, prospect: Prospect { through: body.tolerance } }
+}
