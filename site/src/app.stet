@@ -2,7 +2,9 @@
 import browser
 import gpu
 import graphics
+import shading { Vec2, vec2 }
 import ./paint/picture
+import ./viewport { Viewport }
 import ./world { World, step_seconds }
 
 var screen: HTMLCanvasElement? = none
@@ -40,12 +42,18 @@ task play {
   }
 }
 
+fn place_of(event: PointerEvent) -> Vec2 {
+  uv = vec2(F32(event.x / max(event.width, 1.0)), F32(event.y / max(event.height, 1.0)))
+  Viewport(F32(event.width), F32(event.height)).place_under(uv)
+}
+
 view Page() {
   <main>
     <canvas
       role="img"
       aria-label="A black river and a brown one, seen from above, with shoals of fish along the swirling seam between them."
       on.mount={@screen = element}
+      on.pointerdown={_ = @world.drop_fruit(place_of(event))}
     ></canvas>
     if @has_gpu == false { <p>"This page needs WebGPU."</p> }
   </main>

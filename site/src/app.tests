@@ -66,3 +66,24 @@ test "fish of the black river are cyan, and those of the brown river are crimson
   expect shows_near(tab, vec2(56, 26), is_cyan) and not shows_near(tab, vec2(72, 26), is_cyan)
   expect shows_near(tab, vec2(72, 64), is_crimson) and not shows_near(tab, vec2(56, 64), is_crimson)
 }
+
+fn touch(tab: BrowserTab, at: Vec2) {
+  tab.point_at(css("canvas"), at.x * 4, at.y * 4)
+  tab.pointer_down()
+  tab.pointer_up()
+}
+
+fn is_guava(color: TestColor) -> Bool { color.g > 150 and color.g > color.r > 90 and color.b < 90 }
+
+fn shows_fruit_around(tab: BrowserTab, center: Vec2) -> Bool {
+  [-1.5, 0.0, 1.5].any(aside => shows_near(tab, center + vec2(F32(aside), 0), is_guava))
+}
+
+test "a touch drops fruit on the water" {
+  set_time_limit(2m)
+  tab = open_river()
+  expect not shows_fruit_around(tab, vec2(148, 28))
+  touch(tab, vec2(148, 28))
+  wait(500ms)
+  expect shows_fruit_around(tab, vec2(148, 28))
+}

@@ -1,8 +1,11 @@
 // Everything that moves. It knows nothing of the page or the GPU, so it outlasts a lost GPU and
 // runs in ordinary tests.
-import shading { vec2 }
+import random { Rng }
+import shading { Vec2, direction, vec2 }
+import ./life/fruit { Fruit }
 import ./life/shoal { Shoal, shoal_size }
 import ./life/species { Species }
+import ./river/channel
 import ./river/river { River }
 import ./rules/grades { Grade }
 import ./rules/ledger { Ledger }
@@ -12,11 +15,19 @@ pub const step_seconds: F32 = 1.0 / 60.0
 // The water changes slowly, so it only moves on every few steps.
 const steps_per_flow = 4
 
+const most_fruit = 60
+
+// The trees of one bank drop fruit for a season, and then those of the other.
+const steps_per_windfall = 9 * 60
+const steps_per_season = 80 * 60
+
 pub type World {
   pub readonly river: River,
   pub readonly ledger: Ledger,
   pub readonly shoals: List<Shoal>,
+  pub readonly fruit: List<Fruit> = [],
   steps: Int = 0,
+  rng: Rng,
 }
 
 pub fn World.new(seed: Int) -> World {
@@ -32,7 +43,7 @@ pub fn World.new(seed: Int) -> World {
     Shoal(species, vec2(24 + F32(Int(species)) * 16, y), ledger, seed)
   })
 
-  World { river, ledger, shoals }
+  World { river, ledger, shoals, rng: random.new(seed + 1) }
 }
 
 // Half of the shoals begin in each river.
@@ -42,12 +53,51 @@ fn birthplace(species: Species) -> Grade {
 
 pub fn World.time(self) -> F32 { F32(@steps) * step_seconds }
 
+// Drops one fruit of each kind. Returns false if they'd fall on land, or the river is full of
+// fruit.
+pub fn World.drop_fruit(edit self, at: Vec2) -> Bool {
+  if not @river.is_water(at) or @fruit.size >= most_fruit { return false }
+  turn = F32(@rng.float()) * 6
+  for kind in fruit.Kind.all {
+    id = @ledger.drop_fruit(kind.energy)
+    @fruit.push(Fruit { id, kind, at: at + direction(turn + F32(Int(kind)) * 2.1) * 1.9 })
+  }
+
+  true
+}
+
 pub fn World.step(edit self) {
   @steps += 1
   if @steps % steps_per_flow == 0 { @river.step(step_seconds * steps_per_flow) }
+  if @steps % steps_per_windfall == 0 { @drop_windfall() }
+  @move_shoals()
+  @move_fruit()
+}
+
+fn World.drop_windfall(edit self) {
+  x = 20 + F32(@rng.float()) * 110
+  is_black_season = @steps / steps_per_season % 2 == 0
+  _ = @drop_fruit(
+    vec2(x, if is_black_season { channel.black_bank(x) + 6 } else { channel.brown_bank(x) - 6 })
+  )
+}
+
+fn World.move_shoals(edit self) {
   crowd = @shoals.flat_map(shoal => shoal.fish.map(fish => fish.at))
+  scents = fruit.scents_of(@fruit, @ledger)
   for edit shoal in @shoals {
-    shoal.live(edit @ledger, @river, @steps)
+    shoal.roam(@ledger, @river, step_seconds)
+    shoal.feed(edit @ledger, @fruit, @steps)
+    shoal.live(edit @ledger, scents, @river, @steps)
     shoal.swim(@ledger, crowd, @river, step_seconds)
   }
+}
+
+fn World.move_fruit(edit self) {
+  for edit one in @fruit {
+    one.drift(@river, step_seconds)
+    if one.is_lost() or @ledger.left_in(one.id) == 0 { @ledger.wash_away(one.id) }
+  }
+
+  @fruit.retain(one => @ledger.fruit.has(one.id))
 }

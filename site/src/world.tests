@@ -13,23 +13,80 @@ fn without_sandbars(seed: Int) -> World {
   world
 }
 
+// Fruit strings a shoal out for a few seconds, so its closeness is judged over the whole minute.
 test "with no sandbar, each shoal keeps together in the river that it was born in" {
   set_time_limit(2m)
-  var world = without_sandbars(2)
-  run_for(edit world, 60)
+  var world = without_sandbars(2), together = 0
+  for _ in 0..60 {
+    run_for(edit world, 1)
+    together += world.shoals.sum(
+      shoal => shoal.fish.count(fish => (fish.at - shoal.center()).length() < 15)
+    )
+  }
+
+  expect together >= 60 * 8 * 24
   for shoal in world.shoals {
     home = birthplace(shoal.species)
     expect shoal.fish.all(fish => grades.gap(world.ledger.bodies[fish.id].tolerance, home) <= 1)
     expect shoal.fish.all(fish => grades.gap(world.river.grade_at(fish.at), home) <= 2)
-    expect shoal.fish.count(fish => (fish.at - shoal.center()).length() < 15) >= 24
   }
 }
 
-test "fish that linger in a sandbar's lee come to be at home in mixed water" {
-  set_time_limit(2m)
+fn has_changed_sides(shoal: Shoal, world: World) -> Bool {
+  shoal.tolerances(world.ledger)
+    .all(tolerance => grades.gap(tolerance, birthplace(shoal.species)) >= 6)
+}
+
+test "a whole shoal changes sides by way of a sandbar's lee" {
+  set_time_limit(3m)
   var world = World(1)
-  run_for(edit world, 60)
-  expect world.ledger.bodies.count(body => 2 <= body.tolerance <= 6) >= shoal_size
+  for _ in 0..240 {
+    run_for(edit world, 1)
+    if world.shoals.any(shoal => has_changed_sides(shoal, world)) { break }
+  }
+
+  expect world.shoals.any(shoal => has_changed_sides(shoal, world))
+}
+
+test "the fish gain exactly what the fruit that they finish contained" {
+  var world = World(1)
+  expect world.drop_fruit(vec2(56, 26))
+  run_for(edit world, 8)
+  expect world.fruit.is_empty()
+  expect world.ledger.bodies.sum(body => body.from_fruit) == 1800 + 2800 + 3800
+}
+
+test "fruit can't be dropped on land, and what's on the water matches the ledger" {
+  var world = World(1)
+  expect not world.drop_fruit(vec2(80, 3)) and not world.drop_fruit(vec2(104, 46))
+  for k in 0..25 {
+    expect world.drop_fruit(vec2(150 + F32(k) * 0.3, 70)) == (k < 20)
+  }
+
+  run_for(edit world, 8)
+  expect world.ledger.washed_away > 0
+  expect world.fruit.map(one => one.id).sorted() == world.ledger.fruit.keys().sorted()
+}
+
+// Heaps fruit across the seam from the tetras, and counts the most that are ever in brown water.
+fn most_tetras_tempted(handfuls: Int) -> Int {
+  var world = without_sandbars(1), most = 0
+  run_for(edit world, 2)
+  x = world.shoals[0].center().x + 6
+  for _ in 0..handfuls { expect world.drop_fruit(vec2(x, channel.midline(x) + 6)) }
+  for _ in 0..40 {
+    for _ in 0..10 { world.step() }
+    most =
+      max(most, world.shoals[0].fish.count(fish => world.river.grade_at(fish.at) == grades.brown))
+  }
+
+  most
+}
+
+test "hungry fish leap the seam for a feast, but not for nothing" {
+  set_time_limit(2m)
+  expect most_tetras_tempted(0) == 0
+  expect most_tetras_tempted(4) >= 10
 }
 
 test "fish stay in the water, and their tolerance follows the water that they're in" {

@@ -36,7 +36,7 @@ fn plan_for(attraction: Attraction, fish: Fish, body: Body, mates: [Fish], river
 
   prospect = Prospect {
     food: attraction.food,
-    company: min(companions * 2 / 3, 1000),
+    company: min(companions, 1000),
     through: strangest_water(fish.at, attraction.at, body.tolerance, river),
   }
 

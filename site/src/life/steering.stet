@@ -26,7 +26,7 @@ pub fn top_speed(body: Body) -> F32 { mix(8, dashing_speed, smoothstep(0, 600, F
 // The more food it expects, the harder it swims, and the less it keeps to its own place in the
 // shoal, which is long and narrow so as to lie along the current.
 fn toward_goal(fish: Fish) -> Vec2 {
-  eagerness = smoothstep(16, 36, F32(fish.plan.prospect.food))
+  eagerness = smoothstep(24, 40, F32(fish.plan.prospect.food))
   slot = direction(F32(fish.id) * 2.4) * vec2(12, 4.5) * sqrt(random(fish.id + 900))
   offset = fish.plan.goal + slot * (1 - eagerness) - fish.at
   limit = mix(cruising_speed, dashing_speed, eagerness)

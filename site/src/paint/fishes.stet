@@ -11,6 +11,7 @@ import ../river/channel
 import ../rules/body { capacity }
 import ../rules/grades { Grade, strain }
 import ../world { World }
+import ./light
 import ./patterns { coverage }
 
 const coats: [u32; 9] = [
@@ -67,7 +68,7 @@ pub fn draw(edit pass: RenderPass, world: World, silt: Texture, blur: F32) {
     figure => figure.quad(figure.shadow_offset()),
     (pixel, figure) => {
       spot = figure.spot(pixel.position_2d() - figure.shadow_offset())
-      srgb(0x2a1404).with_alpha(coverage(figure.outside_body(spot), 0.11) * 0.36)
+      light.shadow.with_alpha(coverage(figure.outside_body(spot), 0.11) * 0.36)
     },
   )
   pass.draw_quads(
@@ -88,7 +89,7 @@ pub fn draw(edit pass: RenderPass, world: World, silt: Texture, blur: F32) {
   )
 }
 
-fn Figure.shadow_offset(self) -> Vec2 { vec2(0.5, 0.75) * (1 - @depth * 0.6) }
+fn Figure.shadow_offset(self) -> Vec2 { light.shadow_offset * (1 - @depth * 0.6) }
 
 fn Figure.quad(self, offset: Vec2) -> Quad {
   across = @heading * (@length * 0.8)

@@ -6,6 +6,7 @@ import ../river/channel
 import ../viewport { Viewport }
 import ../world { World }
 import ./fishes
+import ./fruits
 import ./sand
 import ./silt
 import ./water
@@ -17,6 +18,7 @@ pub fn draw(world: World, canvas: HTMLCanvasElement, seconds: F32) {
   chart = silt.chart(edit frame, world.river)
   fine_silt = silt.carry(edit frame, chart, world.time(), seconds)
   (long, short) = (max(frame.width, frame.height), min(frame.width, frame.height))
+  blur = viewport.camera.size.x / F32(long)
   scene = frame.render_to_texture(long, short, transparent, (edit pass) => {
     pass.camera = viewport.camera
     pass.fill(pixel => {
@@ -26,8 +28,9 @@ pub fn draw(world: World, canvas: HTMLCanvasElement, seconds: F32) {
       water.color(seen.r, seen.g, at)
     })
 
-    fishes.draw(edit pass, world, fine_silt, viewport.camera.size.x / F32(long))
+    fishes.draw(edit pass, world, fine_silt, blur)
     sand.draw(edit pass, world.river.sandbars, world.time())
+    fruits.draw(edit pass, world, blur)
   })
 
   frame.render_to_screen(black, (edit pass) => {

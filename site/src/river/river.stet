@@ -16,7 +16,7 @@ pub const most_sandbars = 5
 const settling_rate: F32 = 0.65
 
 // How quickly the water in a sandbar's lee blends with the water beside it.
-const blending_rate: F32 = 2.6
+const blending_rate: F32 = 4.8
 
 // `silt` runs from 0 in the black river to 1 in the brown one. `calm` and `openness` never change:
 // they're the stream function with no eddies, and how much of an eddy the banks allow.
@@ -70,6 +70,10 @@ pub fn River.current_in(self, cell: Int) -> Vec2 {
 
 // How sheltered a place is by the sandbars, from 0 to 1.
 pub fn River.shelter_at(self, at: Vec2) -> F32 { min(@sandbars.sum(bar => bar.shelter_at(at)), 1) }
+
+pub fn River.is_water(self, at: Vec2) -> Bool {
+  channel.offshore(at) > 0 and @sandbars.all(bar => bar.distance_to(at) > 0)
+}
 
 // Points away from any bank or sandbar that's within `margin`. Its length is 1 at the water's edge.
 pub fn River.away_from_land(self, at: Vec2, margin: F32) -> Vec2 {
@@ -175,8 +179,12 @@ fn River.next_silt(self, cell: Int, seconds: F32) -> F32 {
   shelter = @shelter_at(source)
   if shelter < 0.02 { return settle(carried, seconds) }
 
-  // Blending across the current spreads the seam into a wide ramp of every grade.
-  beside = (@silt.at(source - vec2(0, 4)) + @silt.at(source + vec2(0, 4))) / 2
+  // Blending spreads the seam into a wide ramp of every grade.
+  (along, across) = (vec2(5, 0), vec2(0, 4.5))
+  beside = (
+    @silt.at(source - across) + @silt.at(source + across) + @silt.at(source - along)
+      + @silt.at(source + along)
+  ) / 4
   mix(settle(carried, seconds * (1 - shelter)), beside, shelter * blending_rate * seconds)
 }
 

@@ -42,7 +42,7 @@ pub fn Sandbar.distance_to(self, place: Vec2) -> F32 {
 pub fn Sandbar.shelter_at(self, place: Vec2) -> F32 {
   offset = place - @at
   if not (0 < offset.x < lee_length) { return 0 }
-  aside = offset.y / (6 + max(offset.x, 0) * 0.16)
+  aside = offset.y / (7 + offset.x * 0.16)
   @height * smoothstep(0, 8, offset.x) * smoothstep(lee_length, 22, offset.x) * exp(-aside * aside)
 }
 
@@ -54,7 +54,7 @@ pub fn Sandbar.step(edit self, seconds: F32) -> Eddy? {
   if @next_eddy_in > 0 or @is_sinking { return none }
   @next_eddy_in = seconds_between_eddies
   @side = -@side
-  Eddy { at: @at + vec2(8, @side * 4), full_radius: 13, spin: @side * 4.2, lifespan: 20 }
+  Eddy { at: @at + vec2(8, @side * 4), full_radius: 13, spin: @side * 3.6, lifespan: 20 }
 }
 
 // Water doesn't cross a contour of the stream function, so flattening it here sends the current

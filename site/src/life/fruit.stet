@@ -1,0 +1,75 @@
+// Fruit falls, floats downstream, and is nibbled away. The ledger has what's left in each one.
+import shading { Vec2, smoothstep }
+import ../river/channel
+import ../river/river { River }
+import ../rules/body { Body, capacity }
+import ../rules/ledger { FruitId, Ledger }
+import ./choices { Attraction }
+
+pub const falling_seconds: F32 = 0.45
+
+// A fish can bite from this near, and notices fruit from this far.
+const reach: F32 = 2.4
+const scent_range: F32 = 52
+
+// Fruit that's this close together counts as one meal.
+const heap_radius: F32 = 8
+
+// Fruit that an eddy has kept for this long becomes waterlogged, and sinks.
+pub const floating_seconds: F32 = 70
+
+pub table Kind | energy: Size | radius: F32 | skin: u32 | flesh: u32 {
+  acai         | 1800         | 0.85        | 0x7a2fb0  | 0xf0c8f0
+  tucuma       | 2800         | 1.05        | 0xff8a12  | 0xffe08a
+  guava        | 3800         | 1.25        | 0x9ad42c  | 0xff8f8f
+}
+
+pub data Fruit { id: FruitId, kind: Kind, at: Vec2, age: F32 = 0 }
+
+pub fn Fruit.is_afloat(self) -> Bool { @age >= falling_seconds }
+
+pub fn Fruit.is_within_reach(self, of: Vec2) -> Bool {
+  @is_afloat() and (@at - of).length() < reach
+}
+
+pub fn Fruit.is_lost(self) -> Bool { @at.x > channel.length + 1 or @age > floating_seconds }
+
+pub fn Fruit.drift(edit self, river: River, seconds: F32) {
+  @age += seconds
+  if not @is_afloat() { return }
+  @at += (river.current_at(@at) * 0.6 + river.away_from_land(@at, 2.5) * 8) * seconds
+}
+
+// A floating fruit, and the energy of the whole heap that it's in.
+pub data Scent { at: Vec2, energy: Int }
+
+pub fn scents_of(fruit: [Fruit], ledger: Ledger) -> List<Scent> {
+  afloat = fruit.filter(one => one.is_afloat())
+  afloat.map(one => Scent {
+    at: one.at,
+    energy: afloat.sum(other => if (other.at - one.at).length() < heap_radius {
+      ledger.left_in(other.id)
+    } else {
+      0
+    }),
+  })
+}
+
+// A meal is worth more the larger and nearer it is, and the hungrier the fish.
+pub fn Scent.attraction_for(self, body: Body, from: Vec2) -> Attraction? {
+  nearness = smoothstep(scent_range, 6, (@at - from).length())
+  hunger = 1 - F32(body.energy) / capacity
+  food = (min(F32(@energy) / 42, 420) * hunger * nearness).to_int_clamped(0, 1000)
+  if food < 4 { return none }
+  Attraction { at: @at, food }
+}
+
+test "a meal is worth less to a fed fish, and nothing from far away" {
+  (meal, near) = (Scent { at: shading.vec2(80, 40), energy: 4200 }, shading.vec2(80, 40))
+  var fish = Body(0)
+  expect meal.attraction_for(fish, near)?.food is some(44 | 45)
+  expect meal.attraction_for(fish, shading.vec2(20, 40)) is none
+
+  _ = fish.swallow(400)
+  expect meal.attraction_for(fish, near)?.food == 25
+}

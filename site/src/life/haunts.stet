@@ -1,0 +1,81 @@
+// A haunt is a stretch of river that a shoal is visiting. It only offers places to go. Whether one
+// is worth the strain is up to each fish.
+import random { Rng }
+import shading { Vec2, sin, vec2 }
+import ../river/channel
+import ../river/river { River }
+import ../river/sandbars { Sandbar }
+import ../rules/grades { Grade }
+import ./choices { Attraction }
+
+// The places lie across the river, up to `spread` on each side of `at`. `lean` is 1 if the shoal
+// expects better grazing toward the brown bank, and -1 if toward the black one.
+pub data Haunt {
+  at: Vec2,
+  spread: F32 = 0,
+  lean: F32 = 0,
+  seconds_left: F32 = 0,
+  is_lee: Bool = false,
+}
+
+// A shoal in a lee waits for its stragglers, though not for ever.
+pub fn Haunt.is_over(self, tolerances: [Grade]) -> Bool {
+  @seconds_left <= 0 or (@is_lee and tolerances.all(tolerance => F32(tolerance - 4) * @lean >= 0))
+}
+
+// The next haunt of a shoal that's at `center`. On leaving a lee, it keeps to the side that it was
+// making for. `crowding` is the share of all the fish that live in the shoal's own river.
+pub fn Haunt.next(
+  self,
+  center: Vec2,
+  tolerances: [Grade],
+  crowding: F32,
+  river: River,
+  edit rng: Rng,
+) -> Haunt {
+  (along, whim) = rng.float32_pair()
+  if not @is_lee and tempting_sandbar(center, crowding, river, edit rng) is some(bar) {
+    at = vec2(min(bar.at.x + 19 + along * 14, channel.length - 14), bar.at.y)
+    return Haunt { at, spread: 11, lean: richer_side(tolerances), seconds_left: 75, is_lee: true }
+  }
+
+  x = 20 + along * (channel.length - 40)
+  lean: F32 = if @is_lee { @lean } else { 0 }
+  Haunt {
+    at: vec2(x, channel.midline(x)),
+    spread: 11 + whim * 11,
+    lean,
+    seconds_left: 9 + whim * 9,
+  }
+}
+
+// Now and then a shoal visits a sandbar that's nearby, and more often if its own river is crowded.
+// A new one is much more tempting.
+fn tempting_sandbar(center: Vec2, crowding: F32, river: River, edit rng: Rng) -> Sandbar? {
+  nearby =
+    river.sandbars.filter(bar => not bar.is_sinking and (bar.at.x + 20 - center.x).abs() < 45)
+  newest = try nearby.last()
+  if newest.age < 25 and rng.chance(0.6) { return newest }
+  if rng.chance(crowding * crowding * 0.55) { rng.choice(nearby) } else { none }
+}
+
+// A shoal that's all on one side has grazed it bare, and looks to the other. One that's split looks
+// to where most of it is.
+fn richer_side(tolerances: [Grade]) -> F32 {
+  browner = tolerances.count(tolerance => tolerance > 4)
+  majority: F32 = if browner * 2 > tolerances.size { 1 } else { -1 }
+  if min(browner, tolerances.size - browner) <= 2 { -majority } else { majority }
+}
+
+// Places across the river, a little way on from `center` toward the haunt. They weave about, so
+// that a shoal that has arrived doesn't hang still. Scraps gather in a sandbar's lee.
+pub fn Haunt.places(self, center: Vec2, river: River) -> List<Attraction> {
+  weave = vec2(sin(@seconds_left * 0.45) * 7, sin(@seconds_left * 0.7) * 2)
+  x = center.x + (@at.x + weave.x - center.x).clamp(-12, 12)
+  List.filled_by(7, k => {
+    aside = F32(k - 3) / 3
+    at = vec2(x, @at.y + weave.y + aside * @spread)
+    scraps = if @is_lee { river.shelter_at(at) * 6 } else { aside.abs() * 3 }
+    Attraction { at, food: (scraps + (aside * @lean + @lean.abs()) * 11).to_int_clamped(0, 1000) }
+  })
+}
