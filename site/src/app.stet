@@ -3,7 +3,7 @@ import browser
 import gpu
 import graphics
 import shading { Vec2, vec2 }
-import ./paint/picture
+import ./paint/picture { Picture }
 import ./viewport { Viewport }
 import ./world { World, step_seconds }
 
@@ -28,6 +28,8 @@ task play {
   run while @has_gpu == true and @screen is some(canvas)
 
   var last_frame = await Window.next_frame(), unspent = step_seconds / 4
+  graphics.resize_to_display(canvas)
+  var picture = Picture(canvas)
   loop {
     now = await Window.next_frame()
 
@@ -38,6 +40,7 @@ task play {
     unspent -= F32(steps) * step_seconds
     for _ in 0..steps { @world.step() }
     graphics.resize_to_display(canvas)
+    if not picture.fits(canvas) { picture = Picture(canvas) }
     picture.draw(@world, canvas, F32(steps) * step_seconds)
   }
 }

@@ -87,3 +87,14 @@ test "a touch drops fruit on the water" {
   wait(500ms)
   expect shows_fruit_around(tab, vec2(148, 28))
 }
+
+fn is_green(color: TestColor) -> Bool {
+  color.g > 70 and color.g > color.r + 10 and color.g > color.b + 20
+}
+
+test "there's forest on both banks and on the spit" {
+  set_time_limit(2m)
+  tab = open_river()
+  expect [vec2(80, 6), vec2(70, 84), vec2(4, 46)].all(at => shows_near(tab, at, is_green))
+  expect not shows_near(tab, vec2(8, 24), is_green)
+}

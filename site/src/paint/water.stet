@@ -1,14 +1,26 @@
-// The color of the water.
-import shading { Rgb, Vec2, smoothstep, srgb }
+// The color of the water, and of the muddy banks that hold it.
+import shading { Rgb, Vec2, noise, smoothstep, srgb }
 import ../river/channel
+import ./light
+import ./patterns { coverage }
+
+// `clouds` runs from 0 to 1, and drifts with the current.
+pub fn color(silt: F32, clouds: F32, at: Vec2) -> Rgb {
+  offshore = channel.offshore(at) + (noise(at * 0.35) - 0.5) * 1.2
+  shore =
+    srgb(0xc9a672).mix(srgb(0x6e4623), silt).mix(srgb(0x08170d), smoothstep(-0.2, -2.2, offshore))
+  tree_shade =
+    smoothstep(0.8, -2, channel.offshore(at - light.shadow_offset * 4) - noise(at * 0.45) * 2.5 + 1)
+  water(silt, clouds, offshore).mix(shore, coverage(offshore, 0.25)) * (1 - tree_shade * 0.5)
+}
 
 // From the black river's tea, through the amber of mixed water, to the brown river's milky coffee.
-pub fn color(silt: F32, clouds: F32, at: Vec2) -> Rgb {
-  shallows = smoothstep(5 + clouds * 4, -1, channel.offshore(at))
-  tea = srgb(0x070d14).mix(srgb(0x13202a), clouds).mix(srgb(0x6b2409), shallows * shallows)
-  coffee = srgb(0xb98448).mix(srgb(0xe3bd85), clouds * 1.2 - 0.1)
+fn water(silt: F32, clouds: F32, offshore: F32) -> Rgb {
+  shallows = smoothstep(3 + clouds * 6, -1, offshore).powi(3)
+  tea = srgb(0x04090f).mix(srgb(0x11212b), clouds).mix(srgb(0x86400f), shallows)
+  coffee = srgb(0xb88548).mix(srgb(0xe6c28c), clouds * 1.4 - 0.2)
   tea
-    .mix(srgb(0x452414), smoothstep(0, 0.35, silt))
-    .mix(srgb(0x8f5424), smoothstep(0.2, 0.7, silt))
+    .mix(srgb(0x432616), smoothstep(0, 0.35, silt))
+    .mix(srgb(0x8f5826), smoothstep(0.2, 0.7, silt))
     .mix(coffee, smoothstep(0.5, 1, silt))
 }
