@@ -7,6 +7,7 @@ import ./life/shoal { Shoal, shoal_size }
 import ./life/species { Species }
 import ./river/channel
 import ./river/river { River }
+import ./river/surface { Surface }
 import ./rules/grades { Grade }
 import ./rules/ledger { Ledger }
 
@@ -17,15 +18,14 @@ const steps_per_flow = 4
 
 const most_fruit = 60
 
-// The trees of one bank drop fruit for a season, and then those of the other.
-const steps_per_windfall = 9 * 60
-const steps_per_season = 80 * 60
+const steps_per_windfall = 4 * 60
 
 pub type World {
   pub readonly river: River,
   pub readonly ledger: Ledger,
   pub readonly shoals: List<Shoal>,
   pub readonly fruit: List<Fruit> = [],
+  pub readonly surface: Surface = Surface(),
   steps: Int = 0,
   rng: Rng,
 }
@@ -59,11 +59,15 @@ pub fn World.drop_fruit(edit self, at: Vec2) -> Bool {
   if not @river.is_water(at) or @fruit.size >= most_fruit { return false }
   turn = F32(@rng.float()) * 6
   for kind in fruit.Kind.all {
-    id = @ledger.drop_fruit(kind.energy)
-    @fruit.push(Fruit { id, kind, at: at + direction(turn + F32(Int(kind)) * 2.1) * 1.9 })
+    @let_fall(kind, at + direction(turn + F32(Int(kind)) * 2.1) * 1.9)
   }
 
   true
+}
+
+fn World.let_fall(edit self, kind: fruit.Kind, at: Vec2) {
+  id = @ledger.drop_fruit(kind.energy)
+  @fruit.push(Fruit { id, kind, at })
 }
 
 pub fn World.step(edit self) {
@@ -72,14 +76,20 @@ pub fn World.step(edit self) {
   if @steps % steps_per_windfall == 0 { @drop_windfall() }
   @move_shoals()
   @move_fruit()
+  @surface.step(@river, step_seconds)
 }
 
+// Ripe fruit falls by itself. Half comes from the trees on the spit, and rides down the seam.
 fn World.drop_windfall(edit self) {
-  x = 20 + F32(@rng.float()) * 110
-  is_black_season = @steps / steps_per_season % 2 == 0
-  _ = @drop_fruit(
-    vec2(x, if is_black_season { channel.black_bank(x) + 6 } else { channel.brown_bank(x) - 6 })
-  )
+  x = 10 + F32(@rng.float()) * 130
+  at = match @rng.below(4) {
+    0 => vec2(x, channel.black_bank(x) + 3)
+    1 => vec2(x, channel.brown_bank(x) - 3)
+    2 => vec2(18, channel.midline(18) - 4)
+    else => vec2(18, channel.midline(18) + 4)
+  }
+
+  if @rng.choice(fruit.Kind.all) is some(kind) { @let_fall(kind, at) }
 }
 
 fn World.move_shoals(edit self) {
@@ -87,7 +97,7 @@ fn World.move_shoals(edit self) {
   scents = fruit.scents_of(@fruit, @ledger)
   for edit shoal in @shoals {
     shoal.roam(@ledger, @river, step_seconds)
-    shoal.feed(edit @ledger, @fruit, @steps)
+    shoal.feed(edit @ledger, edit @surface, @fruit, @steps)
     shoal.live(edit @ledger, scents, @river, @steps)
     shoal.swim(@ledger, crowd, @river, step_seconds)
   }
@@ -95,7 +105,9 @@ fn World.move_shoals(edit self) {
 
 fn World.move_fruit(edit self) {
   for edit one in @fruit {
+    was_falling = not one.is_afloat()
     one.drift(@river, step_seconds)
+    if was_falling and one.is_afloat() { @surface.splash(one.at, one.kind.radius * 7) }
     if one.is_lost() or @ledger.left_in(one.id) == 0 { @ledger.wash_away(one.id) }
   }
 

@@ -52,8 +52,12 @@ test "the fish gain exactly what the fruit that they finish contained" {
   var world = World(1)
   expect world.drop_fruit(vec2(56, 26))
   run_for(edit world, 8)
-  expect world.fruit.is_empty()
-  expect world.ledger.bodies.sum(body => body.from_fruit) == 1800 + 2800 + 3800
+  expect world.fruit.all(one => one.id >= 3) and world.ledger.washed_away == 0
+
+  // Two windfalls have come down since, and may have been nibbled.
+  expect world.fruit.size == 2
+  nibbled = world.fruit.sum(one => one.kind.energy - world.ledger.left_in(one.id))
+  expect world.ledger.bodies.sum(body => body.from_fruit) == 1800 + 2800 + 3800 + nibbled
 }
 
 test "fruit can't be dropped on land, and what's on the water matches the ledger" {

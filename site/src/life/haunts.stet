@@ -9,9 +9,11 @@ import ../rules/grades { Grade }
 import ./choices { Attraction }
 
 // The places lie across the river, up to `spread` on each side of `at`. `lean` is 1 if the shoal
-// expects better grazing toward the brown bank, and -1 if toward the black one.
+// expects better grazing toward the brown bank, and -1 if toward the black one. Each shoal
+// favors the part of the river around its `home_x`, which keeps them spread out.
 pub data Haunt {
   at: Vec2,
+  home_x: F32,
   spread: F32 = 0,
   lean: F32 = 0,
   seconds_left: F32 = 0,
@@ -36,13 +38,21 @@ pub fn Haunt.next(
   (along, whim) = rng.float32_pair()
   if not @is_lee and tempting_sandbar(center, crowding, river, edit rng) is some(bar) {
     at = vec2(min(bar.at.x + 19 + along * 14, channel.length - 14), bar.at.y)
-    return Haunt { at, spread: 11, lean: richer_side(tolerances), seconds_left: 75, is_lee: true }
+    return Haunt {
+      at,
+      home_x: @home_x,
+      spread: 11,
+      lean: richer_side(tolerances),
+      seconds_left: 75,
+      is_lee: true,
+    }
   }
 
-  x = 20 + along * (channel.length - 40)
+  x = shading.mix(@home_x * 0.8, 14 + along * (channel.length - 34), 0.55)
   lean: F32 = if @is_lee { @lean } else { 0 }
   Haunt {
     at: vec2(x, channel.midline(x)),
+    home_x: @home_x,
     spread: 11 + whim * 11,
     lean,
     seconds_left: 9 + whim * 9,

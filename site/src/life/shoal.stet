@@ -3,6 +3,7 @@
 import random { Rng }
 import shading { Vec2, vec2 }
 import ../river/river { River }
+import ../river/surface { Surface }
 import ../rules/grades { Grade }
 import ../rules/ledger { Ledger }
 import ./choices
@@ -31,7 +32,7 @@ pub fn Shoal.new(species: Species, center: Vec2, ledger: Ledger, seed: Int) -> S
     Fish(id, center + shading.direction(F32(k) * 2.4) * F32(k).sqrt(), ledger.bodies[id])
   })
 
-  haunt = Haunt { at: center }
+  haunt = Haunt { at: center, home_x: center.x }
   Shoal { species, fish, haunt, rng: random.stream(seed, Int(species)) }
 }
 
@@ -68,11 +69,11 @@ pub fn Shoal.live(edit self, edit ledger: Ledger, scents: [Scent], river: River,
 }
 
 // A fish takes a bite on each beat that it's beside a fruit.
-pub fn Shoal.feed(self, edit ledger: Ledger, fruit: [Fruit], step: Int) {
+pub fn Shoal.feed(self, edit ledger: Ledger, edit surface: Surface, fruit: [Fruit], step: Int) {
   for fish in @fish {
     if (fish.id + step) % steps_per_beat != 0 { continue }
     nearby = fruit.first_where(one => one.is_within_reach(fish.at)) else continue
-    _ = ledger.bite(fish.id, nearby.id)
+    if ledger.bite(fish.id, nearby.id) > 0 { surface.splash(fish.at + fish.heading, 2.4) }
   }
 }
 

@@ -1,14 +1,16 @@
 // Draws the world, in passes from the riverbed to the sky.
 import browser
-import graphics { Extent, Frame, Texture }
-import shading { black, transparent }
+import graphics { Extent, Frame, RenderPass, Texture }
+import shading { black, transparent, vec2 }
 import ../river/channel
 import ../viewport { Viewport }
 import ../world { World }
 import ./fishes
 import ./forest
 import ./fruits
+import ./light
 import ./sand
+import ./sheen
 import ./silt
 import ./water
 
@@ -31,25 +33,46 @@ pub fn Picture.fits(self, canvas: HTMLCanvasElement) -> Bool {
 // `seconds` is how far the world has moved since it was last drawn.
 pub fn Picture.draw(self, world: World, canvas: HTMLCanvasElement, seconds: F32) {
   var frame = Frame.new(canvas)
-  (viewport, time) = (@viewport, world.time())
-  blur = viewport.camera.size.x / F32(@long)
   chart = silt.chart(edit frame, world.river)
-  fine_silt = silt.carry(edit frame, chart, time, seconds)
-  scene = frame.render_to_texture(@long, @short, transparent, (edit pass) => {
-    pass.camera = viewport.camera
-    pass.fill(pixel => {
-      at = pixel.position_2d()
-      seen = fine_silt.sample(at / channel.size)
-      water.color(seen.r, seen.g, at)
-    })
-
-    fishes.draw(edit pass, world, fine_silt, blur)
-    sand.draw(edit pass, world.river.sandbars, time)
-    fruits.draw(edit pass, world, blur)
-    forest.draw(edit pass, @forest, time)
+  fine_silt = silt.carry(edit frame, chart, world.time(), seconds)
+  underwater = @layer(edit frame, (edit pass) => @draw_underwater(edit pass, world, fine_silt))
+  slopes =
+    @layer(edit frame, (edit pass) => sheen.draw_slopes(edit pass, world.surface, world.time()))
+  scene = @layer(edit frame, (edit pass) => {
+    sheen.draw_over(edit pass, underwater, slopes, world.time())
+    @draw_above_water(edit pass, world)
   })
 
-  frame.render_to_screen(black, (edit pass) => {
-    pass.fill(pixel => scene.sample(viewport.lay_flat(pixel.uv)).rgb())
+  (viewport, time) = (@viewport, world.time())
+  frame.render_to_screen(black, (edit pass) => pass.fill(pixel => {
+    sunlight = light.through_clouds(viewport.place_under(pixel.uv), time)
+    vignette = 1.06 - (pixel.uv - vec2(0.5, 0.5)).length_squared() * 0.6
+    scene.sample(viewport.lay_flat(pixel.uv)).rgb() * sunlight * vignette
+  }))
+}
+
+fn Picture.layer(self, edit frame: Frame, draw: fn(edit RenderPass)) -> Texture {
+  frame.render_to_texture(@long, @short, transparent, (edit pass) => {
+    pass.camera = @viewport.camera
+    draw(edit pass)
   })
+}
+
+// The size of a pixel, which is how wide a smooth edge should be.
+fn Picture.blur(self) -> F32 { @viewport.camera.size.x / F32(@long) }
+
+fn Picture.draw_underwater(self, edit pass: RenderPass, world: World, fine_silt: Texture) {
+  pass.fill(pixel => {
+    seen = fine_silt.sample(pixel.position_2d() / channel.size)
+    water.color(seen.r, seen.g, pixel.position_2d())
+  })
+
+  fishes.draw(edit pass, world, fine_silt, @blur())
+}
+
+fn Picture.draw_above_water(self, edit pass: RenderPass, world: World) {
+  sheen.draw_flecks(edit pass, world.surface, world.time(), @blur())
+  sand.draw(edit pass, world.river.sandbars, world.time())
+  fruits.draw(edit pass, world, @blur())
+  forest.draw(edit pass, @forest, world.time())
 }

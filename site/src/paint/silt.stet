@@ -7,7 +7,7 @@ import ../river/river { River }
 import ./patterns { mottle, noise_slope }
 
 // The fine silt may stray this far from the range of the coarse silt around it.
-const leeway: F32 = 0.1
+const leeway: F32 = 0.14
 
 // One pixel for each square, with the current in red and green, and the silt in blue.
 pub fn chart(edit frame: Frame, river: River) -> Texture {
@@ -39,7 +39,7 @@ pub fn carry(edit frame: Frame, chart: Texture, time: F32, seconds: F32) -> Text
         // The first frame has nothing to carry on from.
         if carried.a < 0.5 { return rgba(coarse.b, clouds, 0, 1) }
         silt = hold_near(mix(carried.r, coarse.b, seconds * 0.12), chart, pixel.uv)
-        rgba(silt, mix(carried.g, clouds, seconds * 0.3).clamp(0, 1), 0, 1)
+        rgba(silt, mix(carried.g, clouds, seconds * 0.2).clamp(0, 1), 0, 1)
       })
     },
   )

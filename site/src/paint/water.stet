@@ -11,7 +11,8 @@ pub fn color(silt: F32, clouds: F32, at: Vec2) -> Rgb {
     srgb(0xc9a672).mix(srgb(0x6e4623), silt).mix(srgb(0x08170d), smoothstep(-0.2, -2.2, offshore))
   tree_shade =
     smoothstep(0.8, -2, channel.offshore(at - light.shadow_offset * 4) - noise(at * 0.45) * 2.5 + 1)
-  water(silt, clouds, offshore).mix(shore, coverage(offshore, 0.25)) * (1 - tree_shade * 0.5)
+  marbled = silt + (clouds - 0.5) * silt * (1 - silt) * 2.2
+  water(marbled, clouds, offshore).mix(shore, coverage(offshore, 0.25)) * (1 - tree_shade * 0.5)
 }
 
 // From the black river's tea, through the amber of mixed water, to the brown river's milky coffee.
