@@ -3,13 +3,18 @@ import browser
 import gpu
 import graphics
 import shading { Vec2, vec2 }
+import widgets/shortcuts
+import widgets/toasts
+import widgets/tooltips
 import ./paint/picture { Picture }
+import ./ui/stage
+import ./ui/toolbar { Toolbar }
 import ./viewport { Viewport }
-import ./world { World, step_seconds }
+import ./world { step_seconds }
 
 var screen: HTMLCanvasElement? = none
 var has_gpu: Bool? = none
-var world = World(Random.below(1_000_000))
+var listener = shortcuts.Listener()
 
 // A browser may take its GPU away, as after a long sleep, and then have none for a while.
 task find_gpu {
@@ -36,12 +41,12 @@ task play {
     // Steps are all the same length. A hidden tab gets no frames, so the gap is limited.
     unspent = min(unspent + F32(now - last_frame) / 1000, 6.25 * step_seconds)
     last_frame = now
-    steps = (unspent / step_seconds).to_int_clamped(0, 6)
-    unspent -= F32(steps) * step_seconds
-    for _ in 0..steps { @world.step() }
+    due = (unspent / step_seconds).to_int_clamped(0, 6)
+    unspent -= F32(due) * step_seconds
+    steps = stage.advance(due)
     graphics.resize_to_display(canvas)
     if not picture.fits(canvas) { picture = Picture(canvas) }
-    picture.draw(@world, canvas, F32(steps) * step_seconds)
+    picture.draw(stage.world, stage.marks(), canvas, F32(steps) * step_seconds)
   }
 }
 
@@ -50,14 +55,44 @@ fn place_of(event: PointerEvent) -> Vec2 {
   Viewport(F32(event.width), F32(event.height)).place_under(uv)
 }
 
+// The arrow keys aim, and Enter or Space presses.
+fn play_by_keys(event: KeyEvent, canvas: HTMLCanvasElement) {
+  viewport = Viewport(F32(canvas.width), F32(canvas.height))
+  match event.key {
+    "ArrowLeft" => stage.nudge(viewport.lay_flat(vec2(-3, 0)))
+    "ArrowRight" => stage.nudge(viewport.lay_flat(vec2(3, 0)))
+    "ArrowUp" => stage.nudge(viewport.lay_flat(vec2(0, -3)))
+    "ArrowDown" => stage.nudge(viewport.lay_flat(vec2(0, 3)))
+    "Enter" | " " => if not event.repeat { stage.use_tool() }
+    else => return
+  }
+
+  event.prevent_default()
+}
+
 view Page() {
-  <main>
+  <main
+    class="dark"
+    on.keydown={if @listener.press(event, toolbar.commands) is some(order) { toolbar.obey(order) }}
+  >
     <canvas
-      role="img"
-      aria-label="A black river and a brown one, seen from above, with shoals of fish along the swirling seam between them."
+      role="application"
+      tabindex="0"
+      aria-label="A black river and a brown one, seen from above, with shoals of fish along the swirling seam between them. The arrow keys aim, and Enter uses the chosen tool."
       on.mount={@screen = element}
-      on.pointerdown={_ = @world.drop_fruit(place_of(event))}
+      on.keydown={if @screen is some(canvas) { play_by_keys(event, canvas) }}
+      on.pointerdown={if event.button == 0 { stage.press(place_of(event)) }}
+      on.pointermove={stage.move(place_of(event))}
+      on.pointerup={stage.release()}
+      on.pointercancel={stage.withdraw()}
+      on.pointerleave={stage.withdraw()}
     ></canvas>
-    if @has_gpu == false { <p>"This page needs WebGPU."</p> }
+    if @has_gpu == false {
+      <p class="notice">"This page needs WebGPU."</p>
+    } else {
+      <Toolbar/>
+    }
+    <toasts.ToastList/>
+    <tooltips.Tooltips/>
   </main>
 }

@@ -14,6 +14,14 @@ fn open_river(width: Int = 640, height: Int = 360) -> BrowserTab {
   tab
 }
 
+// Drawing in software is slow, so only the last frames are drawn.
+fn skip_ahead(tab: BrowserTab, time: Duration) {
+  tab.set_gpu_drawing(false)
+  wait(time - 200ms)
+  tab.set_gpu_drawing(true)
+  wait(200ms)
+}
+
 fn color_of(tab: BrowserTab, at: Vec2) -> TestColor {
   tab.color_at(css("canvas"), at.x * 4, at.y * 4)
 }
@@ -97,4 +105,49 @@ test "there's forest on both banks and on the spit" {
   tab = open_river()
   expect [vec2(80, 6), vec2(70, 84), vec2(4, 46)].all(at => shows_near(tab, at, is_green))
   expect not shows_near(tab, vec2(8, 24), is_green)
+}
+
+test "the sandbar tool raises one on open water, sinks one that's pressed, and refuses the bank" {
+  set_time_limit(3m)
+  tab = open_river()
+  tab.click("Sandbar")
+  touch(tab, vec2(60, 44))
+  touch(tab, vec2(104, 46))
+  skip_ahead(tab, 2s)
+  expect is_sand(color_of(tab, vec2(60, 44))) and not is_sand(color_of(tab, vec2(101.7, 46)))
+
+  expect not tab.is_visible("A sandbar needs open water all around it.")
+  touch(tab, vec2(80, 16))
+  expect tab.is_visible("A sandbar needs open water all around it.")
+}
+
+test "the keyboard can choose a tool, aim it and use it" {
+  set_time_limit(3m)
+  tab = open_river()
+  tab.focus(css("canvas"))
+  for key in ["2", "up", "up", "up", "up", "left"] { tab.press(key) }
+  expect tab.attribute("Sandbar", "aria-pressed") == "true"
+
+  // The ring that shows the aim is 3.6 units from it.
+  wait(100ms)
+  expect color_of(tab, vec2(77 + 3.6, 33)).b > 180
+  tab.press("enter")
+  skip_ahead(tab, 2s)
+  expect is_sand(color_of(tab, vec2(77, 33)))
+}
+
+test "nothing moves during a pause, and a hurry makes up the time" {
+  set_time_limit(3m)
+  tab = open_river()
+  tab.click("Pause")
+  tab.click("Sandbar")
+  touch(tab, vec2(60, 30))
+  skip_ahead(tab, 2s)
+  expect not is_sand(color_of(tab, vec2(60, 30)))
+
+  // A sandbar takes a second and a half to rise, and breaks the surface about halfway.
+  tab.click("Pause")
+  tab.click("Hurry")
+  wait(500ms)
+  expect is_sand(color_of(tab, vec2(60, 30)))
 }

@@ -65,6 +65,13 @@ pub fn World.drop_fruit(edit self, at: Vec2) -> Bool {
   true
 }
 
+// Sinks the sandbar that's there, or else raises one. Returns false if there's no room for it.
+pub fn World.toggle_sandbar(edit self, at: Vec2) -> Bool {
+  if not @river.sink_sandbar(at) and not @river.raise_sandbar(at) { return false }
+  @surface.splash(at, 16)
+  true
+}
+
 fn World.let_fall(edit self, kind: fruit.Kind, at: Vec2) {
   id = @ledger.drop_fruit(kind.energy)
   @fruit.push(Fruit { id, kind, at })

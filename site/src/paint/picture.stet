@@ -9,6 +9,7 @@ import ./fishes
 import ./forest
 import ./fruits
 import ./light
+import ./marks { Mark }
 import ./sand
 import ./sheen
 import ./silt
@@ -31,7 +32,7 @@ pub fn Picture.fits(self, canvas: HTMLCanvasElement) -> Bool {
 }
 
 // `seconds` is how far the world has moved since it was last drawn.
-pub fn Picture.draw(self, world: World, canvas: HTMLCanvasElement, seconds: F32) {
+pub fn Picture.draw(self, world: World, rings: [Mark], canvas: HTMLCanvasElement, seconds: F32) {
   var frame = Frame.new(canvas)
   chart = silt.chart(edit frame, world.river)
   fine_silt = silt.carry(edit frame, chart, world.time(), seconds)
@@ -41,6 +42,7 @@ pub fn Picture.draw(self, world: World, canvas: HTMLCanvasElement, seconds: F32)
   scene = @layer(edit frame, (edit pass) => {
     sheen.draw_over(edit pass, underwater, slopes, world.time())
     @draw_above_water(edit pass, world)
+    marks.draw(edit pass, rings, @blur())
   })
 
   (viewport, time) = (@viewport, world.time())
