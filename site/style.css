@@ -32,3 +32,16 @@ main > footer {
   .hint { font-size: 0.8rem; text-align: center; }
   .toasts { --toasts-inset: auto 0.75rem 8rem auto; }
 }
+
+main > header {
+  position: fixed; inset: 0.75rem 0.75rem auto; pointer-events: none;
+  display: flex; justify-content: space-between; align-items: start; gap: 0.5rem;
+}
+
+h1 { margin: 0; padding: 0.4rem 0.9rem; font: italic 500 clamp(1rem, 2.2vw, 1.5rem) / 1.25 Georgia, serif; }
+
+.census { flex: none; width: 15rem; padding: 0.5rem 0.7rem 0.3rem; }
+.census .bars { display: flex; align-items: end; gap: 3px; height: 1.9rem; }
+.census .bars span { flex: 1; min-height: 3px; border-radius: 2px 2px 0 0; transition: height 0.3s; }
+.census ul { display: flex; justify-content: space-between; margin: 0; padding: 0.2rem 0 0; list-style: none; font-size: 0.8rem; }
+.census li { margin: 0; font-variant-numeric: tabular-nums; }

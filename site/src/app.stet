@@ -7,6 +7,7 @@ import widgets/shortcuts
 import widgets/toasts
 import widgets/tooltips
 import ./paint/picture { Picture }
+import ./ui/census_chart { CensusChart }
 import ./ui/stage
 import ./ui/toolbar { Toolbar }
 import ./viewport { Viewport }
@@ -90,6 +91,10 @@ view Page() {
     if @has_gpu == false {
       <p class="notice">"This page needs WebGPU."</p>
     } else {
+      <header>
+        <h1 class="glass">"Where Two Rivers Meet"</h1>
+        <CensusChart tolerances={stage.tolerances}/>
+      </header>
       <Toolbar/>
     }
     <toasts.ToastList/>

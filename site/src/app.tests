@@ -1,5 +1,6 @@
 import shading { Vec2, vec2 }
-import test_tabs { BrowserTab, TestColor, css, open_blank_tab, open_tab, wait }
+import test_tabs { BrowserTab, TestColor, css, open_blank_tab, open_tab, wait, becomes_true }
+import ./life/species { Species }
 
 with test_tabs
 
@@ -150,4 +151,21 @@ test "nothing moves during a pause, and a hurry makes up the time" {
   tab.click("Hurry")
   wait(500ms)
   expect is_sand(color_of(tab, vec2(60, 30)))
+}
+
+test "the census follows the fish, and a shoal that changes sides is announced" {
+  set_time_limit(4m)
+  tab = open_river()
+  expect tab.texts(css(".census li")) == ["112 black", "0 mixed", "112 brown"]
+
+  tab.set_gpu_drawing(false)
+  tab.click("Hurry")
+  expect becomes_true(2m, () => tab.count(css(".toast")) > 0)
+  expect Species.all.any(species => {
+    destination = if Int(species) % 2 == 0 { "brown" } else { "black" }
+    tab.is_visible("The {species.title} have crossed to the {destination} river.")
+  })
+
+  counts = tab.texts(css(".census b")).filter_map(count => count.to_int())
+  expect counts.sum() == 224 and counts != [112, 0, 112]
 }

@@ -6,6 +6,7 @@ import ../river/river { River }
 import ../river/surface { Surface }
 import ../rules/grades { Grade }
 import ../rules/ledger { Ledger }
+import ./census { Home }
 import ./choices
 import ./fish { Fish }
 import ./fruit { Fruit, Scent }
@@ -18,9 +19,11 @@ pub const shoal_size = 28
 // Each fish feels the water, and thinks again, once in this many steps.
 pub const steps_per_beat = 30
 
+// `home` is the river that nearly all of its fish were last at home in.
 pub type Shoal {
   pub readonly species: Species,
   pub readonly fish: List<Fish>,
+  pub readonly home: Home,
   haunt: Haunt,
   rng: Rng,
 }
@@ -33,7 +36,8 @@ pub fn Shoal.new(species: Species, center: Vec2, ledger: Ledger, seed: Int) -> S
   })
 
   haunt = Haunt { at: center, home_x: center.x }
-  Shoal { species, fish, haunt, rng: random.stream(seed, Int(species)) }
+  home = census.home_of(ledger.bodies[fish[0].id].tolerance)
+  Shoal { species, fish, home, haunt, rng: random.stream(seed, Int(species)) }
 }
 
 pub fn Shoal.center(self) -> Vec2 {
@@ -47,6 +51,7 @@ pub fn Shoal.tolerances(self, ledger: Ledger) -> List<Grade> {
 pub fn Shoal.roam(edit self, ledger: Ledger, river: River, seconds: F32) {
   @haunt.seconds_left -= seconds
   tolerances = @tolerances(ledger)
+  @home = census.shared_river(tolerances) else @home
   if not @haunt.is_over(tolerances) { return }
   is_browner = tolerances.sum() > 4 * shoal_size
   neighbors = ledger.bodies.count(body => (body.tolerance > 4) == is_browner)

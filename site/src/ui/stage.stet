@@ -14,6 +14,8 @@ pub var tool = Tool.fruit
 pub var is_paused = false
 pub var is_hurried = false
 
+pub live tolerances = @world.ledger.bodies.map(body => body.tolerance)
+
 // Where the pointer or the arrow keys have left the viewer's hand.
 var aim: Vec2? = none
 
@@ -29,7 +31,13 @@ pub fn toggle_hurry() { @is_hurried = not @is_hurried }
 // Runs the steps that are due at the usual pace, and returns how many it really took.
 pub fn advance(due: Int) -> Int {
   steps = if @is_paused { 0 } else if @is_hurried { due * 3 } else { due }
+  homes = @world.shoals.map(shoal => shoal.home)
   for _ in 0..steps { @world.step() }
+  for k, shoal in @world.shoals {
+    if shoal.home == homes[k] { continue }
+    toasts.show("The {shoal.species.title} have crossed to the {shoal.home.title} river.")
+  }
+
   steps
 }
 
