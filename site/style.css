@@ -40,8 +40,26 @@ main > header {
 
 h1 { margin: 0; padding: 0.4rem 0.9rem; font: italic 500 clamp(1rem, 2.2vw, 1.5rem) / 1.25 Georgia, serif; }
 
-.census { flex: none; width: 15rem; padding: 0.5rem 0.7rem 0.3rem; }
-.census .bars { display: flex; align-items: end; gap: 3px; height: 1.9rem; }
+.census { flex: none; width: 15rem; padding: 0.35rem 0.7rem 0.3rem; }
+.census h2 { margin: 0; font-size: 0.7rem; font-weight: 400; opacity: 0.75; }
+.census .bars { display: flex; align-items: end; gap: 3px; height: 1.6rem; }
 .census .bars span { flex: 1; min-height: 3px; border-radius: 2px 2px 0 0; transition: height 0.3s; }
 .census ul { display: flex; justify-content: space-between; margin: 0; padding: 0.2rem 0 0; list-style: none; font-size: 0.8rem; }
 .census li { margin: 0; font-variant-numeric: tabular-nums; }
+
+.fish-card {
+  position: fixed; inset: auto auto 4rem 0.75rem; width: min(22rem, 100vw - 1.5rem);
+  padding: 0.6rem 0.8rem; font-size: 0.8rem; font-variant-numeric: tabular-nums;
+}
+.fish-card h2 { margin: 0 1.5rem 0.4rem 0; font-size: 0.95rem; }
+.fish-card button { position: absolute; top: 0.3rem; right: 0.3rem; }
+.fish-card dl { display: grid; grid-template-columns: auto 1fr; align-items: center; gap: 0.15rem 0.6rem; margin: 0 0 0.4rem; }
+.fish-card dt, .fish-card dd, .fish-card p { margin: 0; font-size: inherit; }
+.strip { display: flex; height: 0.8rem; overflow: hidden; border-radius: 3px; outline: 1px solid rgb(255 255 255 / 0.2); }
+.strip span, .energy meter { flex: 1; }
+.energy { display: flex; align-items: center; gap: 0.5rem; }
+
+@media (max-width: 700px) and (orientation: portrait) {
+  .fish-card { bottom: 4.25rem; }
+  main:has(.fish-card) .hint { display: none; }
+}

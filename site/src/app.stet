@@ -8,6 +8,7 @@ import widgets/toasts
 import widgets/tooltips
 import ./paint/picture { Picture }
 import ./ui/census_chart { CensusChart }
+import ./ui/fish_card { FishCard }
 import ./ui/stage
 import ./ui/toolbar { Toolbar }
 import ./viewport { Viewport }
@@ -95,6 +96,9 @@ view Page() {
         <h1 class="glass">"Where Two Rivers Meet"</h1>
         <CensusChart tolerances={stage.tolerances}/>
       </header>
+      if stage.followed_portrait is some(portrait) {
+        <FishCard portrait={portrait} on.close={stage.stop_following()}/>
+      }
       <Toolbar/>
     }
     <toasts.ToastList/>

@@ -169,3 +169,22 @@ test "the census follows the fish, and a shoal that changes sides is announced" 
   counts = tab.texts(css(".census b")).filter_map(count => count.to_int())
   expect counts.sum() == 224 and counts != [112, 0, 112]
 }
+
+test "following a fish shows its card, which keeps up with it" {
+  set_time_limit(3m)
+  tab = open_river()
+  tab.set_gpu_drawing(false)
+  tab.click("Follow")
+  touch(tab, vec2(40, 64))
+  expect tab.texts(css(".fish-card h2")) == ["A pacu, at home in brown water"]
+  expect tab.count(css(".strip span")) == 120
+
+  // Two seconds are four beats, and the upkeep for each is 3.
+  energy = tab.texts(css(".energy span"))[0].to_int() else 0
+  wait(2s)
+  expect energy is 1097 | 1100 and tab.texts(css(".energy span")) == ["{energy - 12}"]
+  expect tab.has_text(css(".fish-card"), "against strain 0.")
+
+  tab.click("Stop following")
+  expect tab.count(css(".fish-card")) == 0
+}

@@ -2,14 +2,16 @@
 // runs in ordinary tests.
 import random { Rng }
 import shading { Vec2, direction, vec2 }
+import ./life/fish { Fish }
 import ./life/fruit { Fruit }
+import ./life/history { Entry, History, steps_per_entry }
 import ./life/shoal { Shoal, shoal_size }
 import ./life/species { Species }
 import ./river/channel
 import ./river/river { River }
 import ./river/surface { Surface }
 import ./rules/grades { Grade }
-import ./rules/ledger { Ledger }
+import ./rules/ledger { FishId, Ledger }
 
 pub const step_seconds: F32 = 1.0 / 60.0
 
@@ -24,6 +26,7 @@ pub type World {
   pub readonly river: River,
   pub readonly ledger: Ledger,
   pub readonly shoals: List<Shoal>,
+  pub readonly histories: List<History>,
   pub readonly fruit: List<Fruit> = [],
   pub readonly surface: Surface = Surface(),
   steps: Int = 0,
@@ -43,7 +46,8 @@ pub fn World.new(seed: Int) -> World {
     Shoal(species, vec2(24 + F32(Int(species)) * 16, y), ledger, seed)
   })
 
-  World { river, ledger, shoals, rng: random.new(seed + 1) }
+  histories = ledger.bodies.map(body => History(body.tolerance))
+  World { river, ledger, shoals, histories, rng: random.new(seed + 1) }
 }
 
 // Half of the shoals begin in each river.
@@ -52,6 +56,21 @@ fn birthplace(species: Species) -> Grade {
 }
 
 pub fn World.time(self) -> F32 { F32(@steps) * step_seconds }
+
+pub fn World.shoal_of(self, id: FishId) -> read Shoal { @shoals[id / shoal_size] }
+
+pub fn World.fish(self, id: FishId) -> read Fish { @shoal_of(id).fish[id % shoal_size] }
+
+pub fn World.nearest_fish(self, at: Vec2) -> FishId {
+  var nearest: FishId = 0
+  for id in 0..@ledger.bodies.size {
+    if (@fish(id).at - at).length() < (@fish(nearest).at - at).length() { nearest = id }
+  }
+
+  nearest
+}
+
+// ## What the viewer does
 
 // Drops one fruit of each kind. Returns false if they'd fall on land, or the river is full of
 // fruit.
@@ -72,10 +91,7 @@ pub fn World.toggle_sandbar(edit self, at: Vec2) -> Bool {
   true
 }
 
-fn World.let_fall(edit self, kind: fruit.Kind, at: Vec2) {
-  id = @ledger.drop_fruit(kind.energy)
-  @fruit.push(Fruit { id, kind, at })
-}
+// ## Time passing
 
 pub fn World.step(edit self) {
   @steps += 1
@@ -84,6 +100,7 @@ pub fn World.step(edit self) {
   @move_shoals()
   @move_fruit()
   @surface.step(@river, step_seconds)
+  if @steps % steps_per_entry == 0 { @record_histories() }
 }
 
 // Ripe fruit falls by itself. Half comes from the trees on the spit, and rides down the seam.
@@ -97,6 +114,11 @@ fn World.drop_windfall(edit self) {
   }
 
   if @rng.choice(fruit.Kind.all) is some(kind) { @let_fall(kind, at) }
+}
+
+fn World.let_fall(edit self, kind: fruit.Kind, at: Vec2) {
+  id = @ledger.drop_fruit(kind.energy)
+  @fruit.push(Fruit { id, kind, at })
 }
 
 fn World.move_shoals(edit self) {
@@ -119,4 +141,11 @@ fn World.move_fruit(edit self) {
   }
 
   @fruit.retain(one => @ledger.fruit.has(one.id))
+}
+
+fn World.record_histories(edit self) {
+  for id, body in @ledger.bodies {
+    entry = Entry { water: @river.grade_at(@fish(id).at), tolerance: body.tolerance }
+    @histories[id].record(entry)
+  }
 }

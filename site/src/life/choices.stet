@@ -23,10 +23,13 @@ pub fn choose(
 ) -> Plan {
   here = river.grade_at(fish.at)
   plans = attractions.map(attraction => plan_for(attraction, fish, body, mates, river))
-  plans
-      .filter(plan => is_willing(body, plan.prospect, here, plan.prospect.through))
-      .max_by(plan => appeal(plan, body, river))
-    else retreat(fish, body, river)
+  open = plans.filter(plan => is_willing(body, plan.prospect, here, plan.prospect.through))
+  refused = plans.filter(plan => not is_willing(body, plan.prospect, here, plan.prospect.through))
+  best = open.max_by(plan => appeal(plan, body, river)) else retreat(fish, body)
+  Plan {
+    ..best,
+    passed_up: refused.map(plan => plan.prospect).max_by(lure => lure.food + lure.company),
+  }
 }
 
 fn plan_for(attraction: Attraction, fish: Fish, body: Body, mates: [Fish], river: River) -> Plan {
@@ -61,14 +64,9 @@ fn appeal(plan: Plan, body: Body, river: River) -> Int {
 }
 
 // With nowhere worth going, a fish draws back into the river that suits it better.
-fn retreat(fish: Fish, body: Body, river: River) -> Plan {
-  sides = [-16.0, 16.0].map(aside => vec2(fish.at.x, channel.midline(fish.at.x) + F32(aside)))
-  goal = if gap(body.tolerance, river.grade_at(sides[0]))
-      < gap(body.tolerance, river.grade_at(sides[1])) {
-    sides[0]
-  } else {
-    sides[1]
-  }
-
+fn retreat(fish: Fish, body: Body) -> Plan {
+  middle = vec2(fish.at.x, channel.midline(fish.at.x))
+  prefers_black = body.tolerance < 4 or (body.tolerance == 4 and fish.at.y < middle.y)
+  goal = middle + vec2(0, if prefers_black { -16 } else { 16 })
   Plan { goal, prospect: Prospect { through: body.tolerance } }
 }

@@ -15,8 +15,9 @@ const drag: F32 = 0.45
 const slowest: F32 = 1.8
 const turning_rate: F32 = 6.5
 
-// Where a fish means to go, and what it expects of the trip.
-pub data Plan { goal: Vec2, prospect: Prospect }
+// Where a fish means to go, and what it expects of the trip. `passed_up` is the best that it
+// refused as not worth crossing for.
+pub data Plan { goal: Vec2, prospect: Prospect, passed_up: Prospect? = none }
 
 // `heading` has a length of 1. `beat` is the angle that its tail has reached in its cycle, and
 // `bend` is how sharply it's turning.

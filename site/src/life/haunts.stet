@@ -65,7 +65,7 @@ fn tempting_sandbar(center: Vec2, crowding: F32, river: River, edit rng: Rng) ->
   nearby =
     river.sandbars.filter(bar => not bar.is_sinking and (bar.at.x + 20 - center.x).abs() < 45)
   newest = try nearby.last()
-  if newest.age < 25 and rng.chance(0.6) { return newest }
+  if newest.age < 25 and rng.chance(0.4) { return newest }
   if rng.chance(crowding * crowding * 0.55) { rng.choice(nearby) } else { none }
 }
 

@@ -8,10 +8,12 @@ import ../rules/grades { Grade }
 const full_height = 130.0
 
 pub view CensusChart(tolerances: [Grade]) {
-  <section class="glass census" aria-label="Fish by the water that they're at home in">
+  <section class="glass census">
+    <h2>"Fish, by the water that suits them"</h2>
     <div class="bars" aria-hidden="true">
       for grade in grades.black..=grades.brown {
-        share = F64(tolerances.count(tolerance => tolerance == grade)) / F64(max(tolerances.size, 1))
+        share =
+          F64(tolerances.count(tolerance => tolerance == grade)) / F64(max(tolerances.size, 1))
         <Swatch color={fishes.coat(grade)} percent={min(share.sqrt() * full_height, 100.0)}/>
       }
     </div>

@@ -3,7 +3,9 @@ import shading { Vec2 }
 import widgets/toasts
 import ../paint/marks { Mark }
 import ../river/channel
+import ../rules/ledger { FishId }
 import ../world { World }
+import ./portrait
 import ./tools { Tool }
 
 // Dragging drops another handful of fruit each time that the pointer has gone this far.
@@ -14,6 +16,9 @@ pub var tool = Tool.fruit
 pub var is_paused = false
 pub var is_hurried = false
 
+var followed: FishId? = none
+
+pub live followed_portrait = @followed.map(id => portrait.of(id, @world))
 pub live tolerances = @world.ledger.bodies.map(body => body.tolerance)
 
 // Where the pointer or the arrow keys have left the viewer's hand.
@@ -23,6 +28,8 @@ var aim: Vec2? = none
 var last_drop: Vec2? = none
 
 pub fn choose(tool: Tool) { @tool = tool }
+
+pub fn stop_following() { @followed = none }
 
 pub fn toggle_pause() { @is_paused = not @is_paused }
 
@@ -76,14 +83,17 @@ pub fn use_tool() {
         duration: 2s,
       )
     }
+    :follow => @followed = @world.nearest_fish(at)
     :sandbar => if not @world.toggle_sandbar(at) {
       toasts.show("A sandbar needs open water all around it.", duration: 2s)
     }
   }
 }
 
-// The rings to draw over the world, which show what a press would do.
+// The rings to draw over the world, which show what a press would do and which fish is followed.
 pub fn marks() -> List<Mark> {
-  at = @aim else return []
-  [tools.mark_for(@tool, at, @world)]
+  var rings = List<Mark>()
+  if @aim is some(at) { rings.push(tools.mark_for(@tool, at, @world)) }
+  if @followed is some(id) { rings.push(Mark { at: @world.fish(id).at, radius: 2.6 }) }
+  rings
 }

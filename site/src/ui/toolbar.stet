@@ -28,6 +28,7 @@ fn icon_of(tool: Tool) -> icons.Drawing {
   match tool {
     :fruit => icons.cherry
     :sandbar => icons.tree_palm
+    :follow => icons.fish
   }
 }
 

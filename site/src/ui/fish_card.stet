@@ -1,0 +1,36 @@
+// The card that shows the followed fish's history, and what it's weighing up.
+import icons { Icon }
+import ../paint/fishes
+import ../rules/body { capacity }
+import ./census_chart { Swatch }
+import ./portrait { Portrait }
+
+const water_colors: [u32; 9] = [
+  0x0b151e, 0x281e1b, 0x432616, 0x603818, 0x7d4a20, 0x99622c, 0xb17e45, 0xc69a60, 0xd8b07a,
+]
+
+pub view FishCard(portrait: Portrait, on.close) {
+  <aside class="glass fish-card" aria-label="The fish that you're following">
+    <h2>{portrait.title}</h2>
+    <button class="ghost icon small" aria-label="Stop following" on.click={on.close()}>
+      <Icon name={icons.x}/>
+    </button>
+    <dl>
+      <dt>"Water"</dt>
+      <dd class="strip">
+        for k, entry in portrait.history key k { <Swatch color={water_colors[entry.water]}/> }
+      </dd>
+      <dt>"Tolerance"</dt>
+      <dd class="strip">
+        for k, entry in portrait.history key k { <Swatch color={fishes.coat(entry.tolerance)}/> }
+      </dd>
+      <dt>"Energy"</dt>
+      <dd class="energy">
+        <meter aria-label="Energy" max={capacity} value={portrait.energy}></meter>
+        <span>"{portrait.energy}"</span>
+      </dd>
+    </dl>
+    <p>{portrait.choice}</p>
+    <p class="muted">{portrait.refusal else "Nothing tempts it to cross."}</p>
+  </aside>
+}

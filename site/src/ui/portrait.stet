@@ -1,0 +1,43 @@
+// What the page tells of the fish that's being followed.
+import ../life/census
+import ../life/history { Entry }
+import ../rules/body { Body }
+import ../rules/crossing { Prospect }
+import ../rules/grades { strain }
+import ../rules/ledger { FishId }
+import ../world { World }
+
+pub data Portrait { title: Text, energy: Int, history: List<Entry>, choice: Text, refusal: Text? }
+
+pub fn of(id: FishId, world: World) -> Portrait {
+  (plan, body) = (world.fish(id).plan, world.ledger.bodies[id])
+  name = world.shoal_of(id).species.singular
+  Portrait {
+    title: "A {name}, at home in {census.home_of(body.tolerance).title} water",
+    energy: body.energy,
+    history: world.histories[id].entries,
+    choice: "Its course: {weighing(plan.prospect, body)}.",
+    refusal: plan.passed_up.map(
+      prospect => "Passed up: {weighing(prospect, body)}{excuse(prospect, body)}."
+    ),
+  }
+}
+
+fn weighing(prospect: Prospect, body: Body) -> Text {
+  cost = strain(body.tolerance, prospect.through)
+  "food {prospect.food} + company {prospect.company}, against strain {cost}"
+}
+
+// If a trip was worth its strain, the only other reason to refuse it is a lack of energy.
+fn excuse(prospect: Prospect, body: Body) -> Str {
+  is_worthwhile = prospect.food + prospect.company > strain(body.tolerance, prospect.through)
+  if is_worthwhile { " (too tired)" } else { "" }
+}
+
+test "a portrait gives the sums that the fish did" {
+  (fish, feast) = (Body(1), Prospect { food: 60, company: 13, through: 8 })
+  expect weighing(feast, fish) == "food 60 + company 13, against strain 72"
+  expect excuse(feast, fish) == " (too tired)"
+    and excuse(Prospect { ..feast, company: 12 }, fish) == ""
+  expect of(28 * 2 - 1, World(1)).title == "A pacu, at home in brown water"
+}
