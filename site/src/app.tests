@@ -188,3 +188,11 @@ test "following a fish shows its card, which keeps up with it" {
   tab.click("Stop following")
   expect tab.count(css(".fish-card")) == 0
 }
+
+test "half a minute in, the dolphin comes up for air beside the sandbar" {
+  set_time_limit(3m)
+  tab = open_river()
+  skip_ahead(tab, 32800ms)
+  color = color_of(tab, vec2(94, 45.2))
+  expect color.r > 180 and color.r > color.b > color.g - 10 and color.g > 100
+}

@@ -2,6 +2,7 @@
 // runs in ordinary tests.
 import random { Rng }
 import shading { Vec2, direction, vec2 }
+import ./life/dolphin { Dolphin }
 import ./life/fish { Fish }
 import ./life/fruit { Fruit }
 import ./life/history { Entry, History, steps_per_entry }
@@ -28,6 +29,7 @@ pub type World {
   pub readonly shoals: List<Shoal>,
   pub readonly histories: List<History>,
   pub readonly fruit: List<Fruit> = [],
+  pub readonly dolphin: Dolphin = Dolphin {},
   pub readonly surface: Surface = Surface(),
   steps: Int = 0,
   rng: Rng,
@@ -99,6 +101,7 @@ pub fn World.step(edit self) {
   if @steps % steps_per_windfall == 0 { @drop_windfall() }
   @move_shoals()
   @move_fruit()
+  @dolphin.step(@river, edit @surface, step_seconds)
   @surface.step(@river, step_seconds)
   if @steps % steps_per_entry == 0 { @record_histories() }
 }
@@ -128,7 +131,7 @@ fn World.move_shoals(edit self) {
     shoal.roam(@ledger, @river, step_seconds)
     shoal.feed(edit @ledger, edit @surface, @fruit, @steps)
     shoal.live(edit @ledger, scents, @river, @steps)
-    shoal.swim(@ledger, crowd, @river, step_seconds)
+    shoal.swim(@ledger, crowd, @dolphin, @river, step_seconds)
   }
 }
 

@@ -107,3 +107,12 @@ test "fish stay in the water, and their tolerance follows the water that they're
     }
   }
 }
+
+test "fish get out of the dolphin's way" {
+  var world = World(1)
+  world.dolphin = Dolphin { at: vec2(70, 26), due_in: 0 }
+  for _ in 0..3 * 60 {
+    world.step()
+    expect all_fish(world).count(fish => (fish.at - world.dolphin.at).length() < 3) <= 1
+  }
+}

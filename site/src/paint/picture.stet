@@ -5,6 +5,7 @@ import shading { black, transparent, vec2 }
 import ../river/channel
 import ../viewport { Viewport }
 import ../world { World }
+import ./boto
 import ./fishes
 import ./forest
 import ./fruits
@@ -69,6 +70,7 @@ fn Picture.draw_underwater(self, edit pass: RenderPass, world: World, fine_silt:
     water.color(seen.r, seen.g, pixel.position_2d())
   })
 
+  boto.draw(edit pass, world.dolphin, fine_silt, world.time())
   fishes.draw(edit pass, world, fine_silt, @blur())
 }
 

@@ -1,0 +1,75 @@
+// A pink river dolphin, which is at home in both waters. Every so often it weaves up the seam. The
+// fish scatter from it, but fright is no benefit, so it never drives one across.
+import shading { Vec2, sin, smoothstep, vec2 }
+import ../river/channel
+import ../river/river { River }
+import ../river/surface { Surface }
+
+const speed: F32 = 8
+const seconds_between_breaths: F32 = 5.5
+
+// It comes in from beyond the river's end, and is away for longer than it takes to pass.
+const entrance = vec2(channel.length + 12, 45)
+const seconds_away: F32 = 55
+
+// `heading` has a length of 1. `lung` runs from 0 to 1 between one breath and the next.
+pub data Dolphin {
+  at: Vec2 = entrance,
+  heading: Vec2 = vec2(-1, 0),
+  bend: F32 = 0,
+  lung: F32 = 0,
+  due_in: F32 = 22,
+}
+
+pub fn Dolphin.is_here(self) -> Bool { @due_in <= 0 }
+
+// From 0 at its deepest to 1 as it breathes.
+pub fn Dolphin.nearness_to_surface(self) -> F32 { smoothstep(0.1, 0.48, (@lung - 0.5).abs()) }
+
+pub fn Dolphin.step(edit self, river: River, edit surface: Surface, seconds: F32) {
+  @due_in -= seconds
+  if not @is_here() { return }
+  @swim(river, seconds)
+  @lung += seconds / seconds_between_breaths
+  if @lung >= 1 {
+    @lung = 0
+    surface.splash(@at + @heading * 2, 13)
+  }
+
+  if @at.x < -12 { self = Dolphin { due_in: seconds_away } }
+}
+
+// It leaves by the black river, so as to miss the spit.
+fn Dolphin.swim(edit self, river: River, seconds: F32) {
+  x = @at.x - 10
+  aside = shading.mix(sin(x * 0.085) * 13, -22, smoothstep(55, 22, x))
+  course = (vec2(x, channel.midline(x) + aside) - @at).normalize_or_zero()
+  wanted = (course + river.away_from_land(@at + @heading * 6, 6) * 2.5).normalize_or_zero()
+  @bend = shading.mix(@bend, @heading.cross(wanted), seconds * 4)
+  @heading = @heading.rotate(shading.direction(@bend * 2.4 * seconds)).normalize_or_zero()
+  @at += (@heading * speed + river.away_from_land(@at, 2) * 12) * seconds
+}
+
+// The velocity at which a fish would like to get out of its way.
+pub fn Dolphin.fright_at(self, place: Vec2) -> Vec2 {
+  if not @is_here() { return Vec2.zero() }
+  offset = place - (@at + @heading * 2)
+  offset.normalize_or_zero() * (smoothstep(12, 3, offset.length()) * 26)
+}
+
+test "it swims the length of the river without running aground, and comes back" {
+  var river = River(1), surface = Surface(), dolphin = Dolphin { due_in: 0 }
+  expect river.raise_sandbar(vec2(each(60.0, 104.0, 130.0), each(36.0, 46.0, 56.0)))
+  for _ in 0..10 { river.step(0.2) }
+  for _ in 0..40 * 30 {
+    dolphin.step(river, edit surface, 1.0 / 30.0)
+    expect river.is_water(dolphin.at)
+  }
+
+  expect not dolphin.is_here() and dolphin.at == entrance
+  for _ in 0..55 * 30 {
+    if not dolphin.is_here() { dolphin.step(river, edit surface, 1.0 / 30.0) }
+  }
+
+  expect dolphin.is_here()
+}
