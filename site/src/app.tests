@@ -196,3 +196,10 @@ test "half a minute in, the dolphin comes up for air beside the sandbar" {
   color = color_of(tab, vec2(94, 45.2))
   expect color.r > 180 and color.r > color.b > color.g - 10 and color.g > 100
 }
+
+test "egrets fly over the middle of the river after twelve seconds" {
+  set_time_limit(3m)
+  tab = open_river()
+  skip_ahead(tab, 11700ms)
+  expect shows_near(tab, vec2(80, 45), color => min(color.r, color.b) > 190)
+}

@@ -83,11 +83,18 @@ pub fn Shoal.feed(self, edit ledger: Ledger, edit surface: Surface, fruit: [Frui
   }
 }
 
-pub fn Shoal.swim(edit self, ledger: Ledger, crowd: [Vec2], dolphin: Dolphin, river: River, seconds: F32) {
+pub fn Shoal.swim(
+  edit self,
+  ledger: Ledger,
+  crowd: [Vec2],
+  dolphin: Dolphin,
+  river: River,
+  seconds: F32,
+) {
   for k in 0..@fish.size {
     body = ledger.bodies[@fish[k].id]
-    wanted = steering.wanted_velocity(@fish[k], body, @fish, crowd, river)
-      + dolphin.fright_at(@fish[k].at)
+    wanted =
+      steering.wanted_velocity(@fish[k], body, @fish, crowd, river) + dolphin.fright_at(@fish[k].at)
     edit fish = @fish[k]
     fish.drift(river, seconds)
     fish.steer(wanted, steering.top_speed(body), river, seconds)

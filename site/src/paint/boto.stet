@@ -25,13 +25,17 @@ pub fn draw(edit pass: RenderPass, dolphin: Dolphin, silt: Texture, time: F32) {
 fn color_at(dolphin: Dolphin, at: Vec2, silt: F32, time: F32) -> Rgba {
   offset = (at - dolphin.at) / length
   along = 0.5 - offset.dot(dolphin.heading)
-  spine = dolphin.bend * (along - 0.4).powi(2) * 0.7 + sin(time * 3 - along * 4) * along * along * 0.025
+  spine =
+    dolphin.bend * (along - 0.4).powi(2) * 0.7 + sin(time * 3 - along * 4) * along * along * 0.025
   aside = offset.dot(dolphin.heading.perpendicular()) - spine
   spot = vec2(along, aside.abs())
   rounding = (aside / max(half_width(along), 0.02)).clamp(-1, 1)
   skin = srgb(0xf7a8b0).mix(srgb(0xb98ea0), noise(vec2(along * 14, aside * 30)) * 0.6)
   blowhole = coverage((spot - vec2(0.24, 0)).length() - 0.008, 0.005)
-  lit = skin * ((0.35 + light.on_ball(dolphin.heading.perpendicular() * (rounding * 0.85)) * 0.85) * (1 - blowhole * 0.7))
+  lit = skin * (
+    (0.35 + light.on_ball(dolphin.heading.perpendicular() * (rounding * 0.85)) * 0.85)
+      * (1 - blowhole * 0.7)
+  )
 
   // Black water stains it amber as it goes down, and brown water hides it.
   risen = dolphin.nearness_to_surface()

@@ -1,4 +1,5 @@
 // The forest on the banks and the spit. A tree is a heap of leafy clumps, or a star of palm fronds.
+// Giant lilies float at its edge.
 import gpu
 import graphics { Extent, RenderPass, Sampler, Texture }
 import math { tau }
@@ -12,15 +13,19 @@ import ./patterns { coverage }
 
 const spacing: F32 = 3.7
 
+const lily_beds: [F32; 5] = [22, 38, 66, 116, 132]
+
 const greens: [u32; 6] = [0x2f6b2a, 0x1f5a33, 0x4f8a2b, 0x3a7a3c, 0x74992e, 0x24602a]
 const blossoms: [u32; 3] = [0xf2c230, 0xe577b5, 0xe9772e]
 
+type Shape = leaves | fronds | lily_pad
+
 // Higher clumps are drawn over lower ones.
-data Clump { at: Vec2, radius: F32, height: F32, color: Rgb, is_palm: Bool = false }
+data Clump { at: Vec2, radius: F32, height: F32, color: Rgb, shape: Shape = :leaves }
 
 // There are thousands of clumps, so they're only painted once for each size of window.
 pub fn paint(camera: Camera2d, width: Extent, height: Extent) -> Texture {
-  clumps = gpu.Buffer.of(grow(camera).sorted_by(clump => clump.height))
+  clumps = gpu.Buffer.of((lilies() + grow(camera)).sorted_by(clump => clump.height))
   blur = camera.size.x / F32(width)
   graphics.create_texture_by_drawing(
     width,
@@ -67,10 +72,33 @@ fn grow(camera: Camera2d) -> List<Clump> {
   clumps
 }
 
+// Beds of lily pads lie along each bank in turn.
+fn lilies() -> List<Clump> {
+  var pads = List<Clump>()
+  for bed, x in lily_beds {
+    center =
+      vec2(x, if bed % 2 == 0 { channel.black_bank(x) + 1 } else { channel.brown_bank(x) - 1 })
+    for k in 0..16 {
+      at = center + direction(F32(k) * 2.4 + x) * sqrt(F32(k) + 0.5) * vec2(2.3, 1)
+      color = srgb(0x2f6e44).mix(srgb(0x5c8f48), random(bed * 16 + k))
+      radius = 0.8 + random(bed * 16 + k + 500) * 0.8
+      pads.push(Clump { at, radius, height: 0, color, shape: :lily_pad })
+    }
+  }
+
+  pads
+}
+
 fn plant(edit clumps: List<Clump>, at: Vec2, radius: F32, seed: Int) {
   (kind, height) = (random(seed), radius + random(seed + 1) * 1.5)
   if kind < 0.1 {
-    clumps.push(Clump { at, radius: 3, height: height + 2.5, color: srgb(0x7fae3a), is_palm: true })
+    clumps.push(Clump {
+      at,
+      radius: 3,
+      height: height + 2.5,
+      color: srgb(0x7fae3a),
+      shape: :fronds,
+    })
   }
 
   leaves = srgb(
@@ -95,7 +123,12 @@ fn plant(edit clumps: List<Clump>, at: Vec2, radius: F32, seed: Int) {
 // `offset` is from the center, in radii. Each clump shades whatever is under it.
 fn Clump.color_at(self, offset: Vec2, blur: F32) -> Rgba? {
   shade = smoothstep(1.2, 0.5, (offset - light.shadow_offset * 0.4).length()) * 0.42
-  (outside, brightness) = if @is_palm { @fronds(offset) } else { @leaves(offset) }
+  (outside, brightness) = match @shape {
+    :leaves => @leaves(offset)
+    :fronds => @fronds(offset)
+    :lily_pad => @lily_pad(offset)
+  }
+
   cover = coverage(outside, blur)
   opacity = cover + shade * (1 - cover)
   if opacity < 0.004 { return none }
@@ -120,5 +153,17 @@ fn Clump.fronds(self, offset: Vec2) -> (F32, F32) {
   (
     max(aside.abs() - half_width, reach - 1),
     0.3 + light.on_ball(offset * 0.7) * 0.6 + aside * 3 + leaflets * 0.3,
+  )
+}
+
+// A pad has a notch, faint ribs and an upturned rim.
+fn Clump.lily_pad(self, offset: Vec2) -> (F32, F32) {
+  turned = offset.rotate(direction(@at.x * 9))
+  notch = (turned.x - 0.45) * 0.25 - turned.y.abs()
+  ribs = sin(turned.y.atan2(turned.x + 0.0001) * 11) * 0.06
+  rim = smoothstep(0.72, 0.9, offset.length())
+  (
+    max(offset.length() - 1, notch),
+    0.7 + ribs + rim * (0.25 + offset.dot(light.shadow_offset) * 0.3),
   )
 }

@@ -6,6 +6,7 @@ import ../river/channel
 import ../viewport { Viewport }
 import ../world { World }
 import ./boto
+import ./egrets
 import ./fishes
 import ./forest
 import ./fruits
@@ -79,4 +80,5 @@ fn Picture.draw_above_water(self, edit pass: RenderPass, world: World) {
   sand.draw(edit pass, world.river.sandbars, world.time())
   fruits.draw(edit pass, world, @blur())
   forest.draw(edit pass, @forest, world.time())
+  egrets.draw(edit pass, world.time(), @blur())
 }
