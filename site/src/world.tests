@@ -116,3 +116,30 @@ test "fish get out of the dolphin's way" {
     expect all_fish(world).count(fish => (fish.at - world.dolphin.at).length() < 3) <= 1
   }
 }
+
+// The viewer presses somewhere at random, five times a second.
+test "however the viewer meddles, the fish and the fruit stay on the river" {
+  set_time_limit(3m)
+  seed = each(1..=3)
+  var world = World(seed), rng = random.new(seed)
+  for _ in 0..5 * 40 {
+    (x, y) = rng.float32_pair()
+    at = vec2(x, y) * channel.size
+    _ = if rng.chance(0.5) { world.drop_fruit(at) } else { world.toggle_sandbar(at) }
+    for _ in 0..12 { world.step() }
+
+    risen = world.river.sandbars.filter(bar => bar.age > 2.5 and not bar.is_sinking)
+    for fish in all_fish(world) {
+      expect channel.offshore(fish.at) > 0 and 0 < fish.at.x < channel.length
+      expect risen.all(bar => bar.distance_to(fish.at) > 0)
+    }
+
+    expect world.fruit.all(one => not one.is_afloat() or channel.offshore(one.at) > -2)
+    expect world.river.silt.values.all(silt => 0 <= silt <= 1)
+  }
+
+  // The ledger's own proof doesn't know which fruit is on the water, so count that here.
+  afloat = world.fruit.sum(one => world.ledger.left_in(one.id))
+  gained = world.ledger.bodies.sum(body => body.from_fruit)
+  expect gained > 0 and gained + afloat + world.ledger.washed_away == world.ledger.dropped
+}

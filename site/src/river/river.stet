@@ -91,7 +91,7 @@ pub fn River.away_from_land(self, at: Vec2, margin: F32) -> Vec2 {
 
 // Returns false if there's no room. If that makes too many, the oldest sinks.
 pub fn River.raise_sandbar(edit self, at: Vec2) -> Bool {
-  if not sandbars.has_room(at) { return false }
+  if not sandbars.has_room(at, @sandbars) { return false }
   if @sandbars.count(bar => not bar.is_sinking) == most_sandbars
       and @sandbars.find_where(bar => not bar.is_sinking) is some(oldest) {
     @sandbars[oldest].is_sinking = true

@@ -42,7 +42,7 @@ test "a sandbar on the seam makes a wide lee with every grade of water in it" {
 test "a sandbar needs open water, and can be sunk again" {
   var river = River(1)
   expect not river.raise_sandbar(vec2(80, 4)) and not river.raise_sandbar(vec2(12, 46))
-  expect river.raise_sandbar(vec2(80, 40))
+  expect river.raise_sandbar(vec2(80, 40)) and not river.raise_sandbar(vec2(80, 48))
   flow_for(edit river, 2)
   expect not river.sink_sandbar(vec2(80, 50)) and river.sink_sandbar(vec2(82, 41))
   flow_for(edit river, 2)
@@ -51,7 +51,7 @@ test "a sandbar needs open water, and can be sunk again" {
 
 test "a sixth sandbar sinks the oldest" {
   var river = River(1)
-  for k in 0..7 { expect river.raise_sandbar(vec2(40 + F32(k) * 15, 44)) }
+  for k in 0..7 { expect river.raise_sandbar(vec2(34 + F32(k) * 19, 44)) }
   flow_for(edit river, 2)
-  expect river.sandbars.map(bar => bar.at.x) == [70, 85, 100, 115, 130]
+  expect river.sandbars.map(bar => bar.at.x) == [72, 91, 110, 129, 148]
 }
