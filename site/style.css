@@ -63,3 +63,9 @@ h1 { margin: 0; padding: 0.4rem 0.9rem; font: italic 500 clamp(1rem, 2.2vw, 1.5r
   .fish-card { bottom: 4.25rem; }
   main:has(.fish-card) .hint { display: none; }
 }
+
+@media (max-height: 480px) {
+  h1 { font-size: 1rem; }
+  .hint { font-size: 0.75rem; }
+  .census h2 { display: none; }
+}

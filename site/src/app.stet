@@ -14,6 +14,9 @@ import ./ui/toolbar { Toolbar }
 import ./viewport { Viewport }
 import ./world { step_seconds }
 
+// Every pixel is shaded several times, so a very fine screen gets a slightly coarser picture.
+const most_pixels = 2_600_000
+
 var screen: HTMLCanvasElement? = none
 var has_gpu: Bool? = none
 var listener = shortcuts.Listener()
@@ -35,7 +38,7 @@ task play {
   run while @has_gpu == true and @screen is some(canvas)
 
   var last_frame = await Window.next_frame(), unspent = step_seconds / 4
-  graphics.resize_to_display(canvas)
+  graphics.resize_to_display(canvas, most_pixels)
   var picture = Picture(canvas)
   loop {
     now = await Window.next_frame()
@@ -46,7 +49,7 @@ task play {
     due = (unspent / step_seconds).to_int_clamped(0, 6)
     unspent -= F32(due) * step_seconds
     steps = stage.advance(due)
-    graphics.resize_to_display(canvas)
+    graphics.resize_to_display(canvas, most_pixels)
     if not picture.fits(canvas) { picture = Picture(canvas) }
     picture.draw(stage.world, stage.marks(), canvas, F32(steps) * step_seconds)
   }

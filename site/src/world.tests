@@ -49,15 +49,18 @@ test "a whole shoal changes sides by way of a sandbar's lee" {
 }
 
 test "the fish gain exactly what the fruit that they finish contained" {
-  var world = World(1)
+  var world = World(1), contained = Map<Int, Int>()
   expect world.drop_fruit(vec2(56, 26))
-  run_for(edit world, 8)
-  expect world.fruit.all(one => one.id >= 3) and world.ledger.washed_away == 0
+  for _ in 0..8 * 60 {
+    world.step()
+    for one in world.fruit { contained[one.id] = one.kind.energy }
+  }
 
-  // Two windfalls have come down since, and may have been nibbled.
-  expect world.fruit.size == 2
-  nibbled = world.fruit.sum(one => one.kind.energy - world.ledger.left_in(one.id))
-  expect world.ledger.bodies.sum(body => body.from_fruit) == 1800 + 2800 + 3800 + nibbled
+  // The three that were dropped are finished. Two windfalls have come down since, and may not be.
+  expect world.fruit.all(one => one.id >= 3) and world.ledger.washed_away == 0
+  expect contained.size == 5 and contained.values()[..3] == [1800, 2800, 3800]
+  uneaten = world.fruit.sum(one => world.ledger.left_in(one.id))
+  expect world.ledger.bodies.sum(body => body.from_fruit) == contained.values().sum() - uneaten
 }
 
 test "fruit can't be dropped on land, and what's on the water matches the ledger" {
@@ -110,7 +113,9 @@ test "fish stay in the water, and their tolerance follows the water that they're
 
 test "fish get out of the dolphin's way" {
   var world = World(1)
-  world.dolphin = Dolphin { at: vec2(70, 26), due_in: 0 }
+
+  // It starts in the gap between two shoals, and heads into one of them.
+  world.dolphin = Dolphin { at: vec2(72, 26), due_in: 0 }
   for _ in 0..3 * 60 {
     world.step()
     expect all_fish(world).count(fish => (fish.at - world.dolphin.at).length() < 3) <= 1

@@ -33,7 +33,7 @@ pub type Shoal {
 pub fn Shoal.new(species: Species, center: Vec2, ledger: Ledger, seed: Int) -> Shoal {
   fish = List.filled_by(shoal_size, k => {
     id = Int(species) * shoal_size + k
-    Fish(id, center + shading.direction(F32(k) * 2.4) * F32(k).sqrt(), ledger.bodies[id])
+    Fish(id, center + steering.slot_of(id), ledger.bodies[id])
   })
 
   haunt = Haunt { at: center, home_x: center.x }

@@ -3,6 +3,7 @@ import shading { Vec2, direction, mix, random, smoothstep, sqrt, vec2 }
 import ../river/river { River }
 import ../rules/body { Body }
 import ../rules/grades { gap, strain }
+import ../rules/ledger { FishId }
 import ./fish { Fish }
 
 const cruising_speed: F32 = 6.5
@@ -23,12 +24,15 @@ pub fn wanted_velocity(fish: Fish, body: Body, mates: [Fish], crowd: [Vec2], riv
 // A spent fish is slow.
 pub fn top_speed(body: Body) -> F32 { mix(8, dashing_speed, smoothstep(0, 600, F32(body.energy))) }
 
-// The more food it expects, the harder it swims, and the less it keeps to its own place in the
-// shoal, which is long and narrow so as to lie along the current.
+// A fish's own place in its shoal, which is long and narrow so as to lie along the current.
+pub fn slot_of(id: FishId) -> Vec2 {
+  direction(F32(id) * 2.4) * vec2(12, 4.5) * sqrt((F32(id % 7) + random(id)) / 7)
+}
+
+// The more food it expects, the harder it swims, and the less it keeps to its slot.
 fn toward_goal(fish: Fish) -> Vec2 {
   eagerness = smoothstep(24, 40, F32(fish.plan.prospect.food))
-  slot = direction(F32(fish.id) * 2.4) * vec2(12, 4.5) * sqrt(random(fish.id + 900))
-  offset = fish.plan.goal + slot * (1 - eagerness) - fish.at
+  offset = fish.plan.goal + slot_of(fish.id) * (1 - eagerness) - fish.at
   limit = mix(cruising_speed, dashing_speed, eagerness)
   offset.normalize_or_zero() * min(offset.length() * (0.55 + eagerness * 5), limit)
 }

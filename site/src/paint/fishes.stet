@@ -144,6 +144,6 @@ fn Figure.color_at(self, spot: Vec2, blur: F32) -> Rgba {
 fn Figure.halo(self, at: Vec2, silt: F32) -> Rgba {
   offset = (at - @at) / @length
   distance = vec2(offset.dot(@heading) / 0.8, offset.dot(@heading.perpendicular()) / 0.6).length()
-  strength = max(0.07 * (1 - saturate(silt)) * @vigor, @stress * 0.75)
-  @coat.mix(white * 1.5, @stress).with_alpha(smoothstep(1, 0, distance).powi(2) * strength)
+  strength = max(0.07 * (1 - saturate(silt)) * @vigor, @stress * 0.4)
+  @coat.mix(white, @stress).with_alpha(smoothstep(1, 0, distance).powi(2) * strength)
 }

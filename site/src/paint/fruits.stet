@@ -30,8 +30,7 @@ fn figure_of(fruit: Fruit, world: World) -> Figure {
     turn: F32(fruit.id % 100) + fruit.age * 0.6,
     height,
     eaten,
-    opacity: smoothstep(0, 0.1, fruit.age)
-      * smoothstep(floating_seconds, floating_seconds - 3, fruit.age),
+    opacity: smoothstep(floating_seconds, floating_seconds - 3, fruit.age),
     skin: srgb(fruit.kind.skin),
     flesh: srgb(fruit.kind.flesh),
   }

@@ -19,7 +19,10 @@ fn color_at(bar: Sandbar, at: Vec2, time: F32) -> Rgba {
   (shallows, foam) = (smoothstep(3, -0.3, outside).powi(2), foam_at(bar, at, outside, time))
   dry = coverage(outside, 0.08) * smoothstep(0.25, 0.6, bar.height)
   color = srgb(0xc47a2c).mix(white, foam).mix(ground(bar, at, outside), dry)
-  color.with_alpha(max(max(shallows * 0.7, foam * 0.8), dry) * smoothstep(0, 0.3, bar.height))
+
+  // A new bar shows at once, even if the world is paused.
+  presence = if bar.is_sinking { smoothstep(0, 0.3, bar.height) } else { 1 }
+  color.with_alpha(max(max(shallows * 0.7, foam * 0.8), dry) * presence)
 }
 
 // Wavelets break on the head of the bar, and trail off down its sides.

@@ -23,7 +23,8 @@ pub data Sandbar {
 
 // There has to be room for the water, and the fish, to pass on both sides.
 pub fn has_room(at: Vec2, others: [Sandbar]) -> Bool {
-  is_crowded = others.any(other => not other.is_sinking and ((other.at - at) * vec2(0.6, 1)).length() < 11)
+  is_crowded =
+    others.any(other => not other.is_sinking and ((other.at - at) * vec2(0.6, 1)).length() < 11)
   not is_crowded and channel.offshore(at) > full_radius + 3 and 6 < at.x < channel.length - 6
 }
 

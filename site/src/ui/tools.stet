@@ -17,7 +17,11 @@ pub fn mark_for(tool: Tool, at: Vec2, world: World) -> Mark {
     :sandbar => if world.river.sandbar_at(at) is some(found) {
       Mark { at: world.river.sandbars[found].at + vec2(1.8, 0), radius: 7.5, is_warning: true }
     } else {
-      Mark { at, radius: sandbars.full_radius, is_warning: not sandbars.has_room(at, world.river.sandbars) }
+      Mark {
+        at,
+        radius: sandbars.full_radius,
+        is_warning: not sandbars.has_room(at, world.river.sandbars),
+      }
     }
   }
 }
