@@ -108,6 +108,43 @@ test "there's forest on both banks and on the spit" {
   expect not shows_near(tab, vec2(8, 24), is_green)
 }
 
+// Foam on the black river is gray, where the water and its reflections are blue.
+fn is_foam(color: TestColor) -> Bool { color.r > 70 and (color.r - color.b).abs() < 30 }
+
+test "a sandbar that's raised sends out a ring of foam" {
+  set_time_limit(3m)
+  tab = open_river()
+  tab.click("Sandbar")
+  expect not shows_near(tab, vec2(8, 22), is_foam)
+  touch(tab, vec2(8, 27))
+  wait(400ms)
+  expect shows_near(tab, vec2(8, 22), is_foam)
+}
+
+test "the water behind the sandbar is neither black nor brown" {
+  set_time_limit(3m)
+  expect shows_near(
+    open_river(),
+    vec2(126, 40),
+    color => 60 < color.r < 150 and color.r > color.b + 25,
+  )
+}
+
+test "the world goes on as it was after the GPU is lost, and after the window is turned" {
+  set_time_limit(3m)
+  tab = open_river()
+  tab.click("Sandbar")
+  touch(tab, vec2(60, 30))
+  skip_ahead(tab, 2s)
+  tab.lose_gpu(missing_for: 1s)
+  wait(2500ms)
+  expect is_sand(color_of(tab, vec2(60, 30)))
+
+  tab.resize(360, 640)
+  wait(300ms)
+  expect is_sand(color_of(tab, vec2(30, 60))) and is_black_water(color_of(tab, vec2(24, 4)))
+}
+
 test "the sandbar tool raises one on open water, sinks one that's pressed, and refuses the bank" {
   set_time_limit(3m)
   tab = open_river()

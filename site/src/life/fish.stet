@@ -44,6 +44,8 @@ pub fn Fish.drift(edit self, river: River, seconds: F32) {
 
 // Turns and changes pace, so as to travel at the `wanted` velocity in spite of the current.
 pub fn Fish.steer(edit self, wanted: Vec2, top_speed: F32, river: River, seconds: F32) {
+  claim identical(@at, old @at)
+
   effort = wanted - river.current_at(@at) * drag
   off_course = @heading.cross(effort).atan2(@heading.dot(effort))
   @bend = mix(@bend, (off_course * 0.9).clamp(-1, 1), seconds * 14)

@@ -1,0 +1,38 @@
+import ../rules/grades { black, brown }
+
+// In a new river the seam is straight, and lies at about y = 44 here.
+const home = vec2(70, 30)
+const far_side = vec2(70, 58)
+
+// The plan of a black-water fish at home, whose mates are all bound for the far side.
+fn plan_with(food_at_home: Worth, food_across: Worth, mates_across: Int) -> Plan {
+  fish = Fish(0, home, Body(black))
+  mates = [fish] + List.filled_by(mates_across, k => Fish(k + 1, far_side, Body(brown)))
+  attractions = [
+    Attraction { at: home + vec2(10, 0), food: food_at_home },
+    Attraction { at: far_side, food: food_across },
+  ]
+
+  choose(fish, Body(black), mates, attractions, River(1))
+}
+
+test "food and company together can outweigh a strain that neither does alone" {
+  expect plan_with(0, 80, 0).goal != far_side and plan_with(0, 0, 27).goal != far_side
+  expect plan_with(0, 80, 27).goal == far_side
+  expect plan_with(0, 80, 27).prospect == Prospect { food: 80, company: 27, through: brown }
+}
+
+test "a crossing that's worthwhile still loses to a better meal at home" {
+  expect plan_with(30, 80, 27).goal == home + vec2(10, 0)
+}
+
+test "a fish remembers the best that it refused" {
+  expect plan_with(5, 60, 3).passed_up == Prospect { food: 60, company: 3, through: brown }
+  expect plan_with(5, 99, 0).passed_up is none
+}
+
+test "with nowhere worth going, a fish draws back from the seam and expects nothing" {
+  fish = Fish(0, vec2(70, 40), Body(black))
+  plan = choose(fish, Body(black), [fish], [Attraction { at: far_side, food: 9 }], River(1))
+  expect plan.goal.y < 32 and plan.prospect == Prospect { through: black }
+}
