@@ -4,7 +4,7 @@ import shading { Vec2, vec2 }
 import ../river/channel
 import ../river/river { River }
 import ../rules/body { Body }
-import ../rules/crossing { Prospect, Worth, is_willing }
+import ../rules/crossing { Prospect, Worth, is_willing, most_worth }
 import ../rules/grades { Grade, gap, strain }
 import ./fish { Fish, Plan }
 
@@ -39,7 +39,7 @@ fn plan_for(attraction: Attraction, fish: Fish, body: Body, mates: [Fish], river
 
   prospect = Prospect {
     food: attraction.food,
-    company: min(companions, 1000),
+    company: min(companions, most_worth),
     through: strangest_water(fish.at, attraction.at, body.tolerance, river),
   }
 

@@ -3,14 +3,14 @@ import shading { Vec2, smoothstep }
 import ../river/channel
 import ../river/river { River }
 import ../rules/body { Body, capacity }
+import ../rules/crossing { most_worth }
 import ../rules/ledger { FruitId, Ledger }
 import ./choices { Attraction }
 
 pub const falling_seconds: F32 = 0.45
 
-// A fish can bite from this near, and notices fruit from this far.
+// A fish can bite from this near.
 const reach: F32 = 2.4
-const scent_range: F32 = 52
 
 // Fruit that's this close together counts as one meal.
 const heap_radius: F32 = 8
@@ -55,11 +55,13 @@ pub fn scents_of(fruit: [Fruit], ledger: Ledger) -> List<Scent> {
   })
 }
 
-// A meal is worth more the larger and nearer it is, and the hungrier the fish.
+// A meal is worth more the larger and nearer it is, and the hungrier the fish. A lone fruit
+// only draws the shoal beside it, while a heap can be smelled from the far bank.
 pub fn Scent.attraction_for(self, body: Body, from: Vec2) -> Attraction? {
-  nearness = smoothstep(scent_range, 6, (@at - from).length())
+  range = min(20 + F32(@energy) / 280, 54)
+  nearness = smoothstep(range, 6, (@at - from).length())
   hunger = 1 - F32(body.energy) / capacity
-  food = (min(F32(@energy) / 42, 420) * hunger * nearness).to_int_clamped(0, 1000)
+  food = (min(F32(@energy) / 42, 420) * hunger * nearness).to_int_clamped(0, most_worth)
   if food < 4 { return none }
   Attraction { at: @at, food }
 }

@@ -5,6 +5,7 @@ import shading { Vec2, sin, vec2 }
 import ../river/channel
 import ../river/river { River }
 import ../river/sandbars { Sandbar }
+import ../rules/crossing { most_worth }
 import ../rules/grades { Grade }
 import ./choices { Attraction }
 
@@ -48,7 +49,7 @@ pub fn Haunt.next(
     }
   }
 
-  x = shading.mix(@home_x * 0.8, 14 + along * (channel.length - 34), 0.55)
+  x = (@home_x + (along - 0.55) * 70).clamp(16, channel.length - 18)
   lean: F32 = if @is_lee { @lean } else { 0 }
   Haunt {
     at: vec2(x, channel.midline(x)),
@@ -86,6 +87,9 @@ pub fn Haunt.places(self, center: Vec2, river: River) -> List<Attraction> {
     aside = F32(k - 3) / 3
     at = vec2(x, @at.y + weave.y + aside * @spread)
     scraps = if @is_lee { river.shelter_at(at) * 6 } else { aside.abs() * 3 }
-    Attraction { at, food: (scraps + (aside * @lean + @lean.abs()) * 11).to_int_clamped(0, 1000) }
+    Attraction {
+      at,
+      food: (scraps + (aside * @lean + @lean.abs()) * 11).to_int_clamped(0, most_worth),
+    }
   })
 }

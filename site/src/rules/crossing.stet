@@ -6,7 +6,10 @@ import ./grades { Grade, gap, strain }
 // A fish has to be able to pay the strain for this many beats before it takes it on.
 const reserve_beats = 4
 
-pub type Worth = Int where 0 <= it <= 1000
+// Food and company are weighed in the same units as strain.
+pub const most_worth = 1000
+
+pub type Worth = Int where 0 <= it <= most_worth
 
 // What a fish expects to find where it's going. `through` is the strangest water on the way there.
 pub data Prospect { food: Worth = 0, company: Worth = 0, through: Grade }
