@@ -28,8 +28,8 @@ These are proved, by `stet prove`:
 - **A fish's own stroke takes it into a different, straining water only if the benefit exceeds the
   strain.** The benefit is the food and company that it expects, plus the relief of leaving if the new
   water is nearer to its own. It never takes on more strain unless food and company alone outweigh
-  that strain, and it has the energy for a beat of it. It's never refused water that's nearer to its
-  own.
+  that strain, and it has the energy for a beat of it. The rule never refuses it water that's nearer
+  to its own.
 - **A fish gains from a bite exactly what the fruit loses.** All the energy that fruit ever contained
   is in fruit that's left, was gained by fish, or went with fruit that washed away.
 - **A beat in straining water costs that strain,** on top of the upkeep, until the fish has nothing

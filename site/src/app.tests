@@ -108,6 +108,18 @@ test "there's forest on both banks and on the spit" {
   expect not shows_near(tab, vec2(8, 24), is_green)
 }
 
+test "a drag scatters more fruit, until it's let go" {
+  set_time_limit(3m)
+  tab = open_river()
+  tab.point_at(css("canvas"), 136.0 * 4, 20.0 * 4)
+  tab.pointer_down()
+  tab.point_at(css("canvas"), 148.0 * 4, 28.0 * 4)
+  tab.pointer_up()
+  tab.point_at(css("canvas"), 72.0 * 4, 30.0 * 4)
+  wait(500ms)
+  expect shows_fruit_around(tab, vec2(148, 28)) and not shows_fruit_around(tab, vec2(72, 30))
+}
+
 // Foam on the black river is gray, where the water and its reflections are blue.
 fn is_foam(color: TestColor) -> Bool { color.r > 70 and (color.r - color.b).abs() < 30 }
 

@@ -64,6 +64,7 @@ pub fn Fish.would_enter(self, place: Vec2, body: Body, river: River) -> Bool {
 // Swims forward, unless that would take it into water that isn't worth the strain.
 pub fn Fish.stroke(edit self, body: Body, river: River, seconds: F32) {
   spec here = river.grade_at(old @at)
+  claim is_willing(body, @plan.prospect, here, river.grade_at(@at))
   claim if river.grade_at(@at) != here and strain(body.tolerance, river.grade_at(@at)) > 0 {
     benefit(body, @plan.prospect, here, river.grade_at(@at))
       > strain(body.tolerance, river.grade_at(@at))
