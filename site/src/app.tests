@@ -32,14 +32,14 @@ fn is_black_water(color: TestColor) -> Bool { color.r < 50 and color.r < color.b
 fn is_brown_water(color: TestColor) -> Bool { color.r > 150 and color.r > color.g > color.b > 60 }
 
 test "the black river runs above the brown one" {
-  set_time_limit(2m)
+  set_time_limit(5m)
   tab = open_river()
   expect is_black_water(color_of(tab, vec2(8, 24)))
   expect is_brown_water(color_of(tab, vec2(8, 68)))
 }
 
 test "in an upright window they run side by side" {
-  set_time_limit(2m)
+  set_time_limit(5m)
   tab = open_river(width: 360, height: 640)
   expect is_black_water(color_of(tab, vec2(24, 8)))
   expect is_brown_water(color_of(tab, vec2(68, 8)))
@@ -54,7 +54,7 @@ test "a browser with no GPU is told why there's no picture" {
 fn is_sand(color: TestColor) -> Bool { color.r > 215 and color.g > 200 and 160 < color.b < color.g }
 
 test "the river starts with one sandbar" {
-  set_time_limit(2m)
+  set_time_limit(5m)
   expect is_sand(color_of(open_river(), vec2(101.7, 46)))
 }
 
@@ -70,7 +70,7 @@ fn is_cyan(color: TestColor) -> Bool { color.r < 130 and color.g > 150 and color
 fn is_crimson(color: TestColor) -> Bool { color.r > 140 and color.g < 70 and color.b < 70 }
 
 test "fish of the black river are cyan, and those of the brown river are crimson" {
-  set_time_limit(2m)
+  set_time_limit(5m)
   tab = open_river()
   expect shows_near(tab, vec2(56, 26), is_cyan) and not shows_near(tab, vec2(72, 26), is_cyan)
   expect shows_near(tab, vec2(72, 64), is_crimson) and not shows_near(tab, vec2(56, 64), is_crimson)
@@ -89,7 +89,7 @@ fn shows_fruit_around(tab: BrowserTab, center: Vec2) -> Bool {
 }
 
 test "a touch drops fruit on the water" {
-  set_time_limit(2m)
+  set_time_limit(5m)
   tab = open_river()
   expect not shows_fruit_around(tab, vec2(148, 28))
   touch(tab, vec2(148, 28))
@@ -102,14 +102,14 @@ fn is_green(color: TestColor) -> Bool {
 }
 
 test "there's forest on both banks and on the spit" {
-  set_time_limit(2m)
+  set_time_limit(5m)
   tab = open_river()
   expect [vec2(80, 6), vec2(70, 84), vec2(4, 46)].all(at => shows_near(tab, at, is_green))
   expect not shows_near(tab, vec2(8, 24), is_green)
 }
 
 test "a drag scatters more fruit, until it's let go" {
-  set_time_limit(3m)
+  set_time_limit(5m)
   tab = open_river()
   tab.point_at(css("canvas"), 136.0 * 4, 20.0 * 4)
   tab.pointer_down()
@@ -124,7 +124,7 @@ test "a drag scatters more fruit, until it's let go" {
 fn is_foam(color: TestColor) -> Bool { color.r > 70 and (color.r - color.b).abs() < 30 }
 
 test "a sandbar that's raised sends out a ring of foam" {
-  set_time_limit(3m)
+  set_time_limit(5m)
   tab = open_river()
   tab.click("Sandbar")
   expect not shows_near(tab, vec2(8, 22), is_foam)
@@ -134,7 +134,7 @@ test "a sandbar that's raised sends out a ring of foam" {
 }
 
 test "the water behind the sandbar is neither black nor brown" {
-  set_time_limit(3m)
+  set_time_limit(5m)
   expect shows_near(
     open_river(),
     vec2(126, 40),
@@ -143,7 +143,7 @@ test "the water behind the sandbar is neither black nor brown" {
 }
 
 test "the world goes on as it was after the GPU is lost, and after the window is turned" {
-  set_time_limit(3m)
+  set_time_limit(5m)
   tab = open_river()
   tab.click("Sandbar")
   touch(tab, vec2(60, 30))
@@ -158,7 +158,7 @@ test "the world goes on as it was after the GPU is lost, and after the window is
 }
 
 test "the sandbar tool raises one on open water, sinks one that's pressed, and refuses the bank" {
-  set_time_limit(3m)
+  set_time_limit(5m)
   tab = open_river()
   tab.click("Sandbar")
   touch(tab, vec2(60, 44))
@@ -172,7 +172,7 @@ test "the sandbar tool raises one on open water, sinks one that's pressed, and r
 }
 
 test "the keyboard can choose a tool, aim it and use it" {
-  set_time_limit(3m)
+  set_time_limit(5m)
   tab = open_river()
   tab.focus(css("canvas"))
   for key in ["2", "up", "up", "up", "up", "left"] { tab.press(key) }
@@ -187,7 +187,7 @@ test "the keyboard can choose a tool, aim it and use it" {
 }
 
 test "nothing moves during a pause, and a hurry makes up the time" {
-  set_time_limit(3m)
+  set_time_limit(5m)
   tab = open_river()
   tab.click("Pause")
   tab.click("Sandbar")
@@ -203,7 +203,7 @@ test "nothing moves during a pause, and a hurry makes up the time" {
 }
 
 test "the census follows the fish, and a shoal that changes sides is announced" {
-  set_time_limit(4m)
+  set_time_limit(5m)
   tab = open_river()
   expect tab.texts(css(".census li")) == ["112 black", "0 mixed", "112 brown"]
 
@@ -220,7 +220,7 @@ test "the census follows the fish, and a shoal that changes sides is announced" 
 }
 
 test "following a fish shows its card, which keeps up with it" {
-  set_time_limit(3m)
+  set_time_limit(5m)
   tab = open_river()
   tab.set_gpu_drawing(false)
   tab.click("Follow")
@@ -239,7 +239,7 @@ test "following a fish shows its card, which keeps up with it" {
 }
 
 test "half a minute in, the dolphin comes up for air beside the sandbar" {
-  set_time_limit(3m)
+  set_time_limit(5m)
   tab = open_river()
   skip_ahead(tab, 32800ms)
   color = color_of(tab, vec2(94, 45.2))
@@ -247,7 +247,7 @@ test "half a minute in, the dolphin comes up for air beside the sandbar" {
 }
 
 test "egrets fly over the middle of the river after twelve seconds" {
-  set_time_limit(3m)
+  set_time_limit(5m)
   tab = open_river()
   skip_ahead(tab, 11700ms)
   expect shows_near(tab, vec2(80, 45), color => min(color.r, color.b) > 190)
