@@ -238,6 +238,39 @@ test "following a fish shows its card, which keeps up with it" {
   expect tab.count(css(".fish-card")) == 0
 }
 
+// Heaps fruit just inside the brown river, and follows a tetra that will leap for it.
+fn follow_to_a_feast() -> BrowserTab {
+  tab = open_river()
+  tab.set_gpu_drawing(false)
+  wait(2s)
+  for _ in 0..4 { touch(tab, vec2(30, 51)) }
+  tab.click("Follow")
+  touch(tab, vec2(26, 32))
+  expect tab.texts(css(".fish-card h2")) == ["A tetra, at home in black water"]
+  tab
+}
+
+// Whether the card's strip of water ends in this color.
+fn was_last_in(tab: BrowserTab, color: Str) -> Bool {
+  (tab.attribute(css(".strip:first-of-type span:last-child"), "style") else "").contains(color)
+}
+
+test "the card agrees with a fish that leaps for a feast, until it's back in black water" {
+  set_time_limit(5m)
+  tab = follow_to_a_feast()
+  var lines = List<Text>(), has_crossed = false, is_back = false
+  for _ in 0..40 {
+    wait(500ms)
+    lines.append(tab.texts(css(".fish-card p")))
+    if was_last_in(tab, "rgb(216, 176, 122)") { has_crossed = true }
+    is_back = has_crossed and was_last_in(tab, "rgb(11, 21, 30)")
+    if is_back { break }
+  }
+
+  expect is_back
+  expect not lines.has("Nothing tempts it to cross.") and lines.has("It has passed nothing up.")
+}
+
 test "half a minute in, the dolphin comes up for air beside the sandbar" {
   set_time_limit(5m)
   tab = open_river()
