@@ -31,6 +31,6 @@ pub view FishCard(portrait: Portrait, on.close) {
       </dd>
     </dl>
     <p>{portrait.choice}</p>
-    <p class="muted">{portrait.refusal else "Nothing tempts it to cross."}</p>
+    <p class="muted">{portrait.refusal}</p>
   </aside>
 }

@@ -1,5 +1,6 @@
 // What the page tells of the fish that's being followed.
 import ../life/census
+import ../life/fish { Plan }
 import ../life/history { Entry }
 import ../rules/body { Body }
 import ../rules/crossing { Prospect }
@@ -7,7 +8,7 @@ import ../rules/grades { strain }
 import ../rules/ledger { FishId }
 import ../world { World }
 
-pub data Portrait { title: Text, energy: Int, history: List<Entry>, choice: Text, refusal: Text? }
+pub data Portrait { title: Text, energy: Int, history: List<Entry>, choice: Text, refusal: Text }
 
 pub fn of(id: FishId, world: World) -> Portrait {
   (plan, body) = (world.fish(id).plan, world.ledger.bodies[id])
@@ -17,10 +18,13 @@ pub fn of(id: FishId, world: World) -> Portrait {
     energy: body.energy,
     history: world.histories[id].entries,
     choice: "Its course: {weighing(plan.prospect, body)}.",
-    refusal: plan.passed_up.map(
-      prospect => "Passed up: {weighing(prospect, body)}{excuse(prospect, body)}."
-    ),
+    refusal: refusal_line(plan, body),
   }
+}
+
+fn refusal_line(plan: Plan, body: Body) -> Text {
+  prospect = plan.passed_up else return "Nothing tempts it to cross."
+  "Passed up: {weighing(prospect, body)}{excuse(prospect, body)}."
 }
 
 fn weighing(prospect: Prospect, body: Body) -> Text {
