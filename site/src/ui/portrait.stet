@@ -23,7 +23,7 @@ pub fn of(id: FishId, world: World) -> Portrait {
 }
 
 fn refusal_line(plan: Plan, body: Body) -> Text {
-  prospect = plan.passed_up else return "Nothing tempts it to cross."
+  prospect = plan.passed_up else return "It has passed nothing up."
   "Passed up: {weighing(prospect, body)}{excuse(prospect, body)}."
 }
 
