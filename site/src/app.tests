@@ -1,6 +1,7 @@
 import shading { Vec2, vec2 }
 import test_tabs { BrowserTab, TestColor, css, open_blank_tab, open_tab, wait, becomes_true }
 import ./life/species { Species }
+import ./ui/reading { adds_up }
 
 with test_tabs
 
@@ -269,6 +270,7 @@ test "the card agrees with a fish that leaps for a feast, until it's back in bla
 
   expect is_back
   expect not lines.has("Nothing tempts it to cross.") and lines.has("It has passed nothing up.")
+  expect lines.filter(line => not adds_up(line)) == []
 }
 
 test "half a minute in, the dolphin comes up for air beside the sandbar" {
