@@ -17,10 +17,12 @@ pub fn of(id: FishId, world: World) -> Portrait {
     title: "A {name}, at home in {census.home_of(body.tolerance).title} water",
     energy: body.energy,
     history: world.histories[id].entries,
-    choice: "Its course: {weighing(plan.prospect, body)}.",
+    choice: course_line(plan, body),
     refusal: refusal_line(plan, body),
   }
 }
+
+fn course_line(plan: Plan, body: Body) -> Text { "Its course: {weighing(plan.prospect, body)}." }
 
 fn refusal_line(plan: Plan, body: Body) -> Text {
   prospect = plan.passed_up else return "It has passed nothing up."
