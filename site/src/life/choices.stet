@@ -22,17 +22,24 @@ pub fn choose(
   river: River,
 ) -> Plan {
   here = river.grade_at(fish.at)
-  plans = attractions.map(attraction => plan_for(attraction, fish, body, mates, river))
+  plans = attractions.map(attraction => plan_for(attraction, fish, body, here, mates, river))
   open = plans.filter(plan => is_willing(body, plan.prospect, here, plan.prospect.through))
   refused = plans.filter(plan => not is_willing(body, plan.prospect, here, plan.prospect.through))
-  best = open.max_by(plan => appeal(plan, body, river)) else retreat(fish, body)
+  best = open.max_by(plan => appeal(plan, body, river)) else retreat(fish, body, here)
   Plan {
     ..best,
     passed_up: refused.map(plan => plan.prospect).max_by(lure => lure.food + lure.company),
   }
 }
 
-fn plan_for(attraction: Attraction, fish: Fish, body: Body, mates: [Fish], river: River) -> Plan {
+fn plan_for(
+  attraction: Attraction,
+  fish: Fish,
+  body: Body,
+  here: Grade,
+  mates: [Fish],
+  river: River,
+) -> Plan {
   companions = mates.count(mate => {
     mate.id != fish.id and (mate.plan.goal - attraction.at).length() < company_range
   })
@@ -43,7 +50,7 @@ fn plan_for(attraction: Attraction, fish: Fish, body: Body, mates: [Fish], river
     through: strangest_water(fish.at, attraction.at, body.tolerance, river),
   }
 
-  Plan { goal: attraction.at, prospect }
+  Plan { goal: attraction.at, prospect, chosen_in: here }
 }
 
 fn strangest_water(from: Vec2, to: Vec2, tolerance: Grade, river: River) -> Grade {
@@ -64,9 +71,9 @@ fn appeal(plan: Plan, body: Body, river: River) -> Int {
 }
 
 // With nowhere worth going, a fish draws back into the river that suits it better.
-fn retreat(fish: Fish, body: Body) -> Plan {
+fn retreat(fish: Fish, body: Body, here: Grade) -> Plan {
   middle = vec2(fish.at.x, channel.midline(fish.at.x))
   prefers_black = body.tolerance < 4 or (body.tolerance == 4 and fish.at.y < middle.y)
   goal = middle + vec2(0, if prefers_black { -16 } else { 16 })
-  Plan { goal, prospect: Prospect { through: body.tolerance } }
+  Plan { goal, prospect: Prospect { through: body.tolerance }, chosen_in: here }
 }

@@ -6,7 +6,7 @@ import ../river/channel
 import ../river/river { River }
 import ../rules/body { Body }
 import ../rules/crossing { Prospect, benefit, is_willing }
-import ../rules/grades { strain }
+import ../rules/grades { Grade, strain }
 import ../rules/ledger { FishId }
 
 // Fish swim low, where they feel only this much of the current.
@@ -15,9 +15,10 @@ const drag: F32 = 0.45
 const slowest: F32 = 1.8
 const turning_rate: F32 = 6.5
 
-// Where a fish means to go, and what it expects of the trip. `passed_up` is the best that it
-// refused as not worth crossing for.
-pub data Plan { goal: Vec2, prospect: Prospect, passed_up: Prospect? = none }
+// Where a fish means to go, and what it expects of the trip. `chosen_in` is the water that it was
+// in when it weighed that up, and `passed_up` is the best that it refused as not worth crossing
+// for.
+pub data Plan { goal: Vec2, prospect: Prospect, chosen_in: Grade, passed_up: Prospect? = none }
 
 // `heading` has a length of 1. `beat` is the angle that its tail has reached in its cycle, and
 // `bend` is how sharply it's turning.
@@ -32,7 +33,8 @@ pub type Fish {
 }
 
 pub fn Fish.new(id: FishId, at: Vec2, body: Body) -> Fish {
-  Fish { id, at, plan: Plan { goal: at, prospect: Prospect { through: body.tolerance } } }
+  home = body.tolerance
+  Fish { id, at, plan: Plan { goal: at, prospect: Prospect { through: home }, chosen_in: home } }
 }
 
 // The current carries it, and the land turns it aside.

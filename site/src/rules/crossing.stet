@@ -1,7 +1,7 @@
 // Whether other water is worth entering. A fish asks this when it chooses where to go, and again
 // before every stroke, since the water keeps moving.
 import ./body { Body }
-import ./grades { Grade, gap, strain }
+import ./grades { Grade, Strain, gap, strain }
 
 // A fish has to be able to pay the strain for this many beats before it takes it on.
 const reserve_beats = 4
@@ -14,18 +14,22 @@ pub type Worth = Int where 0 <= it <= most_worth
 // What a fish expects to find where it's going. `through` is the strangest water on the way there.
 pub data Prospect { food: Worth = 0, company: Worth = 0, through: Grade }
 
+// Leaving the water `here` is worth the strain of it, if `there` is nearer to home.
+pub fn relief(body: Body, here: Grade, there: Grade) -> Strain {
+  is_homeward = gap(body.tolerance, there) < gap(body.tolerance, here)
+  if is_homeward { strain(body.tolerance, here) } else { 0 }
+}
+
 // What the fish stands to gain by leaving the water `here` for `there`. Food and company only count
-// for water that's on the way to them. The relief of leaving counts if `there` is nearer to home.
+// for water that's on the way to them.
 pub fn benefit(body: Body, prospect: Prospect, here: Grade, there: Grade) -> Size {
   spec lure = prospect.food + prospect.company
   claim result <= lure + strain(body.tolerance, here)
   claim if gap(body.tolerance, there) >= gap(body.tolerance, here) { result <= lure }
 
   is_on_the_way = gap(body.tolerance, there) <= gap(body.tolerance, prospect.through)
-  is_homeward = gap(body.tolerance, there) < gap(body.tolerance, here)
   attraction = if is_on_the_way { prospect.food + prospect.company } else { 0 }
-  relief = if is_homeward { strain(body.tolerance, here) } else { 0 }
-  attraction + relief
+  attraction + relief(body, here, there)
 }
 
 // Staying in the same water isn't a crossing, and nor is moving to water that's no strain at all.

@@ -3,7 +3,7 @@ import ../life/census
 import ../life/fish { Plan }
 import ../life/history { Entry }
 import ../rules/body { Body }
-import ../rules/crossing { Prospect }
+import ../rules/crossing { Prospect, relief }
 import ../rules/grades { strain }
 import ../rules/ledger { FishId }
 import ../world { World }
@@ -22,16 +22,32 @@ pub fn of(id: FishId, world: World) -> Portrait {
   }
 }
 
-fn course_line(plan: Plan, body: Body) -> Text { "Its course: {weighing(plan.prospect, body)}." }
+// A tolerance only moves at a beat, just before the fish chooses. So the plan and the body give the
+// sums of its last beat, wherever it has got to since.
+fn course_line(plan: Plan, body: Body) -> Text {
+  (prospect, here) = (plan.prospect, plan.chosen_in)
+  cost = strain(body.tolerance, prospect.through)
+  eased = relief(body, here, prospect.through)
+  course = "Its course: {lures(prospect)}"
+  if cost > 0 and prospect.through == here {
+    "{course}. It meets nothing worse than the strain {cost} that it's already in."
+  } else if eased > 0 {
+    "{course} + relief {eased}, against strain {cost}."
+  } else {
+    "{course}, against strain {cost}."
+  }
+}
 
+// A fish never refuses water that's nearer to its own, so there's no relief in what it passed up.
 fn refusal_line(plan: Plan, body: Body) -> Text {
   prospect = plan.passed_up else return "It has passed nothing up."
   "Passed up: {weighing(prospect, body)}{excuse(prospect, body)}."
 }
 
+fn lures(prospect: Prospect) -> Text { "food {prospect.food} + company {prospect.company}" }
+
 fn weighing(prospect: Prospect, body: Body) -> Text {
-  cost = strain(body.tolerance, prospect.through)
-  "food {prospect.food} + company {prospect.company}, against strain {cost}"
+  "{lures(prospect)}, against strain {strain(body.tolerance, prospect.through)}"
 }
 
 // If a trip was worth its strain, the only other reason to refuse it is a lack of energy.

@@ -4,6 +4,7 @@ import ../life/fish { Fish }
 import ../life/shoal { shoal_size, steps_per_beat }
 import ../river/channel
 import ../river/river { River }
+import ../rules/crossing { Worth }
 import ../rules/grades { Grade }
 import ./reading { adds_up }
 
@@ -19,6 +20,78 @@ fn worn_by(tolerance: Grade, water: Grade, beats: Int) -> Body {
   body
 }
 
+// The first place in this water, going from the black river to the brown one.
+fn edge_of(water: Grade) -> Vec2 {
+  List.filled_by(21, k => across(k - 10)).first_where(at => new_river.grade_at(at) == water)
+    else panic("the seam has every grade")
+}
+
+// A fish feels the water at six places on its way, and this goal puts the first in `water`.
+fn by_way_of(water: Grade, from: Vec2) -> Vec2 { from.mix(edge_of(water), 6) }
+
+// A fish that has just chosen among some goals, each with its food and its company.
+fn after_a_beat(body: Body, at: Vec2, goals: [(Vec2, Worth, Size)]) -> Fish {
+  var fish = Fish(0, at, body)
+  attractions = goals.map(((goal, food, _)) => Attraction { at: goal, food })
+  mates = goals.flat_map(((goal, _, company)) => List.filled(company, Fish(1, goal, body)))
+  fish.plan = choices.choose(fish, body, mates, attractions, new_river)
+  fish
+}
+
+const in_black = across(-80)
+const in_brown = across(80)
+
+test "a fish that leaps for fruit has passed nothing up" {
+  plan = after_a_beat(Body(0), in_black, [(in_brown, 183, 22)]).plan
+  expect course_line(plan, Body(0)) == "Its course: food 183 + company 22, against strain 98."
+  expect refusal_line(plan, Body(0)) == "It has passed nothing up."
+}
+
+test "a fish on its way home counts the relief of the water that it was in at its beat" {
+  line = "Its course: food 3 + company 25 + relief 98, against strain 32."
+  var fish = after_a_beat(Body(0), edge_of(8), [(by_way_of(5, edge_of(8)), 3, 25)])
+  expect course_line(fish.plan, Body(0)) == line
+
+  for _ in 0..steps_per_beat - 1 {
+    if new_river.grade_at(fish.at) <= 3 { break }
+    fish.steer(vec2(0, -6), 6, new_river, 1.0 / 60.0)
+    fish.stroke(Body(0), new_river, 1.0 / 60.0)
+  }
+
+  expect new_river.grade_at(fish.at) == 3 and course_line(fish.plan, Body(0)) == line
+}
+
+test "a fish that stays in the water that strains it isn't crossing" {
+  plan = after_a_beat(Body(0), in_brown, [(in_black, 3, 27)]).plan
+  expect course_line(plan, Body(0))
+    == "Its course: food 3 + company 27. It meets nothing worse than the strain 98 that it's already in."
+}
+
+test "relief shows even when the way home is no strain" {
+  plan = after_a_beat(Body(8), edge_of(4), [(by_way_of(7, edge_of(4)), 3, 20)]).plan
+  expect course_line(plan, Body(8))
+    == "Its course: food 3 + company 20 + relief 18, against strain 0."
+}
+
+test "a fish at home shows what wasn't worth crossing for" {
+  plan = after_a_beat(Body(0), in_black, [(in_black, 3, 27), (in_brown, 3, 0)]).plan
+  expect course_line(plan, Body(0)) == "Its course: food 3 + company 27, against strain 0."
+  expect refusal_line(plan, Body(0)) == "Passed up: food 3 + company 0, against strain 98."
+}
+
+test "a fish that can't pay for a worthwhile crossing is too tired" {
+  body = worn_by(1, 8, 12)
+  expect body.tolerance == 1 and body.energy == 200
+  plan = after_a_beat(body, edge_of(1), [(in_brown, 60, 13)]).plan
+  expect refusal_line(plan, body)
+    == "Passed up: food 60 + company 13, against strain 72 (too tired)."
+}
+
+test "water that's as strange on the other side is a crossing, and no relief" {
+  plan = after_a_beat(Body(4), edge_of(0), [(by_way_of(8, edge_of(0)), 3, 20)]).plan
+  expect course_line(plan, Body(4)) == "Its course: food 3 + company 20, against strain 18."
+}
+
 type NearSeam = Int where -10 <= it <= 10
 type Reach = Int where -40 <= it <= 40
 type Meal = Int where 0 <= it <= 120
@@ -32,11 +105,9 @@ data Beat { born_to: Grade, lived_in: Grade, beats_lived: Count, at: NearSeam, o
 fn Beat.body(self) -> Body { worn_by(@born_to, @lived_in, @beats_lived) }
 
 fn Beat.plan(self) -> Plan {
-  attractions = @offers.map(offer => Attraction { at: across(@at + offer.away), food: offer.food })
-  mates =
-    @offers.flat_map(offer => List.filled(offer.mates, Fish(1, across(@at + offer.away), Body(0))))
-
-  choices.choose(Fish(0, across(@at), @body()), @body(), mates, attractions, new_river)
+  goals: List<(Vec2, Worth, Size)> =
+    @offers.map(offer => (across(@at + offer.away), offer.food, offer.mates))
+  after_a_beat(@body(), across(@at), goals).plan
 }
 
 test "the lower line tells only of what the fish refused, whatever its course" (beat: Beat) {
