@@ -1,5 +1,7 @@
 import shading { Vec2, vec2 }
-import test_tabs { BrowserTab, TestColor, css, open_blank_tab, open_tab, wait, becomes_true }
+import test_tabs {
+  BoundingBox, BrowserTab, TestColor, css, open_blank_tab, open_tab, wait, becomes_true,
+}
 import ./life/species { Species }
 import ./ui/reading { adds_up }
 
@@ -271,6 +273,30 @@ test "the card agrees with a fish that leaps for a feast, until it's back in bla
   expect is_back
   expect not lines.has("Nothing tempts it to cross.") and lines.has("It has passed nothing up.")
   expect lines.filter(line => not adds_up(line)) == []
+}
+
+fn is_inside(inner: BoundingBox, outer: BoundingBox) -> Bool {
+  outer.x <= inner.x
+    and inner.x + inner.width <= outer.x + outer.width
+    and outer.y <= inner.y
+    and inner.y + inner.height <= outer.y + outer.height
+}
+
+test "the card's longest line fits, on an upright phone too" {
+  set_time_limit(5m)
+  tab = follow_to_a_feast()
+  expect becomes_true(10s, () => tab.has_text(css(".fish-card"), "It meets nothing worse"))
+  tab.click("Pause")
+  for (width, height) in [(320, 568), (390, 800), (640, 360)] {
+    tab.resize(width, height)
+    card = tab.bounding_box(css(".fish-card"))
+    expect tab.has_text(css(".fish-card"), "that it's already in.")
+    expect is_inside(card, BoundingBox { x: 0.0, y: 0.0, width: F64(width), height: F64(height) })
+    expect tab.bounding_boxes(css(".fish-card p")).all(line => is_inside(line, card))
+    expect not tab.overflows_horizontally(css(".fish-card p"))
+    expect not card.overlaps(tab.bounding_box(css("header")))
+    expect not card.overlaps(tab.bounding_box(css("[role=toolbar]")))
+  }
 }
 
 test "half a minute in, the dolphin comes up for air beside the sandbar" {
