@@ -4,7 +4,7 @@ import shading { Vec2, vec2 }
 import ../river/channel
 import ../river/river { River }
 import ../rules/body { Body }
-import ../rules/crossing { Prospect, Worth, is_willing, most_worth }
+import ../rules/crossing { Prospect, Worth, is_willing, most_worth, relief }
 import ../rules/grades { Grade, gap, strain }
 import ./fish { Fish, Plan }
 
@@ -21,6 +21,22 @@ pub fn choose(
   attractions: [Attraction],
   river: River,
 ) -> Plan {
+  claim result.chosen_in == river.grade_at(fish.at)
+
+  // A course through other water that's a strain adds up to more than that strain.
+  spec course = result.prospect
+  spec cost = strain(body.tolerance, course.through)
+  claim if cost > 0 and course.through != result.chosen_in {
+    course.food + course.company + relief(body, result.chosen_in, course.through) > cost
+  }
+
+  // What's passed up has no relief, and is worth no more than its strain unless the fish is tired.
+  claim if result.passed_up is some(lure) {
+    relief(body, result.chosen_in, lure.through) == 0
+      and (lure.food + lure.company <= strain(body.tolerance, lure.through)
+        or body.energy < 4 * strain(body.tolerance, lure.through))
+  }
+
   here = river.grade_at(fish.at)
   plans = attractions.map(attraction => plan_for(attraction, fish, body, here, mates, river))
   open = plans.filter(plan => is_willing(body, plan.prospect, here, plan.prospect.through))
