@@ -30,6 +30,9 @@ These are proved, by `stet prove`:
   water is nearer to its own. It never takes on more strain unless food and company alone outweigh
   that strain, and it has the energy for a beat of it. The rule never refuses it water that's nearer
   to its own.
+- **A fish chooses a course through other, straining water only if food, company and relief add up to
+  more than the strain.** What it passes up adds up to no more than its strain, unless it hasn't the
+  energy for four beats of that.
 - **A fish gains from a bite exactly what the fruit loses.** All the energy that fruit ever contained
   is in fruit that's left, was gained by fish, or went with fruit that washed away.
 - **A beat in straining water costs that strain,** on top of the upkeep, until the fish has nothing
@@ -40,7 +43,8 @@ in strange water against its will.
 
 These are only tested:
 - That the world gives those rules the right facts: the water that a fish is really in, how much food
-  and company it expects, and which fruit is within its reach.
+  and company it expects, the strangest water on its way, and which fruit is within its reach.
+- That the card prints the sums that the fish did, keeps them until its next beat, and fits a phone.
 - That fish keep off the banks and the sandbars, and keep to their own rivers when there's neither a
   sandbar nor a feast. That they leap for a feast, and that a whole shoal changes sides by a lee.
 - The current, the mixing, and the picture. Page tests look in it for both rivers, the lee, the
@@ -51,12 +55,28 @@ These are only tested:
 Where the brief is silent: fish don't die or breed. A spent one turns pale and slow until it has grazed
 in comfortable water. Fruit is eaten in bites, so several fish share one.
 
+## The followed fish's card
+It gives the sums as the fish did them at its last beat, with the water that it was in then. The strain
+S is that of the strangest water on its way. Its course reads as the first of these that applies:
+
+| When | "Its course: …" |
+|-|-|
+| S is above 0, and it was in that very grade | food F + company C. It meets nothing worse than the strain S that it's already in. |
+| It counted relief | food F + company C + relief R, against strain S. |
+| Otherwise | food F + company C, against strain S. |
+
+A fish with nowhere worth going draws back toward its own river without weighing the way, so its food,
+company and strain are all 0.
+
+The line below has the best that it refused, marked "(too tired)" if that was worth its strain, or else
+says "It has passed nothing up."
+
 ## The code
 It's all in site/src. Start with world.stet, which moves everything and doesn't touch the GPU.
 
 | | |
 |-|-|
-| rules/ | Tolerance, strain, crossing and energy, in whole numbers. The claims are here, apart from those on swimming in life/fish.stet. |
+| rules/ | Tolerance, strain, crossing and energy, in whole numbers. The claims are here, apart from those on choosing and swimming, in life/choices.stet and life/fish.stet. |
 | river/ | The banks, the current, eddies, sandbars and silt. |
 | life/ | How fish choose and steer, and their shoals, fruit and the dolphin. |
 | paint/ | The shaders, from picture.stet down. The fish feel a coarse grid of silt, and the GPU carries a finer copy that's held close to it. |
