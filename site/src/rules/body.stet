@@ -29,6 +29,11 @@ pub type Body {
 }
   claim -exposure_per_step < @exposure < exposure_per_step
   claim @energy == starting_energy + @from_fruit + @grazed - @spent
+  // Only a beat moves a tolerance or grazes, and only swallowing counts as fruit.
+  claim every pub method except [soak] {
+    @tolerance == old @tolerance and @exposure == old @exposure and @grazed == old @grazed
+  }
+  claim every pub method except [swallow] { @from_fruit == old @from_fruit }
 
 pub fn Body.new(tolerance: Grade) -> Body {
   claim result.tolerance == tolerance and result.from_fruit == 0
@@ -47,10 +52,18 @@ pub fn Body.soak(edit self, water: Grade) {
   claim if water > @tolerance == old @tolerance { @exposure > max(old @exposure, 0) }
   claim if water < @tolerance == old @tolerance { @exposure < min(old @exposure, 0) }
 
+  // A step takes 8 beats in mixed water and 24 in either river, counting only those toward it.
+  spec earned = if water > old @tolerance { old @exposure } else { -(old @exposure) }
+  spec progress = max(earned, 0) + if 1 <= water <= 7 { 24 / 8 } else { 1 }
+  claim (@tolerance != old @tolerance) == (water != old @tolerance and progress >= 24)
+  claim @exposure.abs() == if water == old @tolerance or progress >= 24 { 0 } else { progress }
+
   // Straining water costs its strain on top of the upkeep, and no water feeds a fish as fruit does.
   spec cost = strain(old @tolerance, water)
-  claim if cost > 0 { @energy == max(old @energy - cost - upkeep, 0) }
-  claim @energy <= max(old @energy, grazing_level) and @from_fruit == old @from_fruit
+  claim if cost > 0 { @energy == max(old @energy - cost - 3, 0) }
+  spec after_upkeep = max(old @energy - 3, 0)
+  claim if cost == 0 { @energy == max(after_upkeep, min(after_upkeep + 12, 800)) }
+  claim @energy <= max(old @energy, 800) and @from_fruit == old @from_fruit
 
   discomfort = strain(@tolerance, water)
   @spend(upkeep + discomfort)
@@ -93,4 +106,18 @@ pub fn Body.swallow(edit self, offered: Size) -> Size {
   @energy += eaten
   @from_fruit += eaten
   eaten
+}
+
+// ## Words for claims about a whole beat
+
+pub spec fn Body.after_soaking(self, water: Grade) -> Body {
+  var body = self
+  body.soak(water)
+  body
+}
+
+pub spec fn Body.after_eating(self, energy: Size) -> Body {
+  var body = self
+  _ = body.swallow(energy)
+  body
 }

@@ -16,6 +16,9 @@ pub data Prospect { food: Worth = 0, company: Worth = 0, through: Grade }
 
 // Leaving the water `here` is worth the strain of it, if `there` is nearer to home.
 pub fn relief(body: Body, here: Grade, there: Grade) -> Strain {
+  spec is_nearer = (there - body.tolerance).abs() < (here - body.tolerance).abs()
+  claim result == if is_nearer { strain(body.tolerance, here) } else { 0 }
+
   is_homeward = gap(body.tolerance, there) < gap(body.tolerance, here)
   if is_homeward { strain(body.tolerance, here) } else { 0 }
 }
@@ -24,6 +27,8 @@ pub fn relief(body: Body, here: Grade, there: Grade) -> Strain {
 // for water that's on the way to them.
 pub fn benefit(body: Body, prospect: Prospect, here: Grade, there: Grade) -> Size {
   spec lure = prospect.food + prospect.company
+  spec is_stranger = gap(body.tolerance, there) > gap(body.tolerance, prospect.through)
+  claim result == relief(body, here, there) + if is_stranger { 0 } else { lure }
   claim result <= lure + strain(body.tolerance, here)
   claim if gap(body.tolerance, there) >= gap(body.tolerance, here) { result <= lure }
 
@@ -44,10 +49,19 @@ pub fn is_willing(body: Body, prospect: Prospect, here: Grade, there: Grade) -> 
   claim if gap(body.tolerance, there) < gap(body.tolerance, here) { result }
 
   // It never takes on worse water for nothing, or when it couldn't pay for it.
-  claim if result and cost > strain(body.tolerance, here) { lure > cost and body.energy > cost }
+  claim if result and cost > strain(body.tolerance, here) {
+    lure > cost and body.energy >= 4 * cost
+  }
+
+  // Nor does it go into straining water that's stranger than any it planned for, except homeward.
+  claim if result and there != here and cost > 0 {
+    gap(body.tolerance, there) <= gap(body.tolerance, prospect.through)
+      or gap(body.tolerance, there) < gap(body.tolerance, here)
+  }
 
   // A fish that has the energy does go where the food and company outweigh the strain.
-  claim if there == prospect.through and lure > cost and body.energy >= 400 { result }
+  claim if there == prospect.through and lure > cost and body.energy >= 4 * cost { result }
+  claim if there == here or cost == 0 { result }
 
   discomfort = strain(body.tolerance, there)
   if there == here or discomfort == 0 { return true }

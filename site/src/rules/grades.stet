@@ -22,6 +22,7 @@ pub fn is_mixed(water: Grade) -> Bool { black < water < brown }
 // with the square of the gap, so that several small steps cost far less than one leap.
 pub fn strain(tolerance: Grade, water: Grade) -> Strain {
   claim (result == 0) == (gap(tolerance, water) <= 1)
+  claim result == [0, 0, 2, 8, 18, 32, 50, 72, 98][gap(tolerance, water)]
 
   excess = max(gap(tolerance, water) - 1, 0)
   2 * excess * excess

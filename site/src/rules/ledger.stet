@@ -28,6 +28,8 @@ pub fn Ledger.left_in(self, id: FruitId) -> Size { @fruit.get(id) else 0 }
 
 pub fn Ledger.soak(edit self, fish: FishId, water: Grade) {
   require fish < @bodies.size
+  claim @bodies[fish] == (old @bodies[fish]).after_soaking(water)
+  claim @bodies.size == old @bodies.size and identical(@fruit, old @fruit)
   spec was = old @bodies[fish].tolerance
   claim max(min(was, water), was - 1) <= @bodies[fish].tolerance <= min(max(was, water), was + 1)
   claim every other in 0..@bodies.size { other == fish or @bodies[other] == (old @bodies)[other] }
@@ -56,6 +58,7 @@ pub fn Ledger.bite(edit self, fish: FishId, id: FruitId) -> Size {
   claim result == min(bite_size, min(old @left_in(id), body.capacity - old @bodies[fish].energy))
 
   // Eating doesn't change a tolerance, and no other fish or fruit is touched.
+  claim @bodies[fish] == (old @bodies[fish]).after_eating(result)
   claim @bodies[fish].tolerance == old @bodies[fish].tolerance
   claim every other in 0..@bodies.size { other == fish or @bodies[other] == (old @bodies)[other] }
   claim every other, left in old @fruit { other == id or @left_in(other) == left }
