@@ -26,9 +26,15 @@ pub table Kind | energy: Size | radius: F32 | skin: u32 | flesh: u32 {
 
 pub data Fruit { id: FruitId, kind: Kind, at: Vec2, age: F32 = 0 }
 
-pub fn Fruit.is_afloat(self) -> Bool { @age >= falling_seconds }
+pub fn Fruit.is_afloat(self) -> Bool {
+  claim result == (@age >= 0.45)
+
+  @age >= falling_seconds
+}
 
 pub fn Fruit.is_within_reach(self, of: Vec2) -> Bool {
+  claim result == (@is_afloat() and (@at - of).length() < 2.4)
+
   @is_afloat() and (@at - of).length() < reach
 }
 
@@ -74,4 +80,12 @@ test "a meal is worth less to a fed fish, and nothing from far away" {
 
   _ = fish.swallow(400)
   expect meal.attraction_for(fish, near)?.food == 25
+}
+
+test "a fruit is within reach from 2.4 units on every side, once it has landed" {
+  (at, way) = (shading.vec2(80, 40), shading.direction(F32(each(0..8)) * 0.785))
+  landed = Fruit { id: 0, kind: each(Kind.acai, Kind.guava), at, age: 0.45 }
+  expect landed.is_within_reach(at) and landed.is_within_reach(at + way * 2.39)
+  expect not landed.is_within_reach(at + way * 2.41)
+  expect not Fruit { ..landed, age: 0.44 }.is_within_reach(at)
 }

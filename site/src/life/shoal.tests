@@ -1,0 +1,28 @@
+import ../rules/grades { black }
+
+// The tetras, whose ids are 0 to 27, at home in the black river.
+fn tetras() -> (Shoal, Ledger) {
+  ledger = Ledger(List.filled(shoal_size, black))
+  (Shoal(:tetras, vec2(70, 28), ledger, 1), ledger)
+}
+
+fn afloat_at(at: Vec2, energy: Size, edit ledger: Ledger) -> Fruit {
+  Fruit { id: ledger.drop_fruit(energy), kind: :acai, at, age: 1 }
+}
+
+test "a fish takes one bite at its beat, from a fruit that has landed within its reach" {
+  var (shoal, ledger) = tetras(), surface = Surface()
+  at = shoal.fish[0].at
+  falling = Fruit { ..afloat_at(at, 500, edit ledger), age: 0.4 }
+  fruit = [
+    falling,
+    afloat_at(at + vec2(0, 2.5), 500, edit ledger),
+    afloat_at(at + vec2(0, 2.3), 500, edit ledger),
+    afloat_at(at, 500, edit ledger),
+  ]
+
+  shoal.feed(edit ledger, edit surface, fruit, 30)
+  expect ledger.fruit.values() == [500, 500, 380, 500] and ledger.bodies[0].energy == 1220
+  for step in 31..60 { shoal.feed(edit ledger, edit surface, fruit, step) }
+  expect ledger.bodies[0].energy == 1220
+}
