@@ -74,11 +74,12 @@ pub fn Shoal.live(edit self, edit ledger: Ledger, scents: [Scent], river: River,
   }
 }
 
-// A fish takes a bite on each beat that it's beside a fruit.
+// A fish takes a bite on each beat that it's beside a fruit that has anything left in it.
 pub fn Shoal.feed(self, edit ledger: Ledger, edit surface: Surface, fruit: [Fruit], step: Int) {
   for fish in @fish {
     if (fish.id + step) % steps_per_beat != 0 { continue }
-    nearby = fruit.first_where(one => one.is_within_reach(fish.at)) else continue
+    nearby = fruit.first_where(one => one.is_within_reach(fish.at) and ledger.left_in(one.id) > 0)
+      else continue
     if ledger.bite(fish.id, nearby.id) > 0 { surface.splash(fish.at + fish.heading, 2.4) }
   }
 }

@@ -26,3 +26,13 @@ test "a fish takes one bite at its beat, from a fruit that has landed within its
   for step in 31..60 { shoal.feed(edit ledger, edit surface, fruit, step) }
   expect ledger.bodies[0].energy == 1220
 }
+
+// A fruit stays on the water until the end of the step in which another shoal finishes it.
+test "a fruit that has just been finished doesn't keep a fish from the one beside it" {
+  var (shoal, ledger) = tetras(), surface = Surface()
+  at = shoal.fish[0].at
+  fruit = [afloat_at(at, 100, edit ledger), afloat_at(at, 500, edit ledger)]
+  expect ledger.bite(1, fruit[0].id) == 100
+  shoal.feed(edit ledger, edit surface, fruit, 30)
+  expect ledger.bodies[0].from_fruit == 120
+}
