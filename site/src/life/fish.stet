@@ -31,14 +31,25 @@ pub type Fish {
   pub readonly bend: F32 = 0,
   pub plan: Plan,
 }
+  claim every method except [drift, stroke] { identical(@at, old @at) }
 
 pub fn Fish.new(id: FishId, at: Vec2, body: Body) -> Fish {
   home = body.tolerance
   Fish { id, at, plan: Plan { goal: at, prospect: Prospect { through: home }, chosen_in: home } }
 }
 
+// Where the river takes any fish from this place. It isn't told which fish, so nothing that a fish
+// wants or does can come into it.
+pub spec fn carried(from: Vec2, river: River, seconds: F32) -> Vec2 {
+  downstream = from + river.current_at(from) * (drag * seconds)
+  clear = downstream + river.away_from_land(downstream, 1) * (24 * seconds)
+  vec2(clear.x.clamp(1, channel.length - 1), clear.y)
+}
+
 // The current carries it, and the land turns it aside.
 pub fn Fish.drift(edit self, river: River, seconds: F32) {
+  claim identical(self, Fish { ..old self, at: carried(old @at, river, seconds) })
+
   @at += river.current_at(@at) * (drag * seconds)
   @at += river.away_from_land(@at, 1) * (24 * seconds)
   @at.x = @at.x.clamp(1, channel.length - 1)
@@ -72,6 +83,23 @@ pub fn Fish.stroke(edit self, body: Body, river: River, seconds: F32) {
       > strain(body.tolerance, river.grade_at(@at))
   }
 
+  // It makes the whole stroke whenever it's willing to, and otherwise none of it.
+  spec end = (old self).stroke_from(old @at, seconds)
+  spec is_made = is_willing(body, old @plan.prospect, here, river.grade_at(end))
+  claim identical(self, Fish { ..old self, at: if is_made { end } else { old @at } })
+
   ahead = @at + @heading * (@speed * seconds)
   if @would_enter(ahead, body, river) { @at = ahead }
+}
+
+spec fn Fish.stroke_from(self, start: Vec2, seconds: F32) -> Vec2 {
+  start + @heading * (@speed * seconds)
+}
+
+// Whether this fish got here from where it `was` by the river and at most one stroke, which kept
+// the rule for crossing.
+pub spec fn Fish.has_swum_from(self, was: Vec2, body: Body, river: River, seconds: F32) -> Bool {
+  start = carried(was, river, seconds)
+  (identical(@at, start) or identical(@at, @stroke_from(start, seconds)))
+    and is_willing(body, @plan.prospect, river.grade_at(start), river.grade_at(@at))
 }

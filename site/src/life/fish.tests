@@ -30,3 +30,11 @@ test "a sandbar that rises under a fish pushes it clear" {
 
   expect river.sandbars[0].distance_to(fish.at) > 0
 }
+
+test "in open water, a fish that makes no stroke goes with the current, however hard it's swimming" {
+  (river, start) = (River(1), vec2(70, each(28.0, 62.0)))
+  var fish = Fish(0, start, Body(black))
+  for _ in 0..each(0, 60) { fish.steer(vec2(0, 17), 17, river, 1.0 / 60.0) }
+  fish.drift(river, 1)
+  expect (fish.at - start - river.current_at(start) * 0.45).length() < 0.001
+}

@@ -92,6 +92,13 @@ pub fn Shoal.swim(
   river: River,
   seconds: F32,
 ) {
+  claim @fish.size == old @fish.size
+  claim every k, was in old @fish {
+    @fish[k].id == was.id
+      and identical(@fish[k].plan, was.plan)
+      and @fish[k].has_swum_from(was.at, ledger.bodies[was.id], river, seconds)
+  }
+
   for k in 0..@fish.size {
     body = ledger.bodies[@fish[k].id]
     wanted =
