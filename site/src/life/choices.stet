@@ -14,6 +14,23 @@ const company_range: F32 = 7
 // A place to make for, and the food that's expected there.
 pub data Attraction { at: Vec2, food: Worth }
 
+// What there really is for a fish at an attraction: its food, a point of company for each other
+// fish that's bound for within 7 units of it, and the strangest water on the way.
+pub spec fn Attraction.true_prospect(
+  self,
+  fish: Fish,
+  body: Body,
+  mates: [Fish],
+  river: River,
+) -> Prospect {
+  others = mates.count(mate => mate.id != fish.id and (mate.plan.goal - @at).length() < 7)
+  Prospect {
+    food: @food,
+    company: min(others, most_worth),
+    through: strangest_water(fish.at, @at, body.tolerance, river),
+  }
+}
+
 pub fn choose(
   fish: Fish,
   body: Body,
@@ -22,6 +39,29 @@ pub fn choose(
   river: River,
 ) -> Plan {
   claim result.chosen_in == river.grade_at(fish.at)
+
+  // It expects just what's at its goal. It draws back, expecting nothing, only if it refuses them
+  // all.
+  claim (any offer in attractions {
+    identical(result.goal, offer.at)
+      and result.prospect == offer.true_prospect(fish, body, mates, river)
+  })
+    or (result.prospect == Prospect { through: body.tolerance } and every offer in attractions {
+      is_refused(offer.true_prospect(fish, body, mates, river), body, result.chosen_in)
+    })
+
+  // What it passed up was really on offer, and was the best that it refused.
+  claim if result.passed_up is some(lure) {
+    is_refused(lure, body, result.chosen_in)
+      and any offer in attractions { lure == offer.true_prospect(fish, body, mates, river) }
+  }
+
+  claim every offer in attractions {
+    other = offer.true_prospect(fish, body, mates, river)
+    if is_refused(other, body, result.chosen_in) {
+      result.passed_up is some(lure) and lure.food + lure.company >= other.food + other.company
+    }
+  }
 
   // A course through other water that's a strain adds up to more than that strain.
   spec course = result.prospect
@@ -48,6 +88,10 @@ pub fn choose(
   }
 }
 
+spec fn is_refused(prospect: Prospect, body: Body, here: Grade) -> Bool {
+  not is_willing(body, prospect, here, prospect.through)
+}
+
 fn plan_for(
   attraction: Attraction,
   fish: Fish,
@@ -70,6 +114,12 @@ fn plan_for(
 }
 
 fn strangest_water(from: Vec2, to: Vec2, tolerance: Grade, river: River) -> Grade {
+  claim every k in 1..=6 {
+    gap(tolerance, water_on_the_way(from, to, k, river)) <= gap(tolerance, result)
+  }
+
+  claim result == tolerance or any k in 1..=6 { result == water_on_the_way(from, to, k, river) }
+
   var strangest = tolerance
   for k in 1..=6 {
     water = river.grade_at(from.mix(to, F32(k) / 6))
@@ -77,6 +127,12 @@ fn strangest_water(from: Vec2, to: Vec2, tolerance: Grade, river: River) -> Grad
   }
 
   strangest
+}
+
+spec fn water_on_the_way(from: Vec2, to: Vec2, sixths: Int, river: River) -> Grade {
+  require 1 <= sixths <= 6
+
+  river.grade_at(from.mix(to, F32(sixths) / 6))
 }
 
 // The water at the goal matters more than the water on the way, since the fish will stay in it.

@@ -36,3 +36,31 @@ test "with nowhere worth going, a fish draws back from the seam and expects noth
   plan = choose(fish, Body(black), [fish], [Attraction { at: far_side, food: 9 }], River(1))
   expect plan.goal.y < 32 and plan.prospect == Prospect { through: black }
 }
+
+// The company that a fish expects at a goal that it's already bound for, if its mates are bound for
+// these places. They're all still at home.
+fn company_expected(goals: [Vec2]) -> Worth {
+  goal = home + vec2(20, 0)
+  var shoal = List.filled_by(goals.size + 1, id => Fish(id, home, Body(black)))
+  shoal[0].plan.goal = goal
+  for k, offset in goals { shoal[k + 1].plan.goal = goal + offset }
+  choose(
+    shoal[0],
+    Body(black),
+    shoal,
+    [Attraction { at: goal, food: 5 }],
+    River(1),
+  ).prospect.company
+}
+
+test "company is the other fish that are bound for within 7 units, and never the fish itself" {
+  expect company_expected([]) == 0
+  expect company_expected([vec2(0, 0), vec2(-6.9, 0), vec2(0, 6.9)]) == 3
+  expect company_expected([vec2(-20, 0), vec2(7.1, 0), vec2(5, -5)]) == 0
+}
+
+test "the way to a goal in a fish's own water is as strange as what lies between" {
+  river = River(1)
+  expect strangest_water(far_side, home, black, river) == brown
+  expect strangest_water(home, home + vec2(20, 0), black, river) == black
+}
