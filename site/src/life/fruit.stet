@@ -49,7 +49,23 @@ pub fn Fruit.drift(edit self, river: River, seconds: F32) {
 // A floating fruit, and the energy of the whole heap that it's in.
 pub data Scent { at: Vec2, energy: Int }
 
+// The energy that's left in the fruit that floats within 8 units of a place.
+pub spec fn heap_at(at: Vec2, fruit: [Fruit], ledger: Ledger) -> Int {
+  fruit
+    .filter(one => one.is_afloat())
+    .sum(one => if (one.at - at).length() < 8 { ledger.left_in(one.id) } else { 0 })
+}
+
 pub fn scents_of(fruit: [Fruit], ledger: Ledger) -> List<Scent> {
+  claim every scent in result {
+    scent.energy == heap_at(scent.at, fruit, ledger)
+      and any one in fruit { one.is_afloat() and identical(one.at, scent.at) }
+  }
+
+  claim every one in fruit {
+    not one.is_afloat() or any scent in result { identical(scent.at, one.at) }
+  }
+
   afloat = fruit.filter(one => one.is_afloat())
   afloat.map(one => Scent {
     at: one.at,
@@ -64,10 +80,23 @@ pub fn scents_of(fruit: [Fruit], ledger: Ledger) -> List<Scent> {
 // A meal is worth more the larger and nearer it is, and the hungrier the fish. A lone fruit
 // only draws the shoal beside it, while a heap can be smelled from the far bank.
 pub fn Scent.attraction_for(self, body: Body, from: Vec2) -> Attraction? {
+  // A point of food stands for at least 40 of the heap's energy.
+  claim if result is some(meal) { identical(meal.at, @at) and 40 * meal.food <= @energy }
+
   range = min(20 + F32(@energy) / 280, 54)
   nearness = smoothstep(range, 6, (@at - from).length())
   hunger = 1 - F32(body.energy) / capacity
+  prove 0 <= hunger <= 1
+  prove not (nearness > 1.001) and not (nearness < 0)
+  spec size = min(F32(@energy) / 42, 420)
+  prove if @energy <= 0 { size <= 0 }
+  prove size <= 420
+  prove if 0 <= @energy <= 20000 { 0 <= size and F64(size) <= F64(@energy) / 41.9 }
   food = (min(F32(@energy) / 42, 420) * hunger * nearness).to_int_clamped(0, most_worth)
+  prove if @energy <= 0 { food == 0 }
+  prove food <= 425
+  prove if food >= 4 { F32(food) <= size * hunger * nearness }
+  prove if food >= 4 { F32(food) <= size * 1.01 }
   if food < 4 { return none }
   Attraction { at: @at, food }
 }
@@ -88,4 +117,14 @@ test "a fruit is within reach from 2.4 units on every side, once it has landed" 
   expect landed.is_within_reach(at) and landed.is_within_reach(at + way * 2.39)
   expect not landed.is_within_reach(at + way * 2.41)
   expect not Fruit { ..landed, age: 0.44 }.is_within_reach(at)
+}
+
+test "a scent has what's left in the floating fruit within 8 units" {
+  var ledger = Ledger([0])
+  fruit = [(80, 1), (87, 1), (89, 1), (81, 0)].map(((x, age)) => {
+    Fruit { id: ledger.drop_fruit(1800), kind: :acai, at: shading.vec2(F32(x), 40), age: F32(age) }
+  })
+
+  expect ledger.bite(0, fruit[0].id) == 120
+  expect scents_of(fruit, ledger).map(scent => scent.energy) == [3480, 5280, 3600]
 }

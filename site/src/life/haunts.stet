@@ -5,9 +5,11 @@ import shading { Vec2, sin, vec2 }
 import ../river/channel
 import ../river/river { River }
 import ../river/sandbars { Sandbar }
-import ../rules/crossing { most_worth }
 import ../rules/grades { Grade }
 import ./choices { Attraction }
+
+// The most that a fish expects of a place with no fruit.
+pub const most_scraps = 28
 
 // The places lie across the river, up to `spread` on each side of `at`. `lean` is 1 if the shoal
 // expects better grazing toward the brown bank, and -1 if toward the black one. Each shoal
@@ -81,6 +83,8 @@ fn richer_side(tolerances: [Grade]) -> F32 {
 // Places across the river, a little way on from `center` toward the haunt. They weave about, so
 // that a shoal that has arrived doesn't hang still. Scraps gather in a sandbar's lee.
 pub fn Haunt.places(self, center: Vec2, river: River) -> List<Attraction> {
+  claim every place in result { place.food <= 28 }
+
   weave = vec2(sin(@seconds_left * 0.45) * 7, sin(@seconds_left * 0.7) * 2)
   x = center.x + (@at.x + weave.x - center.x).clamp(-12, 12)
   List.filled_by(7, k => {
@@ -89,7 +93,7 @@ pub fn Haunt.places(self, center: Vec2, river: River) -> List<Attraction> {
     scraps = if @is_lee { river.shelter_at(at) * 6 } else { aside.abs() * 3 }
     Attraction {
       at,
-      food: (scraps + (aside * @lean + @lean.abs()) * 11).to_int_clamped(0, most_worth),
+      food: (scraps + (aside * @lean + @lean.abs()) * 11).to_int_clamped(0, most_scraps),
     }
   })
 }
