@@ -34,6 +34,9 @@ pub type World {
   steps: Int = 0,
   rng: Rng,
 }
+  // Each body in the ledger belongs to just one fish.
+  claim @ledger.bodies.size == @shoals.size * shoal_size
+  claim every k, shoal in @shoals { Int(shoal.species) == k }
 
 pub fn World.new(seed: Int) -> World {
   var river = River(seed)

@@ -5,7 +5,7 @@ import shading { Vec2, vec2 }
 import ../river/river { River }
 import ../river/surface { Surface }
 import ../rules/grades { Grade }
-import ../rules/ledger { Ledger }
+import ../rules/ledger { FishId, Ledger }
 import ./census { Home }
 import ./choices
 import ./dolphin { Dolphin }
@@ -28,9 +28,33 @@ pub type Shoal {
   haunt: Haunt,
   rng: Rng,
 }
+  // Each fish has a body of its own in the ledger.
+  claim @fish.size == shoal_size
+  claim every k, fish in @fish { fish.id == Int(@species) * shoal_size + k }
+  claim every method { @species == old @species }
+
+spec fn Shoal.has(self, id: Int) -> Bool { 0 <= id - Int(@species) * shoal_size < shoal_size }
+
+pub spec fn Shoal.is_in(self, ledger: Ledger) -> Bool {
+  (Int(@species) + 1) * shoal_size <= ledger.bodies.size
+}
+
+// Whether a fish's beat falls on this step. There are 60 steps in a second.
+pub spec fn is_due(id: Int, step: Int) -> Bool { (id + step) % 30 == 0 }
+
+pub proof fn one_beat_in_any_half_second(id: FishId, first_step: Size) {
+  claim any step in first_step..first_step + 30 {
+    is_due(id, step)
+      and every other in first_step..first_step + 30 { other == step or not is_due(id, other) }
+  }
+
+  prove is_due(id, first_step + 29 - (id + first_step + 29) % 30)
+}
 
 // The ledger has each species' fish together, in the order of the table.
 pub fn Shoal.new(species: Species, center: Vec2, ledger: Ledger, seed: Int) -> Shoal {
+  claim result.species == species
+
   fish = List.filled_by(shoal_size, k => {
     id = Int(species) * shoal_size + k
     Fish(id, center + steering.slot_of(id), ledger.bodies[id])
@@ -50,6 +74,8 @@ pub fn Shoal.tolerances(self, ledger: Ledger) -> List<Grade> {
 }
 
 pub fn Shoal.roam(edit self, ledger: Ledger, river: River, seconds: F32) {
+  claim identical(@fish, old @fish)
+
   @haunt.seconds_left -= seconds
   tolerances = @tolerances(ledger)
   @home = census.shared_river(tolerances) else @home
@@ -60,9 +86,48 @@ pub fn Shoal.roam(edit self, ledger: Ledger, river: River, seconds: F32) {
     @haunt.next(@center(), tolerances, F32(neighbors) / F32(ledger.bodies.size), river, edit @rng)
 }
 
+spec fn has_lived(
+  was: Fish,
+  fish: Fish,
+  before: Ledger,
+  after: Ledger,
+  river: River,
+  step: Int,
+) -> Bool {
+  require was.id < before.bodies.size, was.id < after.bodies.size
+
+  (body, now) = (before.bodies[was.id], after.bodies[was.id])
+  fish.id == was.id
+    and identical(fish.at, was.at)
+    and if is_due(was.id, step) {
+      now == body.after_soaking(river.grade_at(was.at))
+    } else {
+      now == body and identical(fish.plan, was.plan)
+    }
+}
+
 // The fish take turns at their beats, which spreads the work and keeps them from acting as one.
 pub fn Shoal.live(edit self, edit ledger: Ledger, scents: [Scent], river: River, step: Int) {
+  proved require @is_in(ledger)
+
+  // A fish that's due has one beat, in the water that it's in, and nothing else changes.
+  claim ledger.bodies.size == old ledger.bodies.size and identical(ledger.fruit, old ledger.fruit)
+  claim every id, body in old ledger.bodies { @has(id) or ledger.bodies[id] == body }
+  claim every k, was in old @fish { has_lived(was, @fish[k], old ledger, ledger, river, step) }
+
   for k in 0..@fish.size {
+    invariant @fish.size == shoal_size and ledger.bodies.size == old ledger.bodies.size
+    invariant every j in 0..k {
+      has_lived((old @fish)[j], @fish[j], old ledger, ledger, river, step)
+    }
+
+    invariant (identical(self, old self) and identical(ledger, old ledger))
+      or any j in 0..k { is_due((old @fish)[j].id, step) }
+    invariant every j in k..shoal_size { identical(@fish[j], (old @fish)[j]) }
+    invariant every id, body in old ledger.bodies {
+      0 <= id - Int(@species) * shoal_size < k or ledger.bodies[id] == body
+    }
+
     (id, at) = (@fish[k].id, @fish[k].at)
     if (id + step) % steps_per_beat != 0 { continue }
     ledger.soak(id, river.grade_at(at))
@@ -74,9 +139,39 @@ pub fn Shoal.live(edit self, edit ledger: Ledger, scents: [Scent], river: River,
   }
 }
 
+// Whether the fish has had one bite of a fruit in its reach, or else had none to take.
+spec fn has_fed(fish: Fish, fruit: [Fruit], before: Ledger, after: Ledger) -> Bool {
+  require fish.id < before.bodies.size
+
+  (any one in fruit {
+    one.is_within_reach(fish.at)
+      and before.left_in(one.id) > 0
+      and identical(after, before.after_bite(fish.id, one.id))
+  })
+    or (identical(after, before) and every one in fruit {
+      not one.is_within_reach(fish.at) or before.left_in(one.id) == 0
+    })
+}
+
 // A fish takes a bite on each beat that it's beside a fruit that has anything left in it.
 pub fn Shoal.feed(self, edit ledger: Ledger, edit surface: Surface, fruit: [Fruit], step: Int) {
-  for fish in @fish {
+  proved require @is_in(ledger)
+  claim ledger.bodies.size == old ledger.bodies.size
+  claim every id, body in old ledger.bodies {
+    (@has(id) and is_due(id, step)) or ledger.bodies[id] == body
+  }
+
+  claim every fish in @fish {
+    if is_due(fish.id, step) { has_fed(fish, fruit, old ledger, ledger) }
+  }
+
+  for k, fish in @fish {
+    invariant every j in 0..k {
+      if is_due(@fish[j].id, step) { has_fed(@fish[j], fruit, old ledger, ledger) }
+    }
+
+    invariant identical(ledger, old ledger) or any j in 0..k { is_due(@fish[j].id, step) }
+
     if (fish.id + step) % steps_per_beat != 0 { continue }
     nearby = fruit.first_where(one => one.is_within_reach(fish.at) and ledger.left_in(one.id) > 0)
       else continue

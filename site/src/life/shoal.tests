@@ -36,3 +36,16 @@ test "a fruit that has just been finished doesn't keep a fish from the one besid
   shoal.feed(edit ledger, edit surface, fruit, 30)
   expect ledger.bodies[0].from_fruit == 120
 }
+
+test "in any 30 steps each fish has one beat, in the water that it's in" {
+  (river, first) = (River(1), each(0, 1, 29, 1_000_003))
+  var ledger = Ledger(List.filled(shoal_size, black))
+  var shoal = Shoal(:tetras, vec2(70, 44), ledger, 1)
+  for step in first..first + 30 { shoal.live(edit ledger, [], river, step) }
+
+  // The shoal lies across the seam. A beat costs 3, and the strain.
+  waters = shoal.fish.map(fish => river.grade_at(fish.at))
+  expect waters.has(0) and waters.has(8)
+  expect ledger.bodies.map(body => 1100 - body.energy)
+    == waters.map(water => [3, 3, 5, 11, 21, 35, 53, 75, 101][water])
+}

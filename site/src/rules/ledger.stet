@@ -21,6 +21,8 @@ pub type Ledger {
   claim every id, _ in @fruit { id < @next_id }
 
 pub fn Ledger.new(tolerances: [Grade]) -> Ledger {
+  claim result.bodies.size == tolerances.size and result.fruit.is_empty()
+
   Ledger { bodies: tolerances.map(tolerance => Body(tolerance)) }
 }
 
@@ -75,4 +77,12 @@ pub fn Ledger.wash_away(edit self, id: FruitId) {
   claim identical(@bodies, old @bodies)
 
   @washed_away += @fruit.swap_remove(id) else 0
+}
+
+pub spec fn Ledger.after_bite(self, fish: FishId, id: FruitId) -> Ledger {
+  require fish < @bodies.size
+
+  var ledger = self
+  _ = ledger.bite(fish, id)
+  ledger
 }
