@@ -31,6 +31,22 @@ pub spec fn Attraction.true_prospect(
   }
 }
 
+// Whether a plan was made for the fish as it is now: it's worth its strain, and either expects
+// nothing, or has the true company and water of its goal.
+pub spec fn is_true_to_life(
+  plan: Plan,
+  fish: Fish,
+  body: Body,
+  mates: [Fish],
+  river: River,
+) -> Bool {
+  goal = Attraction { at: plan.goal, food: plan.prospect.food }
+  plan.chosen_in == river.grade_at(fish.at)
+    and not is_refused(plan.prospect, body, plan.chosen_in)
+    and (plan.prospect == Prospect { through: body.tolerance }
+      or plan.prospect == goal.true_prospect(fish, body, mates, river))
+}
+
 pub fn choose(
   fish: Fish,
   body: Body,
@@ -39,6 +55,7 @@ pub fn choose(
   river: River,
 ) -> Plan {
   claim result.chosen_in == river.grade_at(fish.at)
+  claim is_true_to_life(result, fish, body, mates, river)
 
   // It expects just what's at its goal. It draws back, expecting nothing, only if it refuses them
   // all.

@@ -91,6 +91,8 @@ spec fn has_lived(
   fish: Fish,
   before: Ledger,
   after: Ledger,
+  mates: [Fish],
+  scents: [Scent],
   river: River,
   step: Int,
 ) -> Bool {
@@ -101,6 +103,10 @@ spec fn has_lived(
     and identical(fish.at, was.at)
     and if is_due(was.id, step) {
       now == body.after_soaking(river.grade_at(was.at))
+        and choices.is_true_to_life(fish.plan, was, now, mates, river)
+        and (fish.plan.prospect.food <= 28 or any scent in scents {
+          identical(scent.at, fish.plan.goal) and 40 * fish.plan.prospect.food <= scent.energy
+        })
     } else {
       now == body and identical(fish.plan, was.plan)
     }
@@ -113,12 +119,14 @@ pub fn Shoal.live(edit self, edit ledger: Ledger, scents: [Scent], river: River,
   // A fish that's due has one beat, in the water that it's in, and nothing else changes.
   claim ledger.bodies.size == old ledger.bodies.size and identical(ledger.fruit, old ledger.fruit)
   claim every id, body in old ledger.bodies { @has(id) or ledger.bodies[id] == body }
-  claim every k, was in old @fish { has_lived(was, @fish[k], old ledger, ledger, river, step) }
+  claim every k, was in old @fish {
+    has_lived(was, @fish[k], old ledger, ledger, old @fish, scents, river, step)
+  }
 
   for k in 0..@fish.size {
     invariant @fish.size == shoal_size and ledger.bodies.size == old ledger.bodies.size
     invariant every j in 0..k {
-      has_lived((old @fish)[j], @fish[j], old ledger, ledger, river, step)
+      has_lived((old @fish)[j], @fish[j], old ledger, ledger, old @fish, scents, river, step)
     }
 
     invariant (identical(self, old self) and identical(ledger, old ledger))
