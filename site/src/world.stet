@@ -37,6 +37,16 @@ pub type World {
   // Each body in the ledger belongs to just one fish.
   claim @ledger.bodies.size == @shoals.size * shoal_size
   claim every k, shoal in @shoals { Int(shoal.species) == k }
+  // The ledger's fruit is just the fruit on the water, and none holds more than it fell with.
+  claim every one in @fruit {
+    @ledger.fruit.has(one.id) and @ledger.left_in(one.id) <= one.kind.energy
+  }
+  claim every id, _ in @ledger.fruit {
+    any one in @fruit { one.id == id }
+  }
+  claim every later in 0..@fruit.size {
+    every earlier in 0..later { @fruit[earlier].id != @fruit[later].id }
+  }
 
 pub fn World.new(seed: Int) -> World {
   var river = River(seed)
@@ -123,6 +133,11 @@ fn World.drop_windfall(edit self) {
 }
 
 fn World.let_fall(edit self, kind: fruit.Kind, at: Vec2) {
+  // It's entered in the ledger with the energy of its kind.
+  claim @fruit.size == old @fruit.size + 1
+  claim @fruit.last() is some(one) and one.kind == kind and @ledger.left_in(one.id) == kind.energy
+  claim @ledger.dropped == old @ledger.dropped + kind.energy
+
   id = @ledger.drop_fruit(kind.energy)
   @fruit.push(Fruit { id, kind, at })
 }
@@ -140,6 +155,8 @@ fn World.move_shoals(edit self) {
 
 fn World.move_fruit(edit self) {
   for edit one in @fruit {
+    invariant every id, left in @ledger.fruit { (old @ledger.fruit).get(id) == left }
+
     was_falling = not one.is_afloat()
     one.drift(@river, step_seconds)
     if was_falling and one.is_afloat() { @surface.splash(one.at, one.kind.radius * 7) }

@@ -41,6 +41,8 @@ pub fn Fruit.is_within_reach(self, of: Vec2) -> Bool {
 pub fn Fruit.is_lost(self) -> Bool { @at.x > channel.length + 1 or @age > floating_seconds }
 
 pub fn Fruit.drift(edit self, river: River, seconds: F32) {
+  claim @id == old @id and @kind == old @kind
+
   @age += seconds
   if not @is_afloat() { return }
   @at += (river.current_at(@at) * 0.6 + river.away_from_land(@at, 2.5) * 8) * seconds

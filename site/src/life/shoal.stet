@@ -164,7 +164,7 @@ spec fn has_fed(fish: Fish, fruit: [Fruit], before: Ledger, after: Ledger) -> Bo
 // A fish takes a bite on each beat that it's beside a fruit that has anything left in it.
 pub fn Shoal.feed(self, edit ledger: Ledger, edit surface: Surface, fruit: [Fruit], step: Int) {
   proved require @is_in(ledger)
-  claim ledger.bodies.size == old ledger.bodies.size
+  claim ledger.bodies.size == old ledger.bodies.size and ledger.has_only_been_bitten(old ledger)
   claim every id, body in old ledger.bodies {
     (@has(id) and is_due(id, step)) or ledger.bodies[id] == body
   }

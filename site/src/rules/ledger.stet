@@ -74,6 +74,7 @@ pub fn Ledger.bite(edit self, fish: FishId, id: FruitId) -> Size {
 // Takes a fruit out of the river, along with anything that's left in it.
 pub fn Ledger.wash_away(edit self, id: FruitId) {
   claim not @fruit.has(id) and @washed_away == old @washed_away + old @left_in(id)
+  claim every other: FruitId { other == id or @fruit.get(other) == (old @fruit).get(other) }
   claim identical(@bodies, old @bodies)
 
   @washed_away += @fruit.swap_remove(id) else 0
@@ -85,4 +86,11 @@ pub spec fn Ledger.after_bite(self, fish: FishId, id: FruitId) -> Ledger {
   var ledger = self
   _ = ledger.bite(fish, id)
   ledger
+}
+
+// Whether it has the same fruit as `before`, and no more in any of it.
+pub spec fn Ledger.has_only_been_bitten(self, before: Ledger) -> Bool {
+  every id: FruitId {
+    @fruit.has(id) == before.fruit.has(id) and @left_in(id) <= before.left_in(id)
+  }
 }
