@@ -102,7 +102,7 @@ spec fn has_lived(
   fish.id == was.id
     and identical(fish.at, was.at)
     and if is_due(was.id, step) {
-      now == body.after_soaking(river.grade_at(was.at))
+      now.condition() == body.condition().after_soaking(river.grade_at(was.at))
         and choices.is_true_to_life(fish.plan, was, now, mates, river)
         and (fish.plan.prospect.food <= 28 or any scent in scents {
           identical(scent.at, fish.plan.goal) and 40 * fish.plan.prospect.food <= scent.energy
@@ -149,12 +149,12 @@ pub fn Shoal.live(edit self, edit ledger: Ledger, scents: [Scent], river: River,
 
 // Whether the fish has had one bite of a fruit in its reach, or else had none to take.
 spec fn has_fed(fish: Fish, fruit: [Fruit], before: Ledger, after: Ledger) -> Bool {
-  require fish.id < before.bodies.size
+  require fish.id < before.bodies.size, fish.id < after.bodies.size
 
   (any one in fruit {
     one.is_within_reach(fish.at)
       and before.left_in(one.id) > 0
-      and identical(after, before.after_bite(fish.id, one.id))
+      and after.is_after_bite(before, fish.id, one.id)
   })
     or (identical(after, before) and every one in fruit {
       not one.is_within_reach(fish.at) or before.left_in(one.id) == 0

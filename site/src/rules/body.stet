@@ -43,6 +43,8 @@ pub fn Body.new(tolerance: Grade) -> Body {
 
 // Spends one beat, which is half a second, in this water.
 pub fn Body.soak(edit self, water: Grade) {
+  claim @condition() == (old self).condition().after_soaking(water)
+
   // Tolerance moves by at most one step, and only toward the water.
   claim gap(@tolerance, old @tolerance) <= 1
   claim min(old @tolerance, water) <= @tolerance <= max(old @tolerance, water)
@@ -52,17 +54,9 @@ pub fn Body.soak(edit self, water: Grade) {
   claim if water > @tolerance == old @tolerance { @exposure > max(old @exposure, 0) }
   claim if water < @tolerance == old @tolerance { @exposure < min(old @exposure, 0) }
 
-  // A step takes 8 beats in mixed water and 24 in either river, counting only those toward it.
-  spec earned = if water > old @tolerance { old @exposure } else { -(old @exposure) }
-  spec progress = max(earned, 0) + if 1 <= water <= 7 { 24 / 8 } else { 1 }
-  claim (@tolerance != old @tolerance) == (water != old @tolerance and progress >= 24)
-  claim @exposure.abs() == if water == old @tolerance or progress >= 24 { 0 } else { progress }
-
   // Straining water costs its strain on top of the upkeep, and no water feeds a fish as fruit does.
   spec cost = strain(old @tolerance, water)
   claim if cost > 0 { @energy == max(old @energy - cost - 3, 0) }
-  spec after_upkeep = max(old @energy - 3, 0)
-  claim if cost == 0 { @energy == max(after_upkeep, min(after_upkeep + 12, 800)) }
   claim @energy <= max(old @energy, 800) and @from_fruit == old @from_fruit
 
   discomfort = strain(@tolerance, water)
@@ -108,16 +102,36 @@ pub fn Body.swallow(edit self, offered: Size) -> Size {
   eaten
 }
 
-// ## Words for claims about a whole beat
+// ## The same rules as plain sums, for claims about a whole beat
 
-pub spec fn Body.after_soaking(self, water: Grade) -> Body {
-  var body = self
-  body.soak(water)
-  body
+pub spec data Condition { tolerance: Grade, exposure: Int, energy: Int, from_fruit: Int }
+
+pub spec fn Body.condition(self) -> Condition {
+  Condition { tolerance: @tolerance, exposure: @exposure, energy: @energy, from_fruit: @from_fruit }
 }
 
-pub spec fn Body.after_eating(self, energy: Size) -> Body {
-  var body = self
-  _ = body.swallow(energy)
-  body
+pub spec fn Condition.after_eating(self, eaten: Int) -> Condition {
+  Condition { ..self, energy: @energy + eaten, from_fruit: @from_fruit + eaten }
+}
+
+// A beat costs 3 and the strain, and with no strain the fish then grazes 12, up to 800. A step
+// takes 8 beats in mixed water and 24 in either river, counting only those toward it.
+pub spec fn Condition.after_soaking(self, water: Grade) -> Condition {
+  cost = strain(@tolerance, water)
+  left = max(@energy - 3 - cost, 0)
+  energy = if cost > 0 { left } else { max(left, min(left + 12, 800)) }
+  pace = if 1 <= water <= 7 { 24 / 8 } else { 1 }
+  if water > @tolerance {
+    exposure = max(@exposure, 0) + pace
+    if exposure < 24 { return Condition { ..self, energy, exposure } }
+    return Condition { ..self, energy, exposure: 0, tolerance: @tolerance + 1 }
+  }
+
+  if water < @tolerance {
+    exposure = min(@exposure, 0) - pace
+    if exposure > -24 { return Condition { ..self, energy, exposure } }
+    return Condition { ..self, energy, exposure: 0, tolerance: @tolerance - 1 }
+  }
+
+  Condition { ..self, energy, exposure: 0 }
 }

@@ -30,7 +30,7 @@ pub fn Ledger.left_in(self, id: FruitId) -> Size { @fruit.get(id) else 0 }
 
 pub fn Ledger.soak(edit self, fish: FishId, water: Grade) {
   require fish < @bodies.size
-  claim @bodies[fish] == (old @bodies[fish]).after_soaking(water)
+  claim @bodies[fish].condition() == (old @bodies[fish]).condition().after_soaking(water)
   claim @bodies.size == old @bodies.size and identical(@fruit, old @fruit)
   spec was = old @bodies[fish].tolerance
   claim max(min(was, water), was - 1) <= @bodies[fish].tolerance <= min(max(was, water), was + 1)
@@ -60,7 +60,7 @@ pub fn Ledger.bite(edit self, fish: FishId, id: FruitId) -> Size {
   claim result == min(bite_size, min(old @left_in(id), body.capacity - old @bodies[fish].energy))
 
   // Eating doesn't change a tolerance, and no other fish or fruit is touched.
-  claim @bodies[fish] == (old @bodies[fish]).after_eating(result)
+  claim @bodies[fish].condition() == (old @bodies[fish]).condition().after_eating(result)
   claim @bodies[fish].tolerance == old @bodies[fish].tolerance
   claim every other in 0..@bodies.size { other == fish or @bodies[other] == (old @bodies)[other] }
   claim every other, left in old @fruit { other == id or @left_in(other) == left }
@@ -80,12 +80,16 @@ pub fn Ledger.wash_away(edit self, id: FruitId) {
   @washed_away += @fruit.swap_remove(id) else 0
 }
 
-pub spec fn Ledger.after_bite(self, fish: FishId, id: FruitId) -> Ledger {
-  require fish < @bodies.size
+// Whether the fish has had all that it could of one bite from this fruit, and no other fruit is
+// touched.
+pub spec fn Ledger.is_after_bite(self, before: Ledger, fish: FishId, id: FruitId) -> Bool {
+  require fish < @bodies.size, fish < before.bodies.size
 
-  var ledger = self
-  _ = ledger.bite(fish, id)
-  ledger
+  was = before.bodies[fish].condition()
+  eaten = min(120, min(before.left_in(id), 2000 - was.energy))
+  @bodies[fish].condition() == was.after_eating(eaten) and every other: FruitId {
+    @left_in(other) == before.left_in(other) - if other == id { eaten } else { 0 }
+  }
 }
 
 // Whether it has the same fruit as `before`, and no more in any of it.
