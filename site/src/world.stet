@@ -4,10 +4,11 @@ import random { Rng }
 import shading { Vec2, direction, vec2 }
 import ./life/dolphin { Dolphin }
 import ./life/fish { Fish }
-import ./life/fruit { Fruit }
+import ./life/fruit { Fruit, heap_at }
 import ./life/history { Entry, History, steps_per_entry }
-import ./life/shoal { Shoal, shoal_size }
+import ./life/shoal { Shoal, is_due, shoal_size }
 import ./life/species { Species }
+import ./life/turn { Scene, has_moved_on }
 import ./river/channel
 import ./river/river { River }
 import ./river/surface { Surface }
@@ -47,8 +48,19 @@ pub type World {
   claim every later in 0..@fruit.size {
     every earlier in 0..later { @fruit[earlier].id != @fruit[later].id }
   }
+  // Nothing that the viewer does changes a fish, or makes time pass.
+  claim every method except [step, move_shoals] {
+    identical(@shoals, old @shoals)
+      and identical(@ledger.bodies, old @ledger.bodies)
+      and @steps == old @steps
+  }
 
 pub fn World.new(seed: Int) -> World {
+  // Until its first beat, a fish expects nothing.
+  claim every shoal in result.shoals {
+    every fish in shoal.fish { fish.plan.prospect.food + fish.plan.prospect.company == 0 }
+  }
+
   var river = River(seed)
 
   // When the viewer arrives, the seam is already swirling, and one sandbar shows what they do.
@@ -108,7 +120,24 @@ pub fn World.toggle_sandbar(edit self, at: Vec2) -> Bool {
 
 // ## Time passing
 
+// Whether this step, from the world as it `was`, has kept the rules for every fish.
+spec fn World.follows_from(self, was: World) -> Bool {
+  @shoals.size == was.shoals.size and every k, shoal in was.shoals {
+    scene = Scene {
+      step: @steps,
+      river: @river,
+      mates: shoal.fish,
+      fruit: was.fruit,
+      ledger: was.ledger,
+    }
+
+    has_moved_on(shoal.fish, @shoals[k].fish, @ledger.bodies, scene)
+  }
+}
+
 pub fn World.step(edit self) {
+  claim @steps == old @steps + 1 and @follows_from(old self)
+
   @steps += 1
   if @steps % steps_per_flow == 0 { @river.step(step_seconds * steps_per_flow) }
   if @steps % steps_per_windfall == 0 { @drop_windfall() }
@@ -121,6 +150,14 @@ pub fn World.step(edit self) {
 
 // Ripe fruit falls by itself. Half comes from the trees on the spit, and rides down the seam.
 fn World.drop_windfall(edit self) {
+  claim every at: Vec2 {
+    heap_at(at, @fruit, @ledger) == heap_at(at, old @fruit, old @ledger)
+  }
+
+  claim every one in @fruit {
+    not one.is_afloat() or any was in old @fruit { identical(was, one) }
+  }
+
   x = 10 + F32(@rng.float()) * 130
   at = match @rng.below(4) {
     0 => vec2(x, channel.black_bank(x) + 3)
@@ -135,6 +172,10 @@ fn World.drop_windfall(edit self) {
 fn World.let_fall(edit self, kind: fruit.Kind, at: Vec2) {
   // It's entered in the ledger with the energy of its kind.
   claim @fruit.size == old @fruit.size + 1
+  claim every place: Vec2 {
+    heap_at(place, @fruit, @ledger) == heap_at(place, old @fruit, old @ledger)
+  }
+
   claim @fruit.last() is some(one) and one.kind == kind and @ledger.left_in(one.id) == kind.energy
   claim @ledger.dropped == old @ledger.dropped + kind.energy
 
@@ -143,13 +184,54 @@ fn World.let_fall(edit self, kind: fruit.Kind, at: Vec2) {
 }
 
 fn World.move_shoals(edit self) {
+  claim @follows_from(old self) and @steps == old @steps
+
   crowd = @shoals.flat_map(shoal => shoal.fish.map(fish => fish.at))
   scents = fruit.scents_of(@fruit, @ledger)
-  for edit shoal in @shoals {
+  for turn, edit shoal in @shoals {
+    invariant @shoals.size == old @shoals.size and @ledger.bodies.size == old @ledger.bodies.size
+    invariant every k in 0..@shoals.size { Int(@shoals[k].species) == k }
+    invariant every k in turn..@shoals.size { identical(@shoals[k], (old @shoals)[k]) }
+    invariant every id in turn * shoal_size..@ledger.bodies.size {
+      @ledger.bodies[id] == (old @ledger.bodies)[id]
+    }
+
+    invariant every k in 0..turn {
+      has_moved_on((old @shoals)[k].fish, @shoals[k].fish, @ledger.bodies, Scene {
+        step: @steps,
+        river: @river,
+        mates: (old @shoals)[k].fish,
+        fruit: @fruit,
+        ledger: old @ledger,
+      })
+    }
+
+    spec was = shoal.fish
+    spec scene = Scene {
+      step: @steps,
+      river: @river,
+      mates: was,
+      fruit: @fruit,
+      ledger: old @ledger,
+    }
+
+    spec unfed = @ledger
     shoal.roam(@ledger, @river, step_seconds)
     shoal.feed(edit @ledger, edit @surface, @fruit, @steps)
+    spec fed = @ledger
+    prove every fish in was {
+      if is_due(fish.id, @steps) {
+        eaten = fed.bodies[fish.id].from_fruit - unfed.bodies[fish.id].from_fruit
+        0 <= eaten <= 120
+          and fed.bodies[fish.id].condition()
+            == unfed.bodies[fish.id].condition().after_eating(eaten)
+          and (eaten == 0 or any one in @fruit { one.is_within_reach(fish.at) })
+      }
+    }
+
     shoal.live(edit @ledger, scents, @river, @steps)
     shoal.swim(@ledger, crowd, @dolphin, @river, step_seconds)
+    prove has_moved_on(was, shoal.fish, @ledger.bodies, scene)
   }
 }
 

@@ -116,6 +116,35 @@ test "fish stay in the water, and their tolerance follows the water that they're
   }
 }
 
+test "each fish pays for one beat every half second, in the water that it's in, and never between" {
+  set_time_limit(2m)
+  var world = World(1), last_beats = Map<Int, Int>(), strained = 0
+  for _ in 0..4 { expect world.drop_fruit(vec2(30, 51)) }
+  for step in 1..=6 * 60 {
+    (fish_before, bodies_before) = (all_fish(world), world.ledger.bodies)
+    world.step()
+    for fish in fish_before {
+      (was, now) = (bodies_before[fish.id], world.ledger.bodies[fish.id])
+      if now == was { continue }
+      if last_beats.get(fish.id) is some(last) {
+        expect step == last + 30
+      } else {
+        expect step <= 30
+      }
+
+      last_beats[fish.id] = step
+
+      cost =
+        [3, 3, 5, 11, 21, 35, 53, 75, 101][(world.river.grade_at(fish.at) - was.tolerance).abs()]
+      expect now.spent - was.spent == min(cost, was.energy + now.from_fruit - was.from_fruit)
+      if cost > 3 { strained += 1 }
+    }
+  }
+
+  expect (world.time() - 6).abs() < 0.001 and strained > 20
+  expect last_beats.size == 224 and last_beats.values().all(last => last > 6 * 60 - 30)
+}
+
 test "fish get out of the dolphin's way" {
   var world = World(1)
 

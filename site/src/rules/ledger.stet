@@ -41,6 +41,10 @@ pub fn Ledger.soak(edit self, fish: FishId, water: Grade) {
 
 pub fn Ledger.drop_fruit(edit self, energy: Size) -> FruitId {
   claim not (old @fruit).has(result) and @left_in(result) == energy
+  claim every other: FruitId {
+    other == result or @fruit.get(other) == (old @fruit).get(other)
+  }
+
   claim @dropped == old @dropped + energy and identical(@bodies, old @bodies)
 
   id = @next_id

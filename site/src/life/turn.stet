@@ -1,0 +1,64 @@
+// All that one step of the world may do to one fish. World.step claims it of every fish. It's only
+// for proofs, and none of it runs.
+import ../river/river { River }
+import ../rules/body { Body }
+import ../rules/ledger { Ledger }
+import ./choices { is_true_to_life }
+import ./fish { Fish }
+import ./fruit { Fruit, heap_at }
+import ./shoal { is_due }
+
+// A fish and its body at one moment.
+pub spec data Life { fish: Fish, body: Body }
+
+// What a fish has around it in a step. Its mates, the fruit and the ledger are as the step found
+// them, and the river has already flowed.
+pub spec data Scene {
+  step: Int,
+  river: River,
+  mates: List<Fish>,
+  fruit: List<Fruit>,
+  ledger: Ledger,
+}
+
+pub spec fn has_moved_on(was: [Fish], now: [Fish], bodies: [Body], scene: Scene) -> Bool {
+  now.size == was.size and every k, fish in was {
+    fish.id < scene.ledger.bodies.size
+      and fish.id < bodies.size
+      and is_lawful(
+        Life { fish, body: scene.ledger.bodies[fish.id] },
+        Life { fish: now[k], body: bodies[fish.id] },
+        scene,
+      )
+  }
+}
+
+// Between its beats, a fish's body and plan stay as they are. On every step it's moved only by the
+// river, and by a stroke that keeps the rule for crossing.
+pub spec fn is_lawful(was: Life, now: Life, scene: Scene) -> Bool {
+  now.fish.has_swum_from(was.fish.at, now.body, scene.river, 1.0 / 60.0)
+    and if is_due(was.fish.id, scene.step) {
+      has_had_one_beat(was, now.body, scene) and has_a_true_plan(was.fish, now, scene)
+    } else {
+      now.body == was.body and identical(now.fish.plan, was.fish.plan)
+    }
+}
+
+// It takes at most one bite, and only with a fruit in reach, and then soaks once where it is.
+spec fn has_had_one_beat(was: Life, body: Body, scene: Scene) -> Bool {
+  eaten = body.from_fruit - was.body.from_fruit
+  0 <= eaten <= 120
+    and (eaten == 0 or any one in scene.fruit { one.is_within_reach(was.fish.at) })
+    and body.condition()
+      == was.body.condition().after_eating(eaten).after_soaking(scene.river.grade_at(was.fish.at))
+}
+
+// Any food beyond scraps is a fruit that floats at its goal, in a heap with 40 energy for each
+// point.
+spec fn has_a_true_plan(fish: Fish, now: Life, scene: Scene) -> Bool {
+  (goal, food) = (now.fish.plan.goal, now.fish.plan.prospect.food)
+  is_true_to_life(now.fish.plan, fish, now.body, scene.mates, scene.river)
+    and (food <= 28
+      or (40 * food <= heap_at(goal, scene.fruit, scene.ledger)
+        and any one in scene.fruit { one.is_afloat() and identical(one.at, goal) }))
+}
