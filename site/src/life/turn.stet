@@ -2,11 +2,13 @@
 // for proofs, and none of it runs.
 import ../river/river { River }
 import ../rules/body { Body }
+import ../rules/crossing { is_willing }
+import ../rules/grades { Grade, gap, strain }
 import ../rules/ledger { Ledger }
 import ./choices { is_true_to_life }
-import ./fish { Fish }
+import ./fish { Fish, carried }
 import ./fruit { Fruit, heap_at }
-import ./shoal { is_due }
+import ./shoal { is_due, shoal_size }
 
 // A fish and its body at one moment.
 pub spec data Life { fish: Fish, body: Body }
@@ -61,4 +63,43 @@ spec fn has_a_true_plan(fish: Fish, now: Life, scene: Scene) -> Bool {
     and (food <= 28
       or (40 * food <= heap_at(goal, scene.fruit, scene.ledger)
         and any one in scene.fruit { one.is_afloat() and identical(one.at, goal) }))
+}
+
+// ## What follows for the fish
+
+// The brief's three rules, in its own terms. They'd fail if `is_lawful` were ever loosened too far.
+pub proof fn keeps_the_brief(was: Life, now: Life, scene: Scene) {
+  require is_lawful(was, now, scene)
+
+  spec water = scene.river.grade_at(was.fish.at)
+  claim gap(now.body.tolerance, was.body.tolerance) <= 1
+  claim now.body.tolerance == was.body.tolerance
+    or gap(now.body.tolerance, water) < gap(was.body.tolerance, water)
+
+  spec here = scene.river.grade_at(carried(was.fish.at, scene.river, 1.0 / 60.0))
+  spec there = scene.river.grade_at(now.fish.at)
+  spec cost = strain(now.body.tolerance, there)
+  spec lure = now.fish.plan.prospect.food + now.fish.plan.prospect.company
+  claim if cost > strain(now.body.tolerance, here) { lure > cost and now.body.energy >= cost + 3 }
+
+  claim now.body.energy <= max(was.body.energy + now.body.from_fruit - was.body.from_fruit, 800)
+  claim if now.body.from_fruit != was.body.from_fruit {
+    any one in scene.fruit { one.is_afloat() }
+  }
+}
+
+// With no fruit afloat, no fish makes a plan that could take it out into water 7 or 8 grades from
+// its own, which is a leap from one river to the other.
+pub proof fn only_fruit_is_worth_a_leap(
+  was: Life,
+  now: Life,
+  scene: Scene,
+  here: Grade,
+  there: Grade,
+) {
+  require is_lawful(was, now, scene), is_due(was.fish.id, scene.step)
+  require scene.mates.size == shoal_size, every one in scene.fruit { not one.is_afloat() }
+  require gap(now.body.tolerance, there) > max(gap(now.body.tolerance, here), 6)
+
+  claim not is_willing(now.body, now.fish.plan.prospect, here, there)
 }

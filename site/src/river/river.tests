@@ -55,3 +55,15 @@ test "a sixth sandbar sinks the oldest" {
   flow_for(edit river, 2)
   expect river.sandbars.map(bar => bar.at.x) == [72, 91, 110, 129, 148]
 }
+
+test "each grade is a ninth of the way from no silt to all silt" {
+  var river = River(1)
+  cases: List<(F32, Grade)> = [
+    (0, 0), (0.11, 0), (0.112, 1), (0.444, 3), (0.445, 4), (0.555, 4), (0.556, 5), (0.888, 7),
+    (0.889, 8), (1, 8),
+  ]
+  for (silt, grade) in cases {
+    river.silt = Field.of(at => if (at - vec2(80, 30)).length() < 1 { silt } else { 1 - silt })
+    expect river.grade_at(vec2(80, 30)) == grade
+  }
+}
