@@ -6,7 +6,7 @@ import ./life/dolphin { Dolphin }
 import ./life/fish { Fish }
 import ./life/fruit { Fruit, heap_at }
 import ./life/history { Entry, History, steps_per_entry }
-import ./life/shoal { Shoal, is_due, shoal_size }
+import ./life/shoal { Shoal, shoal_size }
 import ./life/species { Species }
 import ./life/turn { Scene, has_moved_on }
 import ./river/channel
@@ -120,18 +120,16 @@ pub fn World.toggle_sandbar(edit self, at: Vec2) -> Bool {
 
 // ## Time passing
 
+spec fn World.scene_for(self, shoal: Int, river: River, step: Int) -> Scene {
+  require 0 <= shoal < @shoals.size
+
+  Scene { step, river, mates: @shoals[shoal].fish, fruit: @fruit, ledger: @ledger }
+}
+
 // Whether this step, from the world as it `was`, has kept the rules for every fish.
 spec fn World.follows_from(self, was: World) -> Bool {
-  @shoals.size == was.shoals.size and every k, shoal in was.shoals {
-    scene = Scene {
-      step: @steps,
-      river: @river,
-      mates: shoal.fish,
-      fruit: was.fruit,
-      ledger: was.ledger,
-    }
-
-    has_moved_on(shoal.fish, @shoals[k].fish, @ledger.bodies, scene)
+  @shoals.size == was.shoals.size and every k, shoal in @shoals {
+    has_moved_on(shoal, @ledger, was.scene_for(k, @river, @steps))
   }
 }
 
@@ -150,6 +148,7 @@ pub fn World.step(edit self) {
 
 // Ripe fruit falls by itself. Half comes from the trees on the spit, and rides down the seam.
 fn World.drop_windfall(edit self) {
+  // A fruit that's still falling is nothing to a fish.
   claim every at: Vec2 {
     heap_at(at, @fruit, @ledger) == heap_at(at, old @fruit, old @ledger)
   }
@@ -172,12 +171,13 @@ fn World.drop_windfall(edit self) {
 fn World.let_fall(edit self, kind: fruit.Kind, at: Vec2) {
   // It's entered in the ledger with the energy of its kind.
   claim @fruit.size == old @fruit.size + 1
+  claim @fruit.last() is some(one) and one.kind == kind and @ledger.left_in(one.id) == kind.energy
+  claim @ledger.dropped == old @ledger.dropped + kind.energy
+
+  // It's no part of a heap until it lands.
   claim every place: Vec2 {
     heap_at(place, @fruit, @ledger) == heap_at(place, old @fruit, old @ledger)
   }
-
-  claim @fruit.last() is some(one) and one.kind == kind and @ledger.left_in(one.id) == kind.energy
-  claim @ledger.dropped == old @ledger.dropped + kind.energy
 
   id = @ledger.drop_fruit(kind.energy)
   @fruit.push(Fruit { id, kind, at })
@@ -189,49 +189,21 @@ fn World.move_shoals(edit self) {
   crowd = @shoals.flat_map(shoal => shoal.fish.map(fish => fish.at))
   scents = fruit.scents_of(@fruit, @ledger)
   for turn, edit shoal in @shoals {
-    invariant @shoals.size == old @shoals.size and @ledger.bodies.size == old @ledger.bodies.size
     invariant every k in 0..@shoals.size { Int(@shoals[k].species) == k }
-    invariant every k in turn..@shoals.size { identical(@shoals[k], (old @shoals)[k]) }
     invariant every id in turn * shoal_size..@ledger.bodies.size {
       @ledger.bodies[id] == (old @ledger.bodies)[id]
     }
 
     invariant every k in 0..turn {
-      has_moved_on((old @shoals)[k].fish, @shoals[k].fish, @ledger.bodies, Scene {
-        step: @steps,
-        river: @river,
-        mates: (old @shoals)[k].fish,
-        fruit: @fruit,
-        ledger: old @ledger,
-      })
+      has_moved_on(@shoals[k], @ledger, (old self).scene_for(k, @river, @steps))
     }
 
-    spec was = shoal.fish
-    spec scene = Scene {
-      step: @steps,
-      river: @river,
-      mates: was,
-      fruit: @fruit,
-      ledger: old @ledger,
-    }
-
-    spec unfed = @ledger
     shoal.roam(@ledger, @river, step_seconds)
     shoal.feed(edit @ledger, edit @surface, @fruit, @steps)
-    spec fed = @ledger
-    prove every fish in was {
-      if is_due(fish.id, @steps) {
-        eaten = fed.bodies[fish.id].from_fruit - unfed.bodies[fish.id].from_fruit
-        0 <= eaten <= 120
-          and fed.bodies[fish.id].condition()
-            == unfed.bodies[fish.id].condition().after_eating(eaten)
-          and (eaten == 0 or any one in @fruit { one.is_within_reach(fish.at) })
-      }
-    }
 
     shoal.live(edit @ledger, scents, @river, @steps)
     shoal.swim(@ledger, crowd, @dolphin, @river, step_seconds)
-    prove has_moved_on(was, shoal.fish, @ledger.bodies, scene)
+    prove has_moved_on(shoal, @ledger, (old self).scene_for(turn, @river, @steps))
   }
 }
 

@@ -90,15 +90,7 @@ pub fn Scent.attraction_for(self, body: Body, from: Vec2) -> Attraction? {
   hunger = 1 - F32(body.energy) / capacity
   prove 0 <= hunger <= 1
   prove not (nearness > 1.001) and not (nearness < 0)
-  spec size = min(F32(@energy) / 42, 420)
-  prove if @energy <= 0 { size <= 0 }
-  prove size <= 420
-  prove if 0 <= @energy <= 20000 { 0 <= size and F64(size) <= F64(@energy) / 41.9 }
   food = (min(F32(@energy) / 42, 420) * hunger * nearness).to_int_clamped(0, most_worth)
-  prove if @energy <= 0 { food == 0 }
-  prove food <= 425
-  prove if food >= 4 { F32(food) <= size * hunger * nearness }
-  prove if food >= 4 { F32(food) <= size * 1.01 }
   if food < 4 { return none }
   Attraction { at: @at, food }
 }

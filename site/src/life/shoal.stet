@@ -86,6 +86,7 @@ pub fn Shoal.roam(edit self, ledger: Ledger, river: River, seconds: F32) {
     @haunt.next(@center(), tolerances, F32(neighbors) / F32(ledger.bodies.size), river, edit @rng)
 }
 
+// Whether a fish that was due has soaked once and made a true plan, and any other is as it was.
 spec fn has_lived(
   was: Fish,
   fish: Fish,
@@ -124,14 +125,13 @@ pub fn Shoal.live(edit self, edit ledger: Ledger, scents: [Scent], river: River,
   }
 
   for k in 0..@fish.size {
-    invariant @fish.size == shoal_size and ledger.bodies.size == old ledger.bodies.size
     invariant every j in 0..k {
       has_lived((old @fish)[j], @fish[j], old ledger, ledger, old @fish, scents, river, step)
     }
 
+    // At most one fish of a shoal is due, so it finds its mates as the step did.
     invariant (identical(self, old self) and identical(ledger, old ledger))
       or any j in 0..k { is_due((old @fish)[j].id, step) }
-    invariant every j in k..shoal_size { identical(@fish[j], (old @fish)[j]) }
     invariant every id, body in old ledger.bodies {
       0 <= id - Int(@species) * shoal_size < k or ledger.bodies[id] == body
     }

@@ -8,7 +8,7 @@ import ../rules/ledger { Ledger }
 import ./choices { is_true_to_life }
 import ./fish { Fish, carried }
 import ./fruit { Fruit, heap_at }
-import ./shoal { is_due, shoal_size }
+import ./shoal { Shoal, is_due, shoal_size }
 
 // A fish and its body at one moment.
 pub spec data Life { fish: Fish, body: Body }
@@ -23,13 +23,14 @@ pub spec data Scene {
   ledger: Ledger,
 }
 
-pub spec fn has_moved_on(was: [Fish], now: [Fish], bodies: [Body], scene: Scene) -> Bool {
-  now.size == was.size and every k, fish in was {
+// Whether the step from this scene was lawful for each fish of the shoal.
+pub spec fn has_moved_on(shoal: Shoal, ledger: Ledger, scene: Scene) -> Bool {
+  shoal.fish.size == scene.mates.size and every k, fish in scene.mates {
     fish.id < scene.ledger.bodies.size
-      and fish.id < bodies.size
+      and fish.id < ledger.bodies.size
       and is_lawful(
         Life { fish, body: scene.ledger.bodies[fish.id] },
-        Life { fish: now[k], body: bodies[fish.id] },
+        Life { fish: shoal.fish[k], body: ledger.bodies[fish.id] },
         scene,
       )
   }
