@@ -208,6 +208,11 @@ fn World.move_shoals(edit self) {
 }
 
 fn World.move_fruit(edit self) {
+  // A fruit only takes energy away with it if it has sunk, or floated off the river's end.
+  claim before Ledger.wash_away(ledger, id) {
+    ledger.left_in(id) == 0 or (last Fruit.is_lost(one) returned true and one.id == id)
+  }
+
   for edit one in @fruit {
     invariant every id, left in @ledger.fruit { (old @ledger.fruit).get(id) == left }
 

@@ -80,6 +80,18 @@ test "fruit can't be dropped on land, and what's on the water matches the ledger
   expect world.fruit.map(one => one.id).sorted() == world.ledger.fruit.keys().sorted()
 }
 
+test "fruit that's dropped on a shoal takes 0.45 seconds to land, and isn't bitten until then" {
+  var world = World(1)
+  expect world.drop_fruit(world.shoals[2].center())
+  for _ in 0..26 { world.step() }
+  expect world.fruit.map(one => (one.is_afloat(), world.ledger.left_in(one.id)))
+    == [(false, 1800), (false, 2800), (false, 3800)]
+  for _ in 0..2 { world.step() }
+  expect world.fruit.all(one => one.is_afloat())
+  run_for(edit world, 1)
+  expect world.ledger.bodies.any(body => body.from_fruit > 0)
+}
+
 // Heaps fruit across the seam from the tetras, and counts the most that are ever in brown water.
 fn most_tetras_tempted(handfuls: Int) -> Int {
   var world = without_sandbars(1), most = 0

@@ -38,10 +38,14 @@ pub fn Fruit.is_within_reach(self, of: Vec2) -> Bool {
   @is_afloat() and (@at - of).length() < reach
 }
 
-pub fn Fruit.is_lost(self) -> Bool { @at.x > channel.length + 1 or @age > floating_seconds }
+pub fn Fruit.is_lost(self) -> Bool {
+  claim result == (@at.x > 161 or @age > 70)
+
+  @at.x > channel.length + 1 or @age > floating_seconds
+}
 
 pub fn Fruit.drift(edit self, river: River, seconds: F32) {
-  claim @id == old @id and @kind == old @kind
+  claim @id == old @id and @kind == old @kind and identical(@age, old @age + seconds)
 
   @age += seconds
   if not @is_afloat() { return }
@@ -103,6 +107,9 @@ test "a meal is worth less to a fed fish, and nothing from far away" {
 
   _ = fish.swallow(400)
   expect meal.attraction_for(fish, near)?.food == 25
+
+  // This one can be smelled from 35 units, and is worth half as much halfway from there to 6.
+  expect meal.attraction_for(fish, near + shading.vec2(0, 20.5))?.food == 12
 }
 
 test "a fruit is within reach from 2.4 units on every side, once it has landed" {
