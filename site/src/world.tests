@@ -157,6 +157,11 @@ test "each fish pays for one beat every half second, in the water that it's in, 
   expect last_beats.size == 224 and last_beats.values().all(last => last > 6 * 60 - 30)
 }
 
+test "a press on any fish picks that one" {
+  world = World(1)
+  expect all_fish(world).all(fish => world.nearest_fish(fish.at) == fish.id)
+}
+
 test "fish get out of the dolphin's way" {
   var world = World(1)
 

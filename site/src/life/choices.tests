@@ -64,3 +64,13 @@ test "the way to a goal in a fish's own water is as strange as what lies between
   expect strangest_water(far_side, home, black, river) == brown
   expect strangest_water(home, home + vec2(20, 0), black, river) == black
 }
+
+test "a fish draws back to the river that suits it better, or else to the side that it's on" {
+  for (tolerance, y, is_to_black) in [
+    (3, 50, true), (5, 40, false), (4, 40, true), (4, 50, false),
+  ] {
+    body = Body(Grade(tolerance))
+    plan = choose(Fish(0, vec2(70, F32(y)), body), body, [], [], River(1))
+    expect River(1).grade_at(plan.goal) == if is_to_black { black } else { brown }
+  }
+}

@@ -197,3 +197,26 @@ test "a card has the sums of the last beat until the next, whatever water the fi
 
   expect changes_of_water > 100
 }
+
+test "a card's history has that fish's own water and tolerance, from every two seconds" {
+  set_time_limit(2m)
+  var world = World(1)
+  var lives = world.ledger.bodies.map(body => List.filled(60, Entry {
+    water: body.tolerance,
+    tolerance: body.tolerance,
+  }))
+
+  lay_a_feast(edit world)
+  for _ in 0..5 {
+    for _ in 0..2 * 60 { world.step() }
+    for id, body in world.ledger.bodies {
+      lives[id].push(Entry {
+        water: world.river.grade_at(world.fish(id).at),
+        tolerance: body.tolerance,
+      })
+    }
+  }
+
+  expect lives.any(life => life.any(entry => entry.water != entry.tolerance))
+  for id, life in lives { expect of(id, world).history == life[5..] }
+}
