@@ -22,28 +22,52 @@ one grade from it is a *strain*, which grows with the square of the gap. Each fi
 twice a second, which is one *beat*. A step of tolerance takes 8 beats in mixed water, and 24 in
 either river.
 
-These are proved, by `stet prove`:
-- **Tolerance moves by at most one step in a beat, and only toward the water.** It never moves on two
-  beats running, every beat in other water brings the next step nearer, and eating doesn't move it.
+These are proved, by `stet prove`, of every fish at every step of the world:
+- **Each fish has just one beat in every 30 steps, in the water that it's in.** Its tolerance, energy
+  and plan don't change between beats, and nothing that the viewer does changes a fish directly.
+- **Tolerance moves by at most one step in a beat, and only toward the water,** at just the pace above.
+  It never moves on two beats running, every beat in other water brings the next step nearer, and
+  eating doesn't move it.
+- **A fish is moved only by the river, and by at most one stroke in a step.** Where the river takes it
+  depends on its place, and on nothing that it wants or does.
 - **A fish's own stroke takes it into a different, straining water only if the benefit exceeds the
   strain.** The benefit is the food and company that it expects, plus the relief of leaving if the new
   water is nearer to its own. It never takes on more strain unless food and company alone outweigh
-  that strain, and it has the energy for a beat of it. The rule never refuses it water that's nearer
-  to its own.
+  that strain, and it has the energy for four beats of that strain. The rule never refuses it water
+  that's nearer to its own.
+- **What a fish expects was real at its last beat,** or else it expects nothing. Its company is the
+  number of other fish of its shoal that were bound for within 7 units of its goal. Any food above 28
+  is a fruit that was afloat at its goal, with at least 40 energy within 8 units for each point of
+  food. So a plan that's made with no fruit afloat never takes it out into water 7 or 8 grades from
+  its own.
 - **A fish chooses a course through other, straining water only if food, company and relief add up to
-  more than the strain.** What it passes up adds up to no more than its strain, unless it hasn't the
-  energy for four beats of that.
+  more than the strain.** What it passes up is the best that it refused, and adds up to no more than
+  its strain, unless it hasn't the energy for four beats of that.
+- **A fish takes at most one bite in a beat, of up to 120, and only with a fruit in reach.** That's
+  one that has had 0.45 seconds to land, and is less than 2.4 units away.
 - **A fish gains from a bite exactly what the fruit loses.** All the energy that fruit ever contained
-  is in fruit that's left, was gained by fish, or went with fruit that washed away.
-- **A beat in straining water costs that strain,** on top of the upkeep, until the fish has nothing
+  is in fruit that's on the water, was gained by fish, or went with fruit that washed away. A fruit
+  with anything left only washes away past the river's end, or after 70 seconds.
+- **A beat in straining water costs that strain,** on top of the upkeep of 3, until the fish has nothing
   left. Only fruit raises a fish's energy above the 800 that grazing can bring it back to.
 
-The rule for crossing doesn't bind the river. The current, the shore or a passing eddy can put a fish
-in strange water against its will.
+Where the proofs stop:
+- The rule for crossing doesn't bind the river. The current, the shore or a passing eddy can put a fish
+  in strange water against its will.
+- They take the river's word for the grade, the current and the push of the land at a place, and say
+  nothing of a step that panics.
+- A stroke is judged by the water at its end, and a course by the water at six points on the way.
+- A fish plans from the fruit as it was at the start of that step, so it may count a bite that was
+  taken in the same sixtieth of a second.
+- Food of up to 28 may be only the hope of scraps, which is what leads shoals about. Grazing is really
+  the same in any comfortable water.
 
 These are only tested:
-- That the world gives those rules the right facts: the water that a fish is really in, how much food
-  and company it expects, the strangest water on its way, and which fruit is within its reach.
+- That the page takes 60 steps a second, and which grade a given amount of silt is.
+- That a fish is offered the fruit around it at all, and does bite it. How much less a meal is worth
+  when it's far off or the fish is fed, which of several worthwhile courses a fish prefers, and where
+  it draws back to.
+- That a press picks the fish under it, and that its card has that fish's own history.
 - That the card prints the sums that the fish did, keeps them until its next beat, and fits a phone.
 - That fish keep off the banks and the sandbars, and keep to their own rivers when there's neither a
   sandbar nor a feast. That they leap for a feast, and that a whole shoal changes sides by a lee.
@@ -76,9 +100,9 @@ It's all in site/src. Start with world.stet, which moves everything and doesn't 
 
 | | |
 |-|-|
-| rules/ | Tolerance, strain, crossing and energy, in whole numbers. The claims are here, apart from those on choosing and swimming, in life/choices.stet and life/fish.stet. |
+| rules/ | Tolerance, strain, crossing and energy, in whole numbers. Each rule's own claims are here. |
 | river/ | The banks, the current, eddies, sandbars and silt. |
-| life/ | How fish choose and steer, and their shoals, fruit and the dolphin. |
+| life/ | How fish choose and steer, and their shoals, fruit and the dolphin. turn.stet says all that a step may do to a fish, which `World.step` claims. |
 | paint/ | The shaders, from picture.stet down. The fish feel a coarse grid of silt, and the GPU carries a finer copy that's held close to it. |
 | ui/ | The page's state, tools and panels. |
 

@@ -26,7 +26,11 @@ pub fn Ledger.new(tolerances: [Grade]) -> Ledger {
   Ledger { bodies: tolerances.map(tolerance => Body(tolerance)) }
 }
 
-pub fn Ledger.left_in(self, id: FruitId) -> Size { @fruit.get(id) else 0 }
+pub fn Ledger.left_in(self, id: FruitId) -> Size {
+  claim if @fruit.has(id) { @fruit.get(id) == result } else { result == 0 }
+
+  @fruit.get(id) else 0
+}
 
 pub fn Ledger.soak(edit self, fish: FishId, water: Grade) {
   require fish < @bodies.size
