@@ -41,8 +41,8 @@ These are proved, by `stet prove`, of every fish at every step of the world:
   food. So a plan that's made with no fruit afloat never takes it out into water 7 or 8 grades from
   its own.
 - **A fish chooses a course through other, straining water only if food, company and relief add up to
-  more than the strain.** What it passes up is the best that it refused, and adds up to no more than
-  its strain, unless it hasn't the energy for four beats of that.
+  more than the strain.** What it passes up adds up to no more than its strain, unless it hasn't the
+  energy for four beats of that.
 - **A fish takes at most one bite in a beat, of up to 120, and only with a fruit in reach.** That's
   one that has had 0.45 seconds to land, and is less than 2.4 units away.
 - **A fish gains from a bite exactly what the fruit loses.** All the energy that fruit ever contained

@@ -31,8 +31,8 @@ pub spec fn Attraction.true_prospect(
   }
 }
 
-// Whether a plan was made for the fish as it is now: it's worth its strain, and either expects
-// nothing, or has the true company and water of its goal.
+// Whether a plan was made for the fish as it is now: it's worth its strain, and what was passed up
+// isn't, and it either expects nothing, or has the true company and water of its goal.
 pub spec fn is_true_to_life(
   plan: Plan,
   fish: Fish,
@@ -43,6 +43,7 @@ pub spec fn is_true_to_life(
   goal = Attraction { at: plan.goal, food: plan.prospect.food }
   plan.chosen_in == river.grade_at(fish.at)
     and not is_refused(plan.prospect, body, plan.chosen_in)
+    and (if plan.passed_up is some(lure) { is_refused(lure, body, plan.chosen_in) })
     and (plan.prospect == Prospect { through: body.tolerance }
       or plan.prospect == goal.true_prospect(fish, body, mates, river))
 }
