@@ -37,6 +37,16 @@ test "with no sandbar, each shoal keeps together in the river that it was born i
   }
 }
 
+test "a sandbar in the brown river doesn't scatter the shoals of the black one" {
+  set_time_limit(2m)
+  var world = without_sandbars(2)
+  expect world.toggle_sandbar(vec2(70, 66))
+  run_for(edit world, 30)
+  for shoal in world.shoals {
+    expect shoal.fish.count(fish => (fish.at - shoal.center()).length() < 20) >= 24
+  }
+}
+
 fn has_changed_sides(shoal: Shoal, world: World) -> Bool {
   shoal.tolerances(world.ledger)
     .all(tolerance => grades.gap(tolerance, birthplace(shoal.species)) >= 6)
