@@ -49,3 +49,36 @@ test "in any 30 steps each fish has one beat, in the water that it's in" {
   expect ledger.bodies.map(body => 1100 - body.energy)
     == waters.map(water => [3, 3, 5, 11, 21, 35, 53, 75, 101][water])
 }
+
+type Downstream = Int where 40 <= it <= 130
+type Across = Int where 20 <= it <= 70
+
+// A shoal in a river with a straight seam and no fruit, which is visiting a lee that may lie
+// anywhere.
+data Visit { tolerance: Grade, lee_x: Downstream, lee_y: Across, leans_to_brown: Bool }
+
+fn Visit.play_out(self, start: Vec2, seconds: Int) -> (Shoal, Ledger) {
+  var ledger = Ledger(List.filled(shoal_size, @tolerance))
+  var shoal = Shoal(:tetras, start, ledger, 1)
+  shoal.haunt = Haunt {
+    at: vec2(F32(@lee_x), F32(@lee_y)),
+    home_x: start.x,
+    spread: 11,
+    lean: if @leans_to_brown { 1 } else { -1 },
+    is_lee: true,
+  }
+
+  river = River(1)
+  for step in 0..seconds * 60 {
+    shoal.live(edit ledger, [], river, step)
+    shoal.swim(ledger, shoal.fish.map(fish => fish.at), Dolphin {}, river, 1.0 / 60.0)
+  }
+
+  (shoal, ledger)
+}
+
+test "a shoal gathers abreast of a lee, whether or not its fish will go there" (visit: Visit) {
+  set_time_limit(2m)
+  (shoal, _) = visit.play_out(vec2(85, if visit.tolerance <= 4 { 28 } else { 62 }), 20)
+  expect shoal.fish.all(fish => (fish.at.x - F32(visit.lee_x)).abs() < 25)
+}
