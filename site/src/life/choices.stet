@@ -48,11 +48,13 @@ pub spec fn is_true_to_life(
       or plan.prospect == goal.true_prospect(fish, body, mates, river))
 }
 
+// `shoal_x` is how far down the river its shoal is making for.
 pub fn choose(
   fish: Fish,
   body: Body,
   mates: [Fish],
   attractions: [Attraction],
+  shoal_x: F32,
   river: River,
 ) -> Plan {
   claim result.chosen_in == river.grade_at(fish.at)
@@ -99,7 +101,7 @@ pub fn choose(
   plans = attractions.map(attraction => plan_for(attraction, fish, body, here, mates, river))
   open = plans.filter(plan => is_willing(body, plan.prospect, here, plan.prospect.through))
   refused = plans.filter(plan => not is_willing(body, plan.prospect, here, plan.prospect.through))
-  best = open.max_by(plan => appeal(plan, body, river)) else retreat(fish, body, here)
+  best = open.max_by(plan => appeal(plan, body, river)) else retreat(fish, body, here, shoal_x)
   Plan {
     ..best,
     passed_up: refused.map(plan => plan.prospect).max_by(lure => lure.food + lure.company),
@@ -160,10 +162,11 @@ fn appeal(plan: Plan, body: Body, river: River) -> Int {
   3 * (food + company) - 2 * on_arrival - strain(body.tolerance, through)
 }
 
-// With nowhere worth going, a fish draws back into the river that suits it better.
-fn retreat(fish: Fish, body: Body, here: Grade) -> Plan {
-  middle = vec2(fish.at.x, channel.midline(fish.at.x))
-  prefers_black = body.tolerance < 4 or (body.tolerance == 4 and fish.at.y < middle.y)
-  goal = middle + vec2(0, if prefers_black { -16 } else { 16 })
+// With nowhere worth going, a fish draws back into the river that suits it better, abreast of its
+// shoal. A fish steers for its own slot beside a goal, so it would chase one that moved with it.
+fn retreat(fish: Fish, body: Body, here: Grade, shoal_x: F32) -> Plan {
+  is_on_black_side = fish.at.y < channel.midline(fish.at.x)
+  prefers_black = body.tolerance < 4 or (body.tolerance == 4 and is_on_black_side)
+  goal = vec2(shoal_x, channel.midline(shoal_x) + if prefers_black { -16 } else { 16 })
   Plan { goal, prospect: Prospect { through: body.tolerance }, chosen_in: here }
 }

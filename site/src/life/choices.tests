@@ -13,7 +13,7 @@ fn plan_with(food_at_home: Worth, food_across: Worth, mates_across: Int) -> Plan
     Attraction { at: far_side, food: food_across },
   ]
 
-  choose(fish, Body(black), mates, attractions, River(1))
+  choose(fish, Body(black), mates, attractions, 70, River(1))
 }
 
 test "food and company together can outweigh a strain that neither does alone" {
@@ -33,7 +33,7 @@ test "a fish remembers the best that it refused" {
 
 test "with nowhere worth going, a fish draws back from the seam and expects nothing" {
   fish = Fish(0, vec2(70, 40), Body(black))
-  plan = choose(fish, Body(black), [fish], [Attraction { at: far_side, food: 9 }], River(1))
+  plan = choose(fish, Body(black), [fish], [Attraction { at: far_side, food: 9 }], 70, River(1))
   expect plan.goal.y < 32 and plan.prospect == Prospect { through: black }
 }
 
@@ -49,6 +49,7 @@ fn company_expected(goals: [Vec2]) -> Worth {
     Body(black),
     shoal,
     [Attraction { at: goal, food: 5 }],
+    70,
     River(1),
   ).prospect.company
 }
@@ -70,7 +71,7 @@ test "a fish draws back to the river that suits it better, or else to the side t
     (3, 50, true), (5, 40, false), (4, 40, true), (4, 50, false),
   ] {
     body = Body(Grade(tolerance))
-    plan = choose(Fish(0, vec2(70, F32(y)), body), body, [], [], River(1))
+    plan = choose(Fish(0, vec2(70, F32(y)), body), body, [], [], 70, River(1))
     expect River(1).grade_at(plan.goal) == if is_to_black { black } else { brown }
   }
 }

@@ -80,16 +80,20 @@ fn richer_side(tolerances: [Grade]) -> F32 {
   if min(browner, tolerances.size - browner) <= 2 { -majority } else { majority }
 }
 
-// Places across the river, a little way on from `center` toward the haunt. They weave about, so
-// that a shoal that has arrived doesn't hang still. Scraps gather in a sandbar's lee.
-pub fn Haunt.places(self, center: Vec2, river: River) -> List<Attraction> {
+// Where a shoal that's at `center` is making for: a little way on toward the haunt. It weaves
+// about, so that a shoal that has arrived doesn't hang still.
+pub fn Haunt.waypoint(self, center: Vec2) -> Vec2 {
+  weave = vec2(sin(@seconds_left * 0.45) * 7, sin(@seconds_left * 0.7) * 2)
+  vec2(center.x + (@at.x + weave.x - center.x).clamp(-12, 12), @at.y + weave.y)
+}
+
+// Places across the river, on each side of the waypoint. Scraps gather in a sandbar's lee.
+pub fn Haunt.places(self, waypoint: Vec2, river: River) -> List<Attraction> {
   claim every place in result { place.food <= 28 }
 
-  weave = vec2(sin(@seconds_left * 0.45) * 7, sin(@seconds_left * 0.7) * 2)
-  x = center.x + (@at.x + weave.x - center.x).clamp(-12, 12)
   List.filled_by(7, k => {
     aside = F32(k - 3) / 3
-    at = vec2(x, @at.y + weave.y + aside * @spread)
+    at = vec2(waypoint.x, waypoint.y + aside * @spread)
     scraps = if @is_lee { river.shelter_at(at) * 6 } else { aside.abs() * 3 }
     Attraction {
       at,

@@ -140,9 +140,10 @@ pub fn Shoal.live(edit self, edit ledger: Ledger, scents: [Scent], river: River,
     if (id + step) % steps_per_beat != 0 { continue }
     ledger.soak(id, river.grade_at(at))
     body = ledger.bodies[id]
+    waypoint = @haunt.waypoint(@center())
     attractions =
-      @haunt.places(@center(), river) + scents.filter_map(scent => scent.attraction_for(body, at))
-    plan = choices.choose(@fish[k], body, @fish, attractions, river)
+      @haunt.places(waypoint, river) + scents.filter_map(scent => scent.attraction_for(body, at))
+    plan = choices.choose(@fish[k], body, @fish, attractions, waypoint.x, river)
     @fish[k].plan = plan
   }
 }

@@ -34,7 +34,7 @@ fn after_a_beat(body: Body, at: Vec2, goals: [(Vec2, Worth, Size)]) -> Fish {
   var fish = Fish(0, at, body)
   attractions = goals.map(((goal, food, _)) => Attraction { at: goal, food })
   mates = goals.flat_map(((goal, _, company)) => List.filled(company, Fish(1, goal, body)))
-  fish.plan = choices.choose(fish, body, mates, attractions, new_river)
+  fish.plan = choices.choose(fish, body, mates, attractions, at.x, new_river)
   fish
 }
 
