@@ -37,6 +37,15 @@ test "with nowhere worth going, a fish draws back from the seam and expects noth
   expect plan.goal.y < 32 and plan.prospect == Prospect { through: black }
 }
 
+test "a fish that's in the wrong river goes home, unless what's there is worth the strain" {
+  fish = Fish(0, far_side, Body(black))
+  deeper = far_side + vec2(5, 10)
+  for (food, is_staying) in [(22, false), (97, false), (99, true)] {
+    plan = choose(fish, Body(black), [fish], [Attraction { at: deeper, food }], 70, River(1))
+    expect River(1).grade_at(plan.goal) == if is_staying { brown } else { black }
+  }
+}
+
 // The company that a fish expects at a goal that it's already bound for, if its mates are bound for
 // these places. They're all still at home.
 fn company_expected(goals: [Vec2]) -> Worth {
