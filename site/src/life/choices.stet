@@ -32,7 +32,8 @@ pub spec fn Attraction.true_prospect(
 }
 
 // Whether a plan was made for the fish as it is now: it's worth its strain, and what was passed up
-// isn't, and it either expects nothing, or has the true company and water of its goal.
+// isn't, and it either expects nothing, or has the true company and water of a goal that leaves the
+// fish no worse off than its own river would.
 pub spec fn is_true_to_life(
   plan: Plan,
   fish: Fish,
@@ -45,7 +46,15 @@ pub spec fn is_true_to_life(
     and not is_refused(plan.prospect, body, plan.chosen_in)
     and (if plan.passed_up is some(lure) { is_refused(lure, body, plan.chosen_in) })
     and (plan.prospect == Prospect { through: body.tolerance }
-      or plan.prospect == goal.true_prospect(fish, body, mates, river))
+      or (plan.prospect == goal.true_prospect(fish, body, mates, river)
+        and not is_worse_than_home(plan.prospect, river.grade_at(plan.goal), body)))
+}
+
+// Whether a fish would be better off with nothing, in whichever river suits it, than with this food
+// and company in this water.
+spec fn is_worse_than_home(prospect: Prospect, water: Grade, body: Body) -> Bool {
+  net = prospect.food + prospect.company - strain(body.tolerance, water)
+  net < -strain(body.tolerance, 0) or net < -strain(body.tolerance, 8)
 }
 
 // `shoal_x` is how far down the river its shoal is making for.
