@@ -69,14 +69,16 @@ pub fn choose(
   claim result.chosen_in == river.grade_at(fish.at)
   claim is_true_to_life(result, fish, body, mates, river)
 
-  // It expects just what's at its goal. It draws back, expecting nothing, only if it refuses them
-  // all.
+  // It expects just what's at its goal. It draws back, expecting nothing, only if each place is
+  // either refused or worse than home.
   claim (any offer in attractions {
     identical(result.goal, offer.at)
       and result.prospect == offer.true_prospect(fish, body, mates, river)
   })
     or (result.prospect == Prospect { through: body.tolerance } and every offer in attractions {
-      is_refused(offer.true_prospect(fish, body, mates, river), body, result.chosen_in)
+      prospect = offer.true_prospect(fish, body, mates, river)
+      is_refused(prospect, body, result.chosen_in)
+        or is_worse_than_home(prospect, river.grade_at(offer.at), body)
     })
 
   // What it passed up was really on offer, and was the best that it refused.
@@ -108,7 +110,11 @@ pub fn choose(
 
   here = river.grade_at(fish.at)
   plans = attractions.map(attraction => plan_for(attraction, fish, body, here, mates, river))
-  open = plans.filter(plan => is_willing(body, plan.prospect, here, plan.prospect.through))
+  open = plans.filter(plan => {
+    is_willing(body, plan.prospect, here, plan.prospect.through)
+      and is_worth_staying_for(plan, body, river)
+  })
+
   refused = plans.filter(plan => not is_willing(body, plan.prospect, here, plan.prospect.through))
   best = open.max_by(plan => appeal(plan, body, river)) else retreat(fish, body, here, shoal_x)
   Plan {
@@ -162,6 +168,14 @@ spec fn water_on_the_way(from: Vec2, to: Vec2, sixths: Int, river: River) -> Gra
   require 1 <= sixths <= 6
 
   river.grade_at(from.mix(to, F32(sixths) / 6))
+}
+
+// A fish may always stay in the water that it's in, since that's no crossing. But it only wants to
+// if the food and company make up for whatever strain its own river would spare it.
+fn is_worth_staying_for(plan: Plan, body: Body, river: River) -> Bool {
+  at_home = min(strain(body.tolerance, grades.black), strain(body.tolerance, grades.brown))
+  on_arrival = strain(body.tolerance, river.grade_at(plan.goal))
+  plan.prospect.food + plan.prospect.company >= on_arrival - at_home
 }
 
 // The water at the goal matters more than the water on the way, since the fish will stay in it.
