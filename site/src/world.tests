@@ -90,6 +90,19 @@ test "fruit can't be dropped on land, and what's on the water matches the ledger
   expect world.fruit.map(one => one.id).sorted() == world.ledger.fruit.keys().sorted()
 }
 
+test "a handful that's dropped beside the bank, a sandbar or the river's end all falls on the water" {
+  var world = World(1)
+  at = each(vec2(80, channel.black_bank(80) + 0.3), vec2(104, 42), vec2(159.9, 60), vec2(0.1, 60))
+  expect world.drop_fruit(at) and world.fruit.size == 3
+  expect world.fruit.all(one => world.river.is_water(one.at) and 0 <= one.at.x <= 160)
+}
+
+// A drag goes on outside the window.
+test "fruit can't be dropped past either end of the river" {
+  var world = World(1)
+  expect not world.drop_fruit(vec2(each(-8.0, 168.0), 64)) and world.fruit.is_empty()
+}
+
 test "fruit that's dropped on a shoal takes 0.45 seconds to land, and isn't bitten until then" {
   var world = World(1)
   expect world.drop_fruit(world.shoals[2].center())
