@@ -169,6 +169,9 @@ fn World.drop_windfall(edit self) {
 }
 
 fn World.let_fall(edit self, kind: fruit.Kind, at: Vec2) {
+  // It falls on the water, between the river's ends.
+  proved require @river.is_water(at) and 0 <= at.x <= 160
+
   // It's entered in the ledger with the energy of its kind.
   claim @fruit.size == old @fruit.size + 1
   claim @fruit.last() is some(one) and one.kind == kind and @ledger.left_in(one.id) == kind.energy
