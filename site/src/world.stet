@@ -99,13 +99,14 @@ pub fn World.nearest_fish(self, at: Vec2) -> FishId {
 
 // ## What the viewer does
 
-// Drops one fruit of each kind. Returns false if they'd fall on land, or the river is full of
-// fruit.
+// Drops one fruit of each kind around a place. Any that would miss the water falls on the place
+// itself. Returns false if that isn't on the water, or the river is full of fruit.
 pub fn World.drop_fruit(edit self, at: Vec2) -> Bool {
-  if not @river.is_water(at) or @fruit.size >= most_fruit { return false }
+  if not fruit.can_fall_at(at, @river) or @fruit.size >= most_fruit { return false }
   turn = F32(@rng.float()) * 6
   for kind in fruit.Kind.all {
-    @let_fall(kind, at + direction(turn + F32(Int(kind)) * 2.1) * 1.9)
+    aside = at + direction(turn + F32(Int(kind)) * 2.1) * 1.9
+    @let_fall(kind, if fruit.can_fall_at(aside, @river) { aside } else { at })
   }
 
   true
@@ -165,7 +166,9 @@ fn World.drop_windfall(edit self) {
     else => vec2(18, channel.midline(18) + 4)
   }
 
-  if @rng.choice(fruit.Kind.all) is some(kind) { @let_fall(kind, at) }
+  if @rng.choice(fruit.Kind.all) is some(kind) and fruit.can_fall_at(at, @river) {
+    @let_fall(kind, at)
+  }
 }
 
 fn World.let_fall(edit self, kind: fruit.Kind, at: Vec2) {

@@ -213,7 +213,7 @@ test "however the viewer meddles, the fish and the fruit stay on the river" {
       expect risen.all(bar => bar.distance_to(fish.at) > 0)
     }
 
-    expect world.fruit.all(one => not one.is_afloat() or channel.offshore(one.at) > -2)
+    expect world.fruit.all(one => channel.offshore(one.at) > 0)
     expect world.river.silt.values.all(silt => 0 <= silt <= 1)
   }
 

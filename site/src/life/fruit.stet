@@ -26,6 +26,11 @@ pub table Kind | energy: Size | radius: F32 | skin: u32 | flesh: u32 {
 
 pub data Fruit { id: FruitId, kind: Kind, at: Vec2, age: F32 = 0 }
 
+// Whether there's water here, between the river's ends.
+pub fn can_fall_at(at: Vec2, river: River) -> Bool {
+  river.is_water(at) and 0 <= at.x <= channel.length
+}
+
 pub fn Fruit.is_afloat(self) -> Bool {
   claim result == (@age >= 0.45)
 
