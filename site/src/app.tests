@@ -123,6 +123,39 @@ test "a drag scatters more fruit, until it's let go" {
   expect shows_fruit_around(tab, vec2(148, 28)) and not shows_fruit_around(tab, vec2(72, 30))
 }
 
+// The river holds twenty handfuls, and these fingers should only drop two.
+test "two fingers that rest on the river don't fill it with fruit" {
+  set_time_limit(10m)
+  (tab, canvas) = (open_river(), css("canvas"))
+  tab.set_gpu_drawing(false)
+  tab.click("Pause")
+  tab.finger_down(canvas, 200.0, 100.0, finger: 1)
+  tab.finger_down(canvas, 400.0, 260.0, finger: 2)
+  for k in 1..=11 {
+    tab.finger_move(canvas, 200.0 + F64(k % 2), 100.0, finger: 1)
+    tab.finger_move(canvas, 400.0 + F64(k % 2), 260.0, finger: 2)
+  }
+
+  tab.finger_up(finger: 1)
+  tab.finger_up(finger: 2)
+  for _ in 0..18 { touch(tab, vec2(80, 30)) }
+  expect not tab.is_visible("The river is full of fruit.")
+  touch(tab, vec2(80, 30))
+  expect tab.is_visible("The river is full of fruit.")
+}
+
+test "a drag stops scattering fruit once another tool is chosen" {
+  set_time_limit(5m)
+  tab = open_river()
+  tab.point_at(css("canvas"), 136.0 * 4, 20.0 * 4)
+  tab.pointer_down()
+  tab.press("3")
+  tab.point_at(css("canvas"), 148.0 * 4, 28.0 * 4)
+  tab.pointer_up()
+  wait(500ms)
+  expect shows_fruit_around(tab, vec2(136, 20)) and not shows_fruit_around(tab, vec2(148, 28))
+}
+
 // Foam on the black river is gray, where the water and its reflections are blue.
 fn is_foam(color: TestColor) -> Bool { color.r > 70 and (color.r - color.b).abs() < 30 }
 
