@@ -86,11 +86,11 @@ view Page() {
       aria-label="A black river and a brown one, seen from above, with shoals of fish along the swirling seam between them. The arrow keys aim, and Enter uses the chosen tool."
       on.mount={@screen = element}
       on.keydown={if @screen is some(canvas) { play_by_keys(event, canvas) }}
-      on.pointerdown={if event.button == 0 { stage.press(place_of(event)) }}
-      on.pointermove={stage.move(place_of(event))}
-      on.pointerup={stage.release()}
-      on.pointercancel={stage.withdraw()}
-      on.pointerleave={stage.withdraw()}
+      on.pointerdown={if event.button == 0 { stage.press(event.id, place_of(event)) }}
+      on.pointermove={stage.move(event.id, place_of(event))}
+      on.pointerup={stage.release(event.id)}
+      on.pointercancel={stage.withdraw(event.id)}
+      on.pointerleave={stage.withdraw(event.id)}
     ></canvas>
     if @has_gpu == false {
       <p class="notice">"This page needs WebGPU."</p>

@@ -5,29 +5,25 @@ import ../paint/marks { Mark }
 import ../river/channel
 import ../rules/ledger { FishId }
 import ../world { World }
+import ./hand { Hand, PointerId }
 import ./portrait
 import ./tools { Tool }
 
-// Dragging drops another handful of fruit each time that the pointer has gone this far.
-const scatter_spacing: F32 = 9
-
 pub var world = World(Random.below(1_000_000))
-pub var tool = Tool.fruit
 pub var is_paused = false
 pub var is_hurried = false
 
+var hand = Hand()
 var followed: FishId? = none
 
+pub live tool = @hand.tool
 pub live followed_portrait = @followed.map(id => portrait.of(id, @world))
 pub live tolerances = @world.ledger.bodies.map(body => body.tolerance)
 
 // Where the pointer or the arrow keys have left the viewer's hand.
 var aim: Vec2? = none
 
-// Where fruit last fell in the drag that's under way.
-var last_drop: Vec2? = none
-
-pub fn choose(tool: Tool) { @tool = tool }
+pub fn choose(tool: Tool) { @hand.choose(tool) }
 
 pub fn stop_following() { @followed = none }
 
@@ -48,23 +44,23 @@ pub fn advance(due: Int) -> Int {
   steps
 }
 
-pub fn press(at: Vec2) {
+pub fn press(pointer: PointerId, at: Vec2) {
   @aim = at
   use_tool()
-  if @tool == :fruit { @last_drop = at }
+  @hand.press(pointer, at)
 }
 
-pub fn move(at: Vec2) {
+pub fn move(pointer: PointerId, at: Vec2) {
   @aim = at
-  if @last_drop is some(last) and (at - last).length() > scatter_spacing {
-    _ = @world.drop_fruit(at)
-    @last_drop = at
-  }
+  if @hand.drag(pointer, at) { _ = @world.drop_fruit(at) }
 }
 
-pub fn release() { @last_drop = none }
+pub fn release(pointer: PointerId) { @hand.release(pointer) }
 
-pub fn withdraw() { (@aim, @last_drop) = (none, none) }
+pub fn withdraw(pointer: PointerId) {
+  @aim = none
+  @hand.release(pointer)
+}
 
 pub fn nudge(by: Vec2) {
   @aim = ((@aim else channel.size / 2) + by).max(Vec2.zero()).min(channel.size)
