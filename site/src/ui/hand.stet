@@ -8,24 +8,29 @@ const scatter_spacing: F32 = 9
 // A mouse, a pen and each finger that's down have their own.
 pub type PointerId = Int
 
-pub type Hand { pub readonly tool: Tool = :fruit, last_drop: Vec2? = none }
+// `last_drops` has where fruit last fell in each drag that's under way.
+pub type Hand { pub readonly tool: Tool = :fruit, last_drops: Map<PointerId, Vec2> = Map() }
+  claim @tool == :fruit or @last_drops.is_empty()
 
 pub fn Hand.new() -> Hand { Hand {} }
 
-pub fn Hand.choose(edit self, tool: Tool) { @tool = tool }
+pub fn Hand.choose(edit self, tool: Tool) {
+  @tool = tool
+  if tool != :fruit { @last_drops.clear() }
+}
 
-pub fn Hand.press(edit self, _pointer: PointerId, at: Vec2) {
-  if @tool == :fruit { @last_drop = at }
+pub fn Hand.press(edit self, pointer: PointerId, at: Vec2) {
+  if @tool == :fruit { @last_drops[pointer] = at }
 }
 
 // Returns whether another handful should fall here.
-pub fn Hand.drag(edit self, _pointer: PointerId, at: Vec2) -> Bool {
+pub fn Hand.drag(edit self, pointer: PointerId, at: Vec2) -> Bool {
   claim if result { @tool == :fruit }
 
-  last = @last_drop else return false
+  last = @last_drops.get(pointer) else return false
   if (at - last).length() <= scatter_spacing { return false }
-  @last_drop = at
+  @last_drops[pointer] = at
   true
 }
 
-pub fn Hand.release(edit self, _pointer: PointerId) { @last_drop = none }
+pub fn Hand.release(edit self, pointer: PointerId) { _ = @last_drops.swap_remove(pointer) }
