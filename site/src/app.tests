@@ -238,6 +238,25 @@ test "nothing moves during a pause, and a hurry makes up the time" {
   expect is_sand(color_of(tab, vec2(60, 30)))
 }
 
+test "a shortcut that's held down acts once, whichever it is" {
+  set_time_limit(5m)
+  tab = open_river()
+  tab.set_gpu_drawing(false)
+  for k in 1..=tab.count(css("[data-tip-keys]")) {
+    button = css("[data-tip-keys]:nth-child({k})")
+    key = (tab.attribute(button, "data-tip-keys") else panic("it was found by that")).lower_ascii()
+    tab.key_down(key)
+    for _ in 0..3 {
+      tab.key_repeat(key)
+      expect (key, tab.attribute(button, "aria-pressed")) == (key, some("true"))
+    }
+
+    tab.key_up(key)
+  }
+
+  expect tab.attribute("Hurry", "aria-pressed") == "true"
+}
+
 test "the census follows the fish, and a shoal that changes sides is announced" {
   set_time_limit(5m)
   tab = open_river()
