@@ -75,11 +75,14 @@ fn play_by_keys(event: KeyEvent, canvas: HTMLCanvasElement) {
   event.prevent_default()
 }
 
+// A key that's held down repeats, which would turn the pause on and off.
+fn obey_shortcut(event: KeyEvent) {
+  order = @listener.press(event, toolbar.commands) else return
+  if not event.repeat { toolbar.obey(order) }
+}
+
 view Page() {
-  <main
-    class="dark"
-    on.keydown={if @listener.press(event, toolbar.commands) is some(order) { toolbar.obey(order) }}
-  >
+  <main class="dark" on.keydown={obey_shortcut(event)}>
     <canvas
       role="application"
       tabindex="0"

@@ -222,6 +222,16 @@ test "the keyboard can choose a tool, aim it and use it" {
   expect is_sand(color_of(tab, vec2(77, 33)))
 }
 
+// This window shows the river from y = 20 to 70, and the ring is 3.6 units from the aim.
+test "in a wide window, the arrow keys' aim stops at the edge of the picture" {
+  set_time_limit(5m)
+  tab = open_river(width: 640, height: 200)
+  tab.focus(css("canvas"))
+  for key in ["2"] + List.filled(15, "up") + ["down"] { tab.press(key) }
+  wait(100ms)
+  expect tab.color_at(css("canvas"), 83.6 * 4, 3.0 * 4).r > 180
+}
+
 test "nothing moves during a pause, and a hurry makes up the time" {
   set_time_limit(5m)
   tab = open_river()
