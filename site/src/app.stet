@@ -64,10 +64,10 @@ fn place_of(event: PointerEvent) -> Vec2 {
 fn play_by_keys(event: KeyEvent, canvas: HTMLCanvasElement) {
   viewport = Viewport(F32(canvas.width), F32(canvas.height))
   match event.key {
-    "ArrowLeft" => stage.nudge(viewport.lay_flat(vec2(-3, 0)))
-    "ArrowRight" => stage.nudge(viewport.lay_flat(vec2(3, 0)))
-    "ArrowUp" => stage.nudge(viewport.lay_flat(vec2(0, -3)))
-    "ArrowDown" => stage.nudge(viewport.lay_flat(vec2(0, 3)))
+    "ArrowLeft" => stage.nudge(viewport, vec2(-3, 0))
+    "ArrowRight" => stage.nudge(viewport, vec2(3, 0))
+    "ArrowUp" => stage.nudge(viewport, vec2(0, -3))
+    "ArrowDown" => stage.nudge(viewport, vec2(0, 3))
     "Enter" | " " => if not event.repeat { stage.use_tool() }
     else => return
   }

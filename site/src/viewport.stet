@@ -24,6 +24,23 @@ pub fn Viewport.place_under(self, uv: Vec2) -> Vec2 {
   @camera.top_left + @lay_flat(uv) * @camera.size
 }
 
+// Moves a place by some of the river's units, in a direction that's given as the window shows it.
+pub fn Viewport.nudged(self, at: Vec2, by: Vec2) -> Vec2 {
+  (at + @lay_flat(by)).max(Vec2.zero()).min(channel.size)
+}
+
+type Pixels = Int where 1 <= it <= 4000
+
+test "no nudge leaves the picture" (width: Pixels, height: Pixels, nudges: List<(i8, i8)>) {
+  viewport = Viewport(F32(width), F32(height))
+  (first, last) = (viewport.place_under(vec2(0, 0)), viewport.place_under(vec2(1, 1)))
+  var at = channel.size / 2
+  for (x, y) in nudges {
+    at = viewport.nudged(at, vec2(F32(x), F32(y)))
+    expect first.x <= at.x <= last.x and first.y <= at.y <= last.y
+  }
+}
+
 test "the river runs along the window's longer side" {
   expect Viewport(800, 400).place_under(vec2(0.25, 0)) == vec2(40, 5)
   expect Viewport(400, 800).place_under(vec2(0, 0.25)) == vec2(40, 5)

@@ -4,6 +4,7 @@ import widgets/toasts
 import ../paint/marks { Mark }
 import ../river/channel
 import ../rules/ledger { FishId }
+import ../viewport { Viewport }
 import ../world { World }
 import ./hand { Hand, PointerId }
 import ./portrait
@@ -62,8 +63,8 @@ pub fn withdraw(pointer: PointerId) {
   @hand.release(pointer)
 }
 
-pub fn nudge(by: Vec2) {
-  @aim = ((@aim else channel.size / 2) + by).max(Vec2.zero()).min(channel.size)
+pub fn nudge(viewport: Viewport, by: Vec2) {
+  @aim = viewport.nudged(@aim else channel.size / 2, by)
 }
 
 pub fn use_tool() {
