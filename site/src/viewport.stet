@@ -25,8 +25,9 @@ pub fn Viewport.place_under(self, uv: Vec2) -> Vec2 {
 }
 
 // Moves a place by some of the river's units, in a direction that's given as the window shows it.
+// It stops at the window's edge.
 pub fn Viewport.nudged(self, at: Vec2, by: Vec2) -> Vec2 {
-  (at + @lay_flat(by)).max(Vec2.zero()).min(channel.size)
+  (at + @lay_flat(by)).max(@camera.top_left).min(@camera.top_left + @camera.size)
 }
 
 type Pixels = Int where 1 <= it <= 4000
