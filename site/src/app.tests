@@ -303,6 +303,26 @@ test "following a fish shows its card, which keeps up with it" {
   expect tab.count(css(".fish-card")) == 0
 }
 
+// This window has more pixels than the picture may, and the smaller picture rounds to a square, in
+// which the river runs to the right. It's too large to draw in software.
+test "in a window that's only just upright, a press picks the fish that's drawn under it" {
+  set_time_limit(5m)
+  (tab, canvas) = (open_blank_tab(), css("canvas"))
+  tab.add_gpu()
+  tab.set_gpu_drawing(false)
+  tab.resize(2000, 2001)
+  tab.set_frame_rate(10)
+  tab.visit("/")
+  wait(300ms)
+  expect tab.attribute(canvas, "width") == "1612" and tab.attribute(canvas, "height") == "1612"
+
+  // A unit is 12.5 pixels, and the top of the window is at y = -35.
+  tab.click("Follow")
+  tab.point_at(canvas, 40 * 12.5, (64 + 35) * 12.5)
+  tab.pointer_down()
+  expect tab.texts(css(".fish-card h2")) == ["A pacu, at home in brown water"]
+}
+
 // Heaps fruit just inside the brown river, and follows a tetra that will leap for it.
 fn follow_to_a_feast() -> BrowserTab {
   tab = open_river()
