@@ -62,7 +62,7 @@ fn place_of(event: PointerEvent) -> Vec2 {
 
 // The arrow keys aim, and Enter or Space presses.
 fn play_by_keys(event: KeyEvent, canvas: HTMLCanvasElement) {
-  viewport = Viewport(F32(canvas.width), F32(canvas.height))
+  viewport = Viewport.of(canvas)
   match event.key {
     "ArrowLeft" => stage.nudge(viewport, vec2(-3, 0))
     "ArrowRight" => stage.nudge(viewport, vec2(3, 0))

@@ -1,11 +1,18 @@
 // How the river fits the window. It always runs the whole of the window's longer side, so on an
 // upright phone it flows from the top to the bottom.
+import browser
 import shading { Camera2d, Vec2, vec2 }
 import ./river/channel
 
-pub data Viewport { camera: Camera2d, is_upright: Bool }
+pub type Viewport { pub readonly camera: Camera2d, pub readonly is_upright: Bool }
 
-pub fn Viewport.new(width: F32, height: F32) -> Viewport {
+// Other modules can only make one from the canvas's own pixels, so the picture, the pointer and the
+// keys all agree on it.
+pub fn Viewport.of(canvas: HTMLCanvasElement) -> Viewport {
+  Viewport(F32(canvas.width), F32(canvas.height))
+}
+
+fn Viewport.new(width: F32, height: F32) -> Viewport {
   shape = max(min(width, height), 1) / max(max(width, height), 1)
   size = vec2(channel.length, channel.length * shape)
   Viewport {

@@ -22,7 +22,7 @@ import ./water
 pub type Picture { viewport: Viewport, long: Extent, short: Extent, forest: Texture }
 
 pub fn Picture.new(canvas: HTMLCanvasElement) -> Picture {
-  viewport = Viewport(F32(canvas.width), F32(canvas.height))
+  viewport = Viewport.of(canvas)
   long = max(canvas.width, canvas.height).clamp(1, 8192)
   short = min(canvas.width, canvas.height).clamp(1, 8192)
   Picture { viewport, long, short, forest: forest.paint(viewport.camera, long, short) }
