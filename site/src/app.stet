@@ -56,8 +56,9 @@ task play {
 }
 
 fn place_of(event: PointerEvent) -> Vec2 {
+  canvas = @screen else panic("the pointer is on the canvas, so it has been mounted")
   uv = vec2(F32(event.x / max(event.width, 1.0)), F32(event.y / max(event.height, 1.0)))
-  Viewport(F32(event.width), F32(event.height)).place_under(uv)
+  Viewport.of(canvas).place_under(uv)
 }
 
 // The arrow keys aim, and Enter or Space presses.
