@@ -7,12 +7,17 @@ import widgets/shortcuts
 import widgets/toasts
 import widgets/tooltips
 import ./paint/picture { Picture }
+import ./rules/ledger { Ledger }
 import ./ui/census_chart { CensusChart }
 import ./ui/fish_card { FishCard }
 import ./ui/stage
 import ./ui/toolbar { Toolbar }
 import ./viewport { Viewport }
-import ./world { step_seconds }
+import ./world { World, step_seconds }
+
+// Fruit has one way into the river and one way out, so the claims of those two cover all of it.
+claim never uses Ledger.drop_fruit except [World.let_fall]
+claim never uses Ledger.wash_away except [World.move_fruit]
 
 // Every pixel is shaded several times, so a very fine screen gets a slightly coarser picture.
 const most_pixels = 2_600_000
