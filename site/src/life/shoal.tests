@@ -50,6 +50,25 @@ test "in any 30 steps each fish has one beat, in the water that it's in" {
     == waters.map(water => [3, 3, 5, 11, 21, 35, 53, 75, 101][water])
 }
 
+// A stroke is judged by the water at its end, so a long one could hop over water that isn't worth
+// it.
+test "however hard it's pressed, a fish swims no faster than 17 units a second, or 8 if it's spent" {
+  (is_spent, top_speed) = each((false, F32(17)), (true, F32(8)))
+  var (shoal, ledger) = tetras(), fastest: F32 = 0
+  for id in 0..shoal_size {
+    for _ in 0..if is_spent { 11 } else { 0 } { ledger.soak(id, grades.brown) }
+  }
+
+  river = River(1)
+  for _ in 0..60 {
+    dolphin = Dolphin { at: shoal.center() + vec2(6, 0), due_in: 0 }
+    shoal.swim(ledger, [], dolphin, river, 1.0 / 60.0)
+    for fish in shoal.fish { fastest = max(fastest, fish.heading.length() * fish.speed) }
+  }
+
+  expect top_speed - 1 < fastest <= top_speed
+}
+
 type Downstream = Int where 40 <= it <= 130
 type Across = Int where 20 <= it <= 70
 
