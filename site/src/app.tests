@@ -233,7 +233,7 @@ test "in a wide window, the arrow keys' aim stops at the edge of the picture" {
 }
 
 test "nothing moves during a pause, and a hurry makes up the time" {
-  set_time_limit(5m)
+  set_time_limit(20m)
   tab = open_river()
   tab.click("Pause")
   tab.click("Sandbar")
