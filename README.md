@@ -16,6 +16,21 @@ drop fruit, egrets pass over, and now and then a dolphin scatters everyone.
 
 P pauses and H hurries. With the focus on the river, the arrow keys aim and Enter presses.
 
+## Questions for the owner
+The brief doesn't settle these. Each says what's built, and then the alternative.
+1. **Should the scraps that a fish hopes for be real?** It expects up to 28 food at places with no
+   fruit, and most on the far side of a lee. But grazing is the same in any comfortable water, so it
+   takes on strain for food that it never gets. That hope is what leads shoals across: without it,
+   about 20 crossings in ten minutes fall to 1 or 2. Grazing could really be richer there instead.
+2. **Should every dip into the other river cost something?** A fish pays only for the water that it's in
+   at each beat. Nearly half of all visits to the other river are over between two beats, and are free,
+   though no fish can bite during one. Strain could be added up at every step instead.
+3. **Should food and company only excuse the water that's really on the way?** They excuse any water
+   that's no stranger, so a violet fish that planned for black water may stray into brown. That's up to
+   1 in 20 of a fish's moves into worse water. A plan could keep its blackest and brownest water instead.
+4. **Should a sandbar be refused where it can't help?** One that's far from the seam, or at the river's
+   end, draws shoals but gives them no way across, and at the end some fish wear themselves out trying.
+
 ## The rules
 Water has nine grades, from black to brown, and a fish's *tolerance* is one of them. Water more than
 one grade from it is a *strain*, which grows with the square of the gap. Each fish feels the water
@@ -43,6 +58,10 @@ These are proved, by `stet prove`, of every fish at every step of the world:
 - **A fish chooses a course through other, straining water only if food, company and relief add up to
   more than the strain.** What it passes up adds up to no more than its strain, unless it hasn't the
   energy for four beats of that.
+- **A fish never makes for water that's worse than going home.** The food and company that it expects
+  there make up for any strain beyond what the river that suits it better would cost. Otherwise it
+  draws back, expecting nothing.
+- **Fruit only falls on the water,** between the river's ends.
 - **A fish takes at most one bite in a beat, of up to 120, and only with a fruit in reach.** That's
   one that has had 0.45 seconds to land, and is less than 2.4 units away.
 - **A fish gains from a bite exactly what the fruit loses.** All the energy that fruit ever contained
@@ -54,19 +73,22 @@ These are proved, by `stet prove`, of every fish at every step of the world:
 Where the proofs stop:
 - The rule for crossing doesn't bind the river. The current, the shore or a passing eddy can put a fish
   in strange water against its will.
-- They take the river's word for the grade, the current and the push of the land at a place, and say
+- They take the river's word for the grade, the current, the land and its push at a place, and say
   nothing of a step that panics.
 - A stroke is judged by the water at its end, and a course by the water at six points on the way.
 - A fish plans from the fruit as it was at the start of that step, so it may count a bite that was
   taken in the same sixtieth of a second.
-- Food of up to 28 may be only the hope of scraps, which is what leads shoals about. Grazing is really
-  the same in any comfortable water.
+- They allow all that the questions above describe.
 
 These are only tested:
 - That the page takes 60 steps a second, and which grade a given amount of silt is.
 - That a fish is offered the fruit around it at all, and does bite it. How much less a meal is worth
   when it's far off or the fish is fed, which of several worthwhile courses a fish prefers, and where
   it draws back to.
+- How fast a fish can swim, and so how long a stroke is. That a shoal keeps together, wherever the lee
+  that it's visiting lies.
+- That each finger has its own drag, that the keys' aim stays in the window, and that a shortcut that's
+  held down acts once.
 - That a press picks the fish under it, and that its card has that fish's own history.
 - That the card prints the sums that the fish did, keeps them until its next beat, and fits a phone.
 - That fish keep off the banks and the sandbars, and keep to their own rivers when there's neither a
@@ -77,7 +99,8 @@ These are only tested:
   Chromium's software GPU.
 
 Where the brief is silent: fish don't die or breed. A spent one turns pale and slow until it has grazed
-in comfortable water. Fruit is eaten in bites, so several fish share one.
+in comfortable water. Fruit is eaten in bites, so several fish share one. Any of a handful that would
+miss the water falls at the handful's center.
 
 ## The followed fish's card
 It gives the sums as the fish did them at its last beat, with the water that it was in then. The strain
@@ -89,10 +112,10 @@ S is that of the strangest water on its way. Its course reads as the first of th
 | It counted relief | food F + company C + relief R, against strain S. |
 | Otherwise | food F + company C, against strain S. |
 
-A fish with nowhere worth going draws back toward its own river without weighing the way, so its food,
-company and strain are all 0.
+A fish with nowhere worth going draws back toward its own river, abreast of its shoal, without
+weighing the way, so its food, company and strain are all 0.
 
-The line below has the best that it refused, marked "(too tired)" if that was worth its strain, or else
+The line below has the best crossing that it refused, marked "(too tired)" if that was worth its strain, or else
 says "It has passed nothing up."
 
 ## The code

@@ -24,7 +24,7 @@ pub fn relief(body: Body, here: Grade, there: Grade) -> Strain {
 }
 
 // What the fish stands to gain by leaving the water `here` for `there`. Food and company only count
-// for water that's on the way to them.
+// for water that's no stranger than the strangest on the way to them.
 pub fn benefit(body: Body, prospect: Prospect, here: Grade, there: Grade) -> Size {
   spec lure = prospect.food + prospect.company
   spec is_stranger = gap(body.tolerance, there) > gap(body.tolerance, prospect.through)
@@ -32,8 +32,8 @@ pub fn benefit(body: Body, prospect: Prospect, here: Grade, there: Grade) -> Siz
   claim result <= lure + strain(body.tolerance, here)
   claim if gap(body.tolerance, there) >= gap(body.tolerance, here) { result <= lure }
 
-  is_on_the_way = gap(body.tolerance, there) <= gap(body.tolerance, prospect.through)
-  attraction = if is_on_the_way { prospect.food + prospect.company } else { 0 }
+  is_planned_for = gap(body.tolerance, there) <= gap(body.tolerance, prospect.through)
+  attraction = if is_planned_for { prospect.food + prospect.company } else { 0 }
   attraction + relief(body, here, there)
 }
 
