@@ -23,7 +23,7 @@ The brief doesn't settle these. Each says what's built, and then the alternative
    takes on strain for food that it never gets. That hope is what leads shoals across: without it,
    about 20 crossings in ten minutes fall to 1 or 2. Grazing could really be richer there instead.
 2. **Should every dip into the other river cost something?** A fish pays only for the water that it's in
-   at each beat. Nearly half of all visits to the other river are over between two beats, and are free,
+   at each beat. Up to half of all visits to the other river are over between two beats, and are free,
    though no fish can bite during one. Strain could be added up at every step instead.
 3. **Should food and company only excuse the water that's really on the way?** They excuse any water
    that's no stranger, so a violet fish that planned for black water may stray into brown. That's up to
@@ -61,7 +61,7 @@ These are proved, by `stet prove`, of every fish at every step of the world:
 - **A fish never makes for water that's worse than going home.** The food and company that it expects
   there make up for any strain beyond what the river that suits it better would cost. Otherwise it
   draws back, expecting nothing.
-- **Fruit only falls on the water,** between the river's ends.
+- **Fruit is only dropped over the water,** between the river's ends.
 - **A fish takes at most one bite in a beat, of up to 120, and only with a fruit in reach.** That's
   one that has had 0.45 seconds to land, and is less than 2.4 units away.
 - **A fish gains from a bite exactly what the fruit loses.** All the energy that fruit ever contained

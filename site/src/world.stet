@@ -174,6 +174,7 @@ fn World.drop_windfall(edit self) {
 fn World.let_fall(edit self, kind: fruit.Kind, at: Vec2) {
   // It falls on the water, between the river's ends.
   proved require @river.is_water(at) and 0 <= at.x <= 160
+  claim @fruit.last() is some(one) and identical(one.at, at)
 
   // It's entered in the ledger with the energy of its kind.
   claim @fruit.size == old @fruit.size + 1
