@@ -76,7 +76,9 @@ type Across = Int where 20 <= it <= 70
 // anywhere.
 data Visit { tolerance: Grade, lee_x: Downstream, lee_y: Across, leans_to_brown: Bool }
 
-fn Visit.play_out(self, start: Vec2, seconds: Int) -> (Shoal, Ledger) {
+// The fish that are still 25 units or more up or down the river from the lee, after 20 seconds.
+fn Visit.stragglers(self) -> List<FishId> {
+  start = vec2(85, if @tolerance <= 4 { 28 } else { 62 })
   var ledger = Ledger(List.filled(shoal_size, @tolerance))
   var shoal = Shoal(:tetras, start, ledger, 1)
   shoal.haunt = Haunt {
@@ -88,16 +90,23 @@ fn Visit.play_out(self, start: Vec2, seconds: Int) -> (Shoal, Ledger) {
   }
 
   river = River(1)
-  for step in 0..seconds * 60 {
+  for step in 0..20 * 60 {
     shoal.live(edit ledger, [], river, step)
     shoal.swim(ledger, shoal.fish.map(fish => fish.at), Dolphin {}, river, 1.0 / 60.0)
   }
 
-  (shoal, ledger)
+  shoal.fish.filter(fish => (fish.at.x - F32(@lee_x)).abs() >= 25).map(fish => fish.id)
 }
 
 test "a shoal gathers abreast of a lee, whether or not its fish will go there" (visit: Visit) {
   set_time_limit(2m)
-  (shoal, _) = visit.play_out(vec2(85, if visit.tolerance <= 4 { 28 } else { 62 }), 20)
-  expect shoal.fish.all(fish => (fish.at.x - F32(visit.lee_x)).abs() < 25)
+  expect visit.stragglers() == []
+}
+
+test "a fish that's heading the wrong way along the bank or the seam turns back" {
+  visit = each(
+    Visit { tolerance: 0, lee_x: 111, lee_y: 20, leans_to_brown: false },
+    Visit { tolerance: 0, lee_x: 42, lee_y: 39, leans_to_brown: true },
+  )
+  expect visit.stragglers() == []
 }
