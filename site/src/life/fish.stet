@@ -61,7 +61,12 @@ pub fn Fish.steer(edit self, wanted: Vec2, top_speed: F32, river: River, seconds
 
   effort = wanted - river.current_at(@at) * drag
   off_course = @heading.cross(effort).atan2(@heading.dot(effort))
-  @bend = mix(@bend, (off_course * 0.9).clamp(-1, 1), seconds * 14)
+
+  // A fish that has begun to turn about goes on that way. Otherwise a bank that it shies from as it
+  // turns would swing it back, again and again.
+  is_turning_about = off_course.abs() > 2 and @bend.abs() > 0.2
+  turn = if is_turning_about { shading.sign(@bend) } else { (off_course * 0.9).clamp(-1, 1) }
+  @bend = mix(@bend, turn, seconds * 14)
   @heading = @heading.rotate(shading.direction(@bend * turning_rate * seconds)).normalize_or_zero()
 
   // It slows for a sharp turn.
