@@ -86,7 +86,7 @@ These are only tested:
   when it's far off or the fish is fed, which of several worthwhile courses a fish prefers, and where
   it draws back to.
 - How fast a fish can swim, and so how long a stroke is. That a shoal keeps together, wherever the lee
-  that it's visiting lies.
+  that it's visiting lies, apart from fish that are hemmed in by the seam.
 - That each finger has its own drag, that the keys' aim stays in the window, and that a shortcut that's
   held down acts once.
 - That a press picks the fish under it, and that its card has that fish's own history.

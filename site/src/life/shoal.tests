@@ -77,6 +77,8 @@ type Across = Int where 20 <= it <= 70
 data Visit { tolerance: Grade, lee_x: Downstream, lee_y: Across, leans_to_brown: Bool }
 
 // The fish that are still 25 units or more up or down the river from the lee, after 20 seconds.
+// It leaves out those that were lately in the seam, where a fish may refuse the water on both
+// sides.
 fn Visit.stragglers(self) -> List<FishId> {
   start = vec2(85, if @tolerance <= 4 { 28 } else { 62 })
   var ledger = Ledger(List.filled(shoal_size, @tolerance))
@@ -90,12 +92,17 @@ fn Visit.stragglers(self) -> List<FishId> {
   }
 
   river = River(1)
+  var hemmed_in = Set<FishId>()
   for step in 0..20 * 60 {
     shoal.live(edit ledger, [], river, step)
     shoal.swim(ledger, shoal.fish.map(fish => fish.at), Dolphin {}, river, 1.0 / 60.0)
+    for fish in shoal.fish {
+      if step >= 15 * 60 and grades.is_mixed(river.grade_at(fish.at)) { hemmed_in.add(fish.id) }
+    }
   }
 
-  shoal.fish.filter(fish => (fish.at.x - F32(@lee_x)).abs() >= 25).map(fish => fish.id)
+  far_off = shoal.fish.filter(fish => (fish.at.x - F32(@lee_x)).abs() >= 25)
+  far_off.map(fish => fish.id).filter(id => not hemmed_in.has(id))
 }
 
 test "a shoal gathers abreast of a lee, whether or not its fish will go there" (visit: Visit) {
