@@ -16,26 +16,28 @@ drop fruit, egrets pass over, and now and then a dolphin scatters everyone.
 
 P pauses and H hurries. With the focus on the river, the arrow keys aim and Enter presses.
 
-## Questions for the owner
-The brief doesn't settle these. Each says what's built, and then the alternative.
-1. **Should the scraps that a fish hopes for be real?** It expects up to 28 food at places with no
-   fruit, and most on the far side of a lee. But grazing is the same in any comfortable water, so it
-   takes on strain for food that it never gets. That hope is what leads shoals across: without it,
-   about 20 crossings in ten minutes fall to 1 or 2. Grazing could really be richer there instead.
-2. **Should every dip into the other river cost something?** A fish pays only for the water that it's in
-   at each beat. Up to half of all visits to the other river are over between two beats, and are free,
-   though no fish can bite during one. Strain could be added up at every step instead.
-3. **Should food and company only excuse the water that's really on the way?** They excuse any water
-   that's no stranger, so a violet fish that planned for black water may stray into brown. That's up to
-   1 in 20 of a fish's moves into worse water. A plan could keep its blackest and brownest water instead.
-4. **Should a sandbar be refused where it can't help?** One that's far from the seam, or at the river's
-   end, draws shoals but gives them no way across, and at the end some fish wear themselves out trying.
+A sandbar is raised wherever there's room, even where it gives no way across. Then the viewer gets the
+first of these messages that applies. That goes by its place alone, whatever other sandbars there are.
+A sandbar that's refused or sunk gets neither.
+
+| Its center is | "This sandbar is …" |
+|-|-|
+| more than 10 units across the river from the line that the seam would follow without eddies | too far from the seam to be much help. |
+| more than 130 units down the river | too near the river's end to be much help. |
 
 ## The rules
 Water has nine grades, from black to brown, and a fish's *tolerance* is one of them. Water more than
 one grade from it is a *strain*, which grows with the square of the gap. Each fish feels the water
 twice a second, which is one *beat*. A step of tolerance takes 8 beats in mixed water, and 24 in
 either river.
+
+- **Scraps are a hope.** A fish expects up to 28 food at places with no fruit, and most on the far side
+  of a lee, though grazing is the same in any comfortable water. The brief weighs the *expected*
+  benefit, and that hope is what leads shoals across.
+- **Strain is charged only at beats,** for the water that a fish is in then. A dip into the other river
+  that's over between two beats is free, and no fish can bite during one.
+- **A plan may count a bite that was taken in the same step,** since a fish plans from the fruit as it
+  was at the start of that step.
 
 These are proved, by `stet prove`, of every fish at every step of the world:
 - **Each fish has just one beat in every 30 steps, in the water that it's in.** Its tolerance, energy
@@ -76,9 +78,6 @@ Where the proofs stop:
 - They take the river's word for the grade, the current, the land and its push at a place, and say
   nothing of a step that panics.
 - A stroke is judged by the water at its end, and a course by the water at six points on the way.
-- A fish plans from the fruit as it was at the start of that step, so it may count a bite that was
-  taken in the same sixtieth of a second.
-- They allow all that the questions above describe.
 
 These are only tested:
 - That the page takes 60 steps a second, and which grade a given amount of silt is.
