@@ -222,3 +222,35 @@ test "however the viewer meddles, the fish and the fruit stay on the river" {
   gained = world.ledger.bodies.sum(body => body.from_fruit)
   expect gained > 0 and gained + afloat + world.ledger.washed_away == world.ledger.dropped
 }
+
+// The blackest and the brownest of a fish's tolerance and the water at six points of its course.
+fn span_of_course(from: Vec2, goal: Vec2, tolerance: Grade, river: River) -> (Grade, Grade) {
+  waters = [tolerance] + List.filled_by(6, k => river.grade_at(from.mix(goal, F32(k + 1) / 6)))
+  (waters.sorted()[0], waters.sorted()[6])
+}
+
+test "a fish only swims into worse water that's on its way" {
+  set_time_limit(2m)
+  var world = World(1), on_the_way = 0, astray = List<(Int, FishId)>()
+  var spans = world.ledger.bodies.map(body => (body.tolerance, body.tolerance))
+  for step in 1..=40 * 60 {
+    fish_before = all_fish(world)
+    world.step()
+    for was in fish_before {
+      (now, tolerance) = (world.fish(was.id), world.ledger.bodies[was.id].tolerance)
+      if (was.id + step) % 30 == 0 {
+        spans[was.id] = span_of_course(was.at, now.plan.goal, tolerance, world.river)
+      }
+
+      // Its stroke begins where the river has carried it.
+      var carried = copy was
+      carried.drift(world.river, step_seconds)
+      (here, there) = (world.river.grade_at(carried.at), world.river.grade_at(now.at))
+      if grades.strain(tolerance, there) <= grades.strain(tolerance, here) { continue }
+      (blackest, brownest) = spans[was.id]
+      if blackest <= there <= brownest { on_the_way += 1 } else { astray.push((step, was.id)) }
+    }
+  }
+
+  expect astray == [] and on_the_way > 100
+}
