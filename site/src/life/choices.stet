@@ -164,7 +164,7 @@ fn strangest_water(from: Vec2, to: Vec2, tolerance: Grade, river: River) -> Grad
   strangest
 }
 
-spec fn water_on_the_way(from: Vec2, to: Vec2, sixths: Int, river: River) -> Grade {
+pub spec fn water_on_the_way(from: Vec2, to: Vec2, sixths: Int, river: River) -> Grade {
   require 1 <= sixths <= 6
 
   river.grade_at(from.mix(to, F32(sixths) / 6))

@@ -5,7 +5,7 @@ import ../rules/body { Body }
 import ../rules/crossing { is_willing }
 import ../rules/grades { Grade, gap, strain }
 import ../rules/ledger { Ledger }
-import ./choices { is_true_to_life }
+import ./choices { is_true_to_life, water_on_the_way }
 import ./fish { Fish, carried }
 import ./fruit { Fruit, heap_at }
 import ./shoal { Shoal, is_due, shoal_size }
@@ -86,6 +86,25 @@ pub proof fn keeps_the_brief(was: Life, now: Life, scene: Scene) {
   claim now.body.energy <= max(was.body.energy + now.body.from_fruit - was.body.from_fruit, 800)
   claim if now.body.from_fruit != was.body.from_fruit {
     any one in scene.fruit { one.is_afloat() }
+  }
+}
+
+// Any stroke that a fish makes from this beat until its next, into other water that's a strain and
+// no nearer to its own, ends between its tolerance and the water at some point of its course.
+pub proof fn worse_water_is_on_its_way(
+  was: Life,
+  now: Life,
+  scene: Scene,
+  here: Grade,
+  there: Grade,
+) {
+  require is_lawful(was, now, scene), is_due(was.fish.id, scene.step)
+  require is_willing(now.body, now.fish.plan.prospect, here, there), there != here
+  require gap(now.body.tolerance, there) >= max(gap(now.body.tolerance, here), 2)
+
+  claim any sixths in 1..=6 {
+    water = water_on_the_way(was.fish.at, now.fish.plan.goal, sixths, scene.river)
+    min(now.body.tolerance, water) <= there <= max(now.body.tolerance, water)
   }
 }
 
