@@ -31,6 +31,9 @@ one grade from it is a *strain*, which grows with the square of the gap. Each fi
 twice a second, which is one *beat*. A step of tolerance takes 8 beats in mixed water, and 24 in
 either river.
 
+- **Food and company count only for water that's on the way.** A fish's *way* is every grade from the
+  blackest to the brownest of its tolerance and the water at six points of its course, as they were at
+  its last beat.
 - **Scraps are a hope.** A fish expects up to 28 food at places with no fruit, and most on the far side
   of a lee, though grazing is the same in any comfortable water. The brief weighs the *expected*
   benefit, and that hope is what leads shoals across.
@@ -48,10 +51,10 @@ These are proved, by `stet prove`, of every fish at every step of the world:
 - **A fish is moved only by the river, and by at most one stroke in a step.** Where the river takes it
   depends on its place, and on nothing that it wants or does.
 - **A fish's own stroke takes it into a different, straining water only if the benefit exceeds the
-  strain.** The benefit is the food and company that it expects, plus the relief of leaving if the new
-  water is nearer to its own. It never takes on more strain unless food and company alone outweigh
-  that strain, and it has the energy for four beats of that strain. The rule never refuses it water
-  that's nearer to its own.
+  strain.** The benefit is the food and company that it expects if the new water is on its way, plus the
+  relief of leaving if that's nearer to its own. It never takes on more strain unless the water is on its
+  way, food and company alone outweigh that strain, and it has the energy for four beats of it. The rule
+  never refuses it such water, or water that's no strain, or nearer to its own.
 - **What a fish expects was real at its last beat,** or else it expects nothing. Its company is the
   number of other fish of its shoal that were bound for within 7 units of its goal. Any food above 28
   is a fruit that was afloat at its goal, with at least 40 energy within 8 units for each point of

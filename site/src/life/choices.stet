@@ -15,7 +15,7 @@ const company_range: F32 = 7
 pub data Attraction { at: Vec2, food: Worth }
 
 // What there really is for a fish at an attraction: its food, a point of company for each other
-// fish that's bound for within 7 units of it, and the strangest water on the way.
+// fish that's bound for within 7 units of it, and the water on the way.
 pub spec fn Attraction.true_prospect(
   self,
   fish: Fish,
@@ -24,11 +24,8 @@ pub spec fn Attraction.true_prospect(
   river: River,
 ) -> Prospect {
   others = mates.count(mate => mate.id != fish.id and (mate.plan.goal - @at).length() < 7)
-  Prospect {
-    food: @food,
-    company: min(others, most_worth),
-    through: strangest_water(fish.at, @at, body.tolerance, river),
-  }
+  waters = waters_between(fish.at, @at, river)
+  Prospect(body.tolerance, waters, food: @food, company: min(others, most_worth))
 }
 
 // Whether a plan was made for the fish as it is now: it's worth its strain, and what was passed up
@@ -45,7 +42,7 @@ pub spec fn is_true_to_life(
   plan.chosen_in == river.grade_at(fish.at)
     and not is_refused(plan.prospect, body, plan.chosen_in)
     and (if plan.passed_up is some(lure) { is_refused(lure, body, plan.chosen_in) })
-    and (plan.prospect == Prospect { through: body.tolerance }
+    and (plan.prospect == Prospect(body.tolerance, [])
       or (plan.prospect == goal.true_prospect(fish, body, mates, river)
         and not is_worse_than_home(plan.prospect, river.grade_at(plan.goal), body)))
 }
@@ -75,7 +72,7 @@ pub fn choose(
     identical(result.goal, offer.at)
       and result.prospect == offer.true_prospect(fish, body, mates, river)
   })
-    or (result.prospect == Prospect { through: body.tolerance } and every offer in attractions {
+    or (result.prospect == Prospect(body.tolerance, []) and every offer in attractions {
       prospect = offer.true_prospect(fish, body, mates, river)
       is_refused(prospect, body, result.chosen_in)
         or is_worse_than_home(prospect, river.grade_at(offer.at), body)
@@ -139,29 +136,19 @@ fn plan_for(
     mate.id != fish.id and (mate.plan.goal - attraction.at).length() < company_range
   })
 
-  prospect = Prospect {
-    food: attraction.food,
-    company: min(companions, most_worth),
-    through: strangest_water(fish.at, attraction.at, body.tolerance, river),
-  }
-
+  waters = waters_between(fish.at, attraction.at, river)
+  prospect =
+    Prospect(body.tolerance, waters, food: attraction.food, company: min(companions, most_worth))
   Plan { goal: attraction.at, prospect, chosen_in: here }
 }
 
-fn strangest_water(from: Vec2, to: Vec2, tolerance: Grade, river: River) -> Grade {
-  claim every k in 1..=6 {
-    gap(tolerance, water_on_the_way(from, to, k, river)) <= gap(tolerance, result)
-  }
+// A course is judged by the water at six points, of which the last is its goal.
+fn waters_between(from: Vec2, to: Vec2, river: River) -> [Grade; 6] {
+  claim every k in 1..=6 { result[k - 1] == water_on_the_way(from, to, k, river) }
 
-  claim result == tolerance or any k in 1..=6 { result == water_on_the_way(from, to, k, river) }
-
-  var strangest = tolerance
-  for k in 1..=6 {
-    water = river.grade_at(from.mix(to, F32(k) / 6))
-    if gap(tolerance, water) > gap(tolerance, strangest) { strangest = water }
-  }
-
-  strangest
+  var waters: [Grade; 6] = [grades.black; 6]
+  for k in 1..=6 { waters[k - 1] = river.grade_at(from.mix(to, F32(k) / 6)) }
+  waters
 }
 
 pub spec fn water_on_the_way(from: Vec2, to: Vec2, sixths: Int, river: River) -> Grade {
@@ -180,7 +167,7 @@ fn is_worth_staying_for(plan: Plan, body: Body, river: River) -> Bool {
 
 // The water at the goal matters more than the water on the way, since the fish will stay in it.
 fn appeal(plan: Plan, body: Body, river: River) -> Int {
-  Prospect { food, company, through } = plan.prospect
+  Prospect { food, company, through, .. } = plan.prospect
   on_arrival = strain(body.tolerance, river.grade_at(plan.goal))
   3 * (food + company) - 2 * on_arrival - strain(body.tolerance, through)
 }
@@ -191,5 +178,5 @@ fn retreat(fish: Fish, body: Body, here: Grade, shoal_x: F32) -> Plan {
   is_on_black_side = fish.at.y < channel.midline(fish.at.x)
   prefers_black = body.tolerance < 4 or (body.tolerance == 4 and is_on_black_side)
   goal = vec2(shoal_x, channel.midline(shoal_x) + if prefers_black { -16 } else { 16 })
-  Plan { goal, prospect: Prospect { through: body.tolerance }, chosen_in: here }
+  Plan { goal, prospect: Prospect(body.tolerance, []), chosen_in: here }
 }

@@ -19,7 +19,8 @@ fn plan_with(food_at_home: Worth, food_across: Worth, mates_across: Int) -> Plan
 test "food and company together can outweigh a strain that neither does alone" {
   expect plan_with(0, 80, 0).goal != far_side and plan_with(0, 0, 27).goal != far_side
   expect plan_with(0, 80, 27).goal == far_side
-  expect plan_with(0, 80, 27).prospect == Prospect { food: 80, company: 27, through: brown }
+  expect plan_with(0, 80, 27).prospect
+    == Prospect { food: 80, company: 27, through: brown, blackest: black, brownest: brown }
 }
 
 test "a crossing that's worthwhile still loses to a better meal at home" {
@@ -27,14 +28,14 @@ test "a crossing that's worthwhile still loses to a better meal at home" {
 }
 
 test "a fish remembers the best that it refused" {
-  expect plan_with(5, 60, 3).passed_up == Prospect { food: 60, company: 3, through: brown }
+  expect plan_with(5, 60, 3).passed_up == Prospect(black, [brown], food: 60, company: 3)
   expect plan_with(5, 99, 0).passed_up is none
 }
 
 test "with nowhere worth going, a fish draws back from the seam and expects nothing" {
   fish = Fish(0, vec2(70, 40), Body(black))
   plan = choose(fish, Body(black), [fish], [Attraction { at: far_side, food: 9 }], 70, River(1))
-  expect plan.goal.y < 32 and plan.prospect == Prospect { through: black }
+  expect plan.goal.y < 32 and plan.prospect == Prospect(black, [])
 }
 
 test "a fish that's in the wrong river goes home, unless what's there is worth the strain" {
@@ -71,8 +72,8 @@ test "company is the other fish that are bound for within 7 units, and never the
 
 test "the way to a goal in a fish's own water is as strange as what lies between" {
   river = River(1)
-  expect strangest_water(far_side, home, black, river) == brown
-  expect strangest_water(home, home + vec2(20, 0), black, river) == black
+  expect Prospect(black, waters_between(far_side, home, river)).through == brown
+  expect Prospect(black, waters_between(home, home + vec2(20, 0), river)).through == black
 }
 
 test "a fish draws back to the river that suits it better, or else to the side that it's on" {

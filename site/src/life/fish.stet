@@ -35,7 +35,7 @@ pub type Fish {
 
 pub fn Fish.new(id: FishId, at: Vec2, body: Body) -> Fish {
   home = body.tolerance
-  Fish { id, at, plan: Plan { goal: at, prospect: Prospect { through: home }, chosen_in: home } }
+  Fish { id, at, plan: Plan { goal: at, prospect: Prospect(home, []), chosen_in: home } }
 }
 
 // Where the river takes any fish from this place. It isn't told which fish, so nothing that a fish

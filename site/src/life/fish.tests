@@ -15,9 +15,9 @@ fn charge_the_seam(prospect: Prospect) -> Int {
 }
 
 test "a fish stops at the seam unless there's enough for it on the other side" {
-  expect charge_the_seam(Prospect { food: 99, through: brown }) == brown
-  expect charge_the_seam(Prospect { food: 98, through: brown }) < brown
-  expect charge_the_seam(Prospect { through: brown }) <= 2
+  expect charge_the_seam(Prospect(black, [brown], food: 99)) == brown
+  expect charge_the_seam(Prospect(black, [brown], food: 98)) < brown
+  expect charge_the_seam(Prospect(black, [brown])) <= 2
 }
 
 test "a sandbar that rises under a fish pushes it clear" {

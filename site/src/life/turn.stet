@@ -91,6 +91,7 @@ pub proof fn keeps_the_brief(was: Life, now: Life, scene: Scene) {
 
 // Any stroke that a fish makes from this beat until its next, into other water that's a strain and
 // no nearer to its own, ends between its tolerance and the water at some point of its course.
+// So it's no stranger than the water that the course was weighed by.
 pub proof fn worse_water_is_on_its_way(
   was: Life,
   now: Life,
@@ -106,6 +107,8 @@ pub proof fn worse_water_is_on_its_way(
     water = water_on_the_way(was.fish.at, now.fish.plan.goal, sixths, scene.river)
     min(now.body.tolerance, water) <= there <= max(now.body.tolerance, water)
   }
+
+  claim gap(now.body.tolerance, there) <= gap(now.body.tolerance, now.fish.plan.prospect.through)
 }
 
 // With no fruit afloat, no fish makes a plan that could take it out into water 7 or 8 grades from

@@ -5,7 +5,7 @@ import ./channel { breadth, length }
 pub const cell_count = length * breadth
 
 // The values come in rows from the top.
-pub data Field { values: List<F32> }
+pub data Field { values: List<F32> } where values.size == cell_count
 
 pub fn Field.of(value_at: fn(Vec2) -> F32) -> Field {
   Field { values: List.filled_by(cell_count, cell => value_at(center_of(cell))) }

@@ -12,7 +12,39 @@ pub const most_worth = 1000
 pub type Worth = Int where 0 <= it <= most_worth
 
 // What a fish expects to find where it's going. `through` is the strangest water on the way there.
-pub data Prospect { food: Worth = 0, company: Worth = 0, through: Grade }
+// The way counts as every grade from `blackest` to `brownest`, and takes in the fish's tolerance.
+pub data Prospect { food: Worth, company: Worth, through: Grade, blackest: Grade, brownest: Grade }
+  where blackest <= through <= brownest
+
+// The prospect of a fish with this tolerance, whose course runs through these waters.
+pub fn Prospect.new(
+  tolerance: Grade,
+  waters: [Grade],
+  food: Worth = 0,
+  company: Worth = 0,
+) -> Prospect {
+  claim result.food == food and result.company == company
+  claim result.blackest <= tolerance <= result.brownest
+  claim every water in waters {
+    result.blackest <= water <= result.brownest
+      and gap(tolerance, water) <= gap(tolerance, result.through)
+  }
+
+  claim result.through == tolerance or waters.has(result.through)
+  claim result.blackest == tolerance or waters.has(result.blackest)
+  claim result.brownest == tolerance or waters.has(result.brownest)
+
+  var through = tolerance, blackest = tolerance, brownest = tolerance
+  for water in waters {
+    if gap(tolerance, water) > gap(tolerance, through) { through = water }
+    blackest = min(blackest, water)
+    brownest = max(brownest, water)
+  }
+
+  Prospect { food, company, through, blackest, brownest }
+}
+
+pub fn Prospect.is_on_the_way(self, water: Grade) -> Bool { @blackest <= water <= @brownest }
 
 // Leaving the water `here` is worth the strain of it, if `there` is nearer to home.
 pub fn relief(body: Body, here: Grade, there: Grade) -> Strain {
@@ -24,16 +56,15 @@ pub fn relief(body: Body, here: Grade, there: Grade) -> Strain {
 }
 
 // What the fish stands to gain by leaving the water `here` for `there`. Food and company only count
-// for water that's no stranger than the strangest on the way to them.
+// for water that's on the way to them.
 pub fn benefit(body: Body, prospect: Prospect, here: Grade, there: Grade) -> Size {
   spec lure = prospect.food + prospect.company
-  spec is_stranger = gap(body.tolerance, there) > gap(body.tolerance, prospect.through)
-  claim result == relief(body, here, there) + if is_stranger { 0 } else { lure }
+  spec is_astray = there < prospect.blackest or there > prospect.brownest
+  claim result == relief(body, here, there) + if is_astray { 0 } else { lure }
   claim result <= lure + strain(body.tolerance, here)
   claim if gap(body.tolerance, there) >= gap(body.tolerance, here) { result <= lure }
 
-  is_planned_for = gap(body.tolerance, there) <= gap(body.tolerance, prospect.through)
-  attraction = if is_planned_for { prospect.food + prospect.company } else { 0 }
+  attraction = if prospect.is_on_the_way(there) { prospect.food + prospect.company } else { 0 }
   attraction + relief(body, here, there)
 }
 
@@ -53,14 +84,17 @@ pub fn is_willing(body: Body, prospect: Prospect, here: Grade, there: Grade) -> 
     lure > cost and body.energy >= 4 * cost
   }
 
-  // Nor does it go into straining water that's stranger than any it planned for, except homeward.
+  // Nor does it go into straining water that isn't on its way, except homeward.
   claim if result and there != here and cost > 0 {
-    gap(body.tolerance, there) <= gap(body.tolerance, prospect.through)
+    prospect.blackest <= there <= prospect.brownest
       or gap(body.tolerance, there) < gap(body.tolerance, here)
   }
 
   // A fish that has the energy does go where the food and company outweigh the strain.
-  claim if there == prospect.through and lure > cost and body.energy >= 4 * cost { result }
+  claim if prospect.blackest <= there <= prospect.brownest and lure > cost {
+    result or body.energy < 4 * cost
+  }
+
   claim if there == here or cost == 0 { result }
 
   discomfort = strain(body.tolerance, there)

@@ -57,7 +57,7 @@ fn excuse(prospect: Prospect, body: Body) -> Str {
 }
 
 test "a portrait gives the sums that the fish did" {
-  (fish, feast) = (Body(1), Prospect { food: 60, company: 13, through: 8 })
+  (fish, feast) = (Body(1), Prospect(1, [8], food: 60, company: 13))
   expect weighing(feast, fish) == "food 60 + company 13, against strain 72"
   expect excuse(feast, fish) == " (too tired)"
     and excuse(Prospect { ..feast, company: 12 }, fish) == ""
