@@ -33,7 +33,7 @@ either river.
 
 - **Food and company count only for water that's on the way.** A fish's *way* is every grade from the
   blackest to the brownest of its tolerance and the water at six points of its course, as they were at
-  its last beat.
+  its last beat. It bolts from any other straining water that sweeps over it.
 - **Scraps are a hope.** A fish expects up to 28 food at places with no fruit, and most on the far side
   of a lee, though grazing is the same in any comfortable water. The brief weighs the *expected*
   benefit, and that hope is what leads shoals across.
@@ -88,7 +88,7 @@ These are only tested:
   when it's far off or the fish is fed, which of several worthwhile courses a fish prefers, and where
   it draws back to.
 - How fast a fish can swim, and so how long a stroke is. That a shoal keeps together, wherever the lee
-  that it's visiting lies, apart from fish that are hemmed in by the seam.
+  that it's visiting lies, apart from fish that are hemmed in by the seam. That a fish bolts.
 - That each finger has its own drag, that the keys' aim stays in the window, and that a shortcut that's
   held down acts once.
 - That a press picks the fish under it, and that its card has that fish's own history.

@@ -2,7 +2,7 @@
 import shading { Vec2, direction, mix, random, smoothstep, sqrt, vec2 }
 import ../river/river { River }
 import ../rules/body { Body }
-import ../rules/grades { gap, strain }
+import ../rules/grades { strain }
 import ../rules/ledger { FishId }
 import ./fish { Fish }
 
@@ -58,8 +58,8 @@ fn clear_of(fish: Fish, crowd: [Vec2]) -> Vec2 {
   push * 7
 }
 
-// It feels the water ahead, and veers from any that it wouldn't enter. If strange water has swept
-// over it anyway, it bolts for its own river.
+// It feels the water ahead, and veers from any that it wouldn't enter. If strange water that isn't
+// on its way has swept over it anyway, it bolts for its own river.
 fn shy_of_water(fish: Fish, body: Body, river: River) -> Vec2 {
   var push = Vec2.zero()
   for k in -1..=1 {
@@ -68,6 +68,6 @@ fn shy_of_water(fish: Fish, body: Body, river: River) -> Vec2 {
   }
 
   here = river.grade_at(fish.at)
-  if gap(body.tolerance, here) <= gap(body.tolerance, fish.plan.prospect.through) { return push }
+  if fish.plan.prospect.is_on_the_way(here) { return push }
   push + vec2(0, shading.sign(F32(body.tolerance - here)) * F32(strain(body.tolerance, here)) * 0.2)
 }
