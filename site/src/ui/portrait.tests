@@ -92,6 +92,25 @@ test "water that's as strange on the other side is a crossing, and no relief" {
   expect course_line(plan, Body(4)) == "Its course: food 3 + company 20, against strain 18."
 }
 
+const back_to_black = "Its course: nowhere is worth going, so it's drawing back to the black river."
+const back_to_brown = "Its course: nowhere is worth going, so it's drawing back to the brown river."
+
+test "a fish with nowhere worth going is drawing back, to the river that it chose" {
+  tempted = after_a_beat(Body(0), vec2(70, 40), [(in_brown, 9, 0)]).plan
+  expect course_line(tempted, Body(0)) == back_to_black
+  expect refusal_line(tempted, Body(0)) == "Passed up: food 9 + company 0, against strain 98."
+
+  idle = after_a_beat(Body(4), vec2(70, 50), []).plan
+  expect course_line(idle, Body(4)) == back_to_brown
+  expect refusal_line(idle, Body(4)) == "It has passed nothing up."
+}
+
+test "a fish that chose a place with nothing there keeps its sums, as does one before its first beat" {
+  line = "Its course: food 0 + company 0, against strain 0."
+  expect course_line(after_a_beat(Body(0), vec2(70, 40), [(in_black, 0, 0)]).plan, Body(0)) == line
+  expect of(each(0, shoal_size), World(1)).choice == line
+}
+
 type NearSeam = Int where -10 <= it <= 10
 type Reach = Int where -40 <= it <= 40
 type Meal = Int where 0 <= it <= 120
