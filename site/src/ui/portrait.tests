@@ -166,6 +166,20 @@ test "both lines add up, and the course has all that the fish counted" (beat: Be
     == expected_course(plan.prospect, body.tolerance, new_river.grade_at(across(beat.at)))
 }
 
+// This goes by where the fish is bound, and by nothing else in its plan.
+test "the card says that a fish is drawing back exactly when it's bound for no place on offer" (
+  beat: Beat,
+) {
+  (plan, body) = (beat.plan(), beat.body())
+  line = course_line(plan, body)
+  if beat.offers.any(offer => across(beat.at + offer.away) == plan.goal) {
+    expect line.starts_with("Its course: food ")
+  } else {
+    water = new_river.grade_at(plan.goal)
+    expect (water == 0 and line == back_to_black) or (water == 8 and line == back_to_brown)
+  }
+}
+
 // Four handfuls, just across the seam from the tetras.
 fn lay_a_feast(edit world: World) {
   x = world.shoals[0].center().x + 6
