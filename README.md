@@ -66,6 +66,8 @@ These are proved, by `stet prove`, of every fish at every step of the world:
 - **A fish never makes for water that's worse than going home.** The food and company that it expects
   there make up for any strain beyond what the river that suits it better would cost. Otherwise it
   draws back, expecting nothing.
+- **The card's line on a course says that nowhere is worth going exactly when the fish drew back,** and a
+  fish draws back exactly when each place on offer is either refused or worse than going home.
 - **Fruit is only dropped over the water,** between the river's ends.
 - **A fish takes at most one bite in a beat, of up to 120, and only with a fruit in reach.** That's
   one that has had 0.45 seconds to land, and is less than 2.4 units away.
@@ -92,7 +94,8 @@ These are only tested:
 - That each finger has its own drag, that the keys' aim stays in the window, and that a shortcut that's
   held down acts once.
 - That a press picks the fish under it, and that its card has that fish's own history.
-- That the card prints the sums that the fish did, keeps them until its next beat, and fits a phone.
+- That the card has the followed fish's plan, prints the sums that it did or the river that it's
+  drawing back to, keeps them until its next beat, and fits a phone.
 - That fish keep off the banks and the sandbars, and keep to their own rivers when there's neither a
   sandbar nor a feast. That they leap for a feast, and that a whole shoal changes sides by a lee.
 - The current, the mixing, and the picture. Page tests look in it for both rivers, the lee, the
@@ -110,12 +113,14 @@ S is that of the strangest water on its way. Its course reads as the first of th
 
 | When | "Its course: …" |
 |-|-|
+| It drew back | nowhere is worth going, so it's drawing back to the black river. (Or "brown", if it chose that.) |
 | S is above 0, and it was in that very grade | food F + company C. It meets nothing worse than the strain S that it's already in. |
 | It counted relief | food F + company C + relief R, against strain S. |
 | Otherwise | food F + company C, against strain S. |
 
 A fish with nowhere worth going draws back toward its own river, abreast of its shoal, without
-weighing the way, so its food, company and strain are all 0.
+weighing the way. One that chose a real place keeps its sums even if they're all 0, and so does one
+that hasn't had a beat yet.
 
 The line below has the best crossing that it refused, marked "(too tired)" if that was worth its strain, or else
 says "It has passed nothing up."

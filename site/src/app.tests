@@ -364,21 +364,41 @@ fn is_inside(inner: BoundingBox, outer: BoundingBox) -> Bool {
     and inner.y + inner.height <= outer.y + outer.height
 }
 
-test "the card's longest line fits, on an upright phone too" {
-  set_time_limit(5m)
-  tab = follow_to_a_feast()
-  expect becomes_true(10s, () => tab.has_text(css(".fish-card"), "It meets nothing worse"))
+fn expect_card_fits(tab: BrowserTab, words: Str) {
   tab.click("Pause")
   for (width, height) in [(320, 568), (390, 800), (640, 360)] {
     tab.resize(width, height)
     card = tab.bounding_box(css(".fish-card"))
-    expect tab.has_text(css(".fish-card"), "that it's already in.")
+    expect tab.has_text(css(".fish-card"), words)
     expect is_inside(card, BoundingBox { x: 0.0, y: 0.0, width: F64(width), height: F64(height) })
     expect tab.bounding_boxes(css(".fish-card p")).all(line => is_inside(line, card))
     expect not tab.overflows_horizontally(css(".fish-card p"))
     expect not card.overlaps(tab.bounding_box(css("header")))
     expect not card.overlaps(tab.bounding_box(css("[role=toolbar]")))
   }
+}
+
+test "the card's longest line fits, on an upright phone too" {
+  set_time_limit(5m)
+  tab = follow_to_a_feast()
+  expect becomes_true(10s, () => tab.has_text(css(".fish-card"), "It meets nothing worse"))
+  expect_card_fits(tab, "that it's already in.")
+}
+
+// Its shoal comes to see the new sandbar, whose lee is all in the brown river.
+test "the card says when a fish is drawing back, and that fits a phone too" {
+  set_time_limit(5m)
+  line = "Its course: nowhere is worth going, so it's drawing back to the black river."
+  tab = open_river()
+  tab.set_gpu_drawing(false)
+  tab.click("Sandbar")
+  touch(tab, vec2(70, 66))
+  tab.click("Follow")
+  touch(tab, vec2(56, 26))
+  expect tab.has_text(css(".fish-card"), "against strain 0.")
+  expect becomes_true(1m, () => tab.is_visible(line))
+  expect tab.has_text(css(".fish-card"), "Passed up: ")
+  expect_card_fits(tab, line)
 }
 
 test "half a minute in, the dolphin comes up for air beside the sandbar" {

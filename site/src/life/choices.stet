@@ -6,7 +6,7 @@ import ../river/river { River }
 import ../rules/body { Body }
 import ../rules/crossing { Prospect, Worth, is_willing, most_worth, relief }
 import ../rules/grades { Grade, gap, strain }
-import ./fish { Fish, Plan }
+import ./fish { Fish, Plan, Side }
 
 // Companions count if they're bound for somewhere this near.
 const company_range: F32 = 7
@@ -29,8 +29,8 @@ pub spec fn Attraction.true_prospect(
 }
 
 // Whether a plan was made for the fish as it is now: it's worth its strain, and what was passed up
-// isn't, and it either expects nothing, or has the true company and water of a goal that leaves the
-// fish no worse off than its own river would.
+// isn't, and it either draws back and expects nothing, or has the true company and water of a goal
+// that leaves the fish no worse off than its own river would.
 pub spec fn is_true_to_life(
   plan: Plan,
   fish: Fish,
@@ -42,9 +42,12 @@ pub spec fn is_true_to_life(
   plan.chosen_in == river.grade_at(fish.at)
     and not is_refused(plan.prospect, body, plan.chosen_in)
     and (if plan.passed_up is some(lure) { is_refused(lure, body, plan.chosen_in) })
-    and (plan.prospect == Prospect(body.tolerance, [])
-      or (plan.prospect == goal.true_prospect(fish, body, mates, river)
-        and not is_worse_than_home(plan.prospect, river.grade_at(plan.goal), body)))
+    and if plan.drawing_back_to is none {
+      plan.prospect == goal.true_prospect(fish, body, mates, river)
+        and not is_worse_than_home(plan.prospect, river.grade_at(plan.goal), body)
+    } else {
+      plan.prospect == Prospect(body.tolerance, [])
+    }
 }
 
 // Whether a fish would be better off with nothing, in whichever river suits it, than with this food
@@ -66,17 +69,18 @@ pub fn choose(
   claim result.chosen_in == river.grade_at(fish.at)
   claim is_true_to_life(result, fish, body, mates, river)
 
-  // It expects just what's at its goal. It draws back, expecting nothing, only if each place is
-  // either refused or worse than home.
-  claim (any offer in attractions {
+  // It draws back exactly when each place is either refused or worse than home. Otherwise it's
+  // bound for one of them, and expects just what's there.
+  claim (result.drawing_back_to is not none) == every offer in attractions {
+    prospect = offer.true_prospect(fish, body, mates, river)
+    is_refused(prospect, body, result.chosen_in)
+      or is_worse_than_home(prospect, river.grade_at(offer.at), body)
+  }
+
+  claim result.drawing_back_to is not none or any offer in attractions {
     identical(result.goal, offer.at)
       and result.prospect == offer.true_prospect(fish, body, mates, river)
-  })
-    or (result.prospect == Prospect(body.tolerance, []) and every offer in attractions {
-      prospect = offer.true_prospect(fish, body, mates, river)
-      is_refused(prospect, body, result.chosen_in)
-        or is_worse_than_home(prospect, river.grade_at(offer.at), body)
-    })
+  }
 
   // What it passed up was really on offer, and was the best that it refused.
   claim if result.passed_up is some(lure) {
@@ -177,6 +181,7 @@ fn appeal(plan: Plan, body: Body, river: River) -> Int {
 fn retreat(fish: Fish, body: Body, here: Grade, shoal_x: F32) -> Plan {
   is_on_black_side = fish.at.y < channel.midline(fish.at.x)
   prefers_black = body.tolerance < 4 or (body.tolerance == 4 and is_on_black_side)
-  goal = vec2(shoal_x, channel.midline(shoal_x) + if prefers_black { -16 } else { 16 })
-  Plan { goal, prospect: Prospect(body.tolerance, []), chosen_in: here }
+  side: Side = if prefers_black { :black } else { :brown }
+  goal = vec2(shoal_x, channel.midline(shoal_x) + if side == :black { -16 } else { 16 })
+  Plan { goal, prospect: Prospect(body.tolerance, []), chosen_in: here, drawing_back_to: side }
 }

@@ -15,10 +15,19 @@ const drag: F32 = 0.45
 const slowest: F32 = 1.8
 const turning_rate: F32 = 6.5
 
+// One of the two rivers.
+pub type Side = black | brown
+
 // Where a fish means to go, and what it expects of the trip. `chosen_in` is the water that it was
 // in when it weighed that up, and `passed_up` is the best that it refused as not worth crossing
-// for.
-pub data Plan { goal: Vec2, prospect: Prospect, chosen_in: Grade, passed_up: Prospect? = none }
+// for. If nowhere was worth going, `drawing_back_to` is the river that it chose instead.
+pub data Plan {
+  goal: Vec2,
+  prospect: Prospect,
+  chosen_in: Grade,
+  passed_up: Prospect? = none,
+  drawing_back_to: Side? = none,
+}
 
 // `heading` has a length of 1. `beat` is the angle that its tail has reached in its cycle, and
 // `bend` is how sharply it's turning.

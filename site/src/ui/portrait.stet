@@ -25,6 +25,12 @@ pub fn of(id: FishId, world: World) -> Portrait {
 // A tolerance only moves at a beat, just before the fish chooses. So the plan and the body give the
 // sums of its last beat, wherever it has got to since.
 fn course_line(plan: Plan, body: Body) -> Text {
+  claim result.starts_with("Its course: nowhere") == (plan.drawing_back_to is not none)
+
+  if plan.drawing_back_to is some(side) {
+    return "Its course: nowhere is worth going, so it's drawing back to the {side.name} river."
+  }
+
   (prospect, here) = (plan.prospect, plan.chosen_in)
   cost = strain(body.tolerance, prospect.through)
   eased = relief(body, here, prospect.through)

@@ -146,7 +146,12 @@ test "the lower line tells only of what the fish refused, whatever its course" (
 }
 
 // What the card should say of a course that was chosen in the water `here`.
-fn expected_course(prospect: Prospect, tolerance: Grade, here: Grade) -> Text {
+fn expected_course(plan: Plan, tolerance: Grade, here: Grade) -> Text {
+  if plan.drawing_back_to is not none {
+    return if plan.goal.y < channel.midline(plan.goal.x) { back_to_black } else { back_to_brown }
+  }
+
+  prospect = plan.prospect
   gains = "Its course: food {prospect.food} + company {prospect.company}"
   cost = strain(tolerance, prospect.through)
   is_homeward = (prospect.through - tolerance).abs() < (here - tolerance).abs()
@@ -163,7 +168,7 @@ test "both lines add up, and the course has all that the fish counted" (beat: Be
   (plan, body) = (beat.plan(), beat.body())
   expect adds_up(course_line(plan, body)) and adds_up(refusal_line(plan, body))
   expect course_line(plan, body)
-    == expected_course(plan.prospect, body.tolerance, new_river.grade_at(across(beat.at)))
+    == expected_course(plan, body.tolerance, new_river.grade_at(across(beat.at)))
 }
 
 // This goes by where the fish is bound, and by nothing else in its plan.
@@ -201,7 +206,7 @@ test "with a feast every 20 seconds, every fish's card always adds up" {
   }
 
   expect lines.keys().filter(line => not adds_up(line)) == []
-  for words in ["relief", "nothing worse", "(too tired)", "nothing up"] {
+  for words in ["relief", "nothing worse", "(too tired)", "nothing up", "drawing back"] {
     expect lines.any(line => line.contains(words))
   }
 }
@@ -219,7 +224,7 @@ test "a card has the sums of the last beat until the next, whatever water the fi
       (card, water) = (of(id, world), world.river.grade_at(at))
       if (id + step) % steps_per_beat == 0 {
         tolerance = world.ledger.bodies[id].tolerance
-        expect card.choice == expected_course(world.fish(id).plan.prospect, tolerance, water)
+        expect card.choice == expected_course(world.fish(id).plan, tolerance, water)
         (cards[id], waters[id]) = (card, water)
       } else {
         expect card.choice == cards[id].choice and card.refusal == cards[id].refusal
