@@ -54,6 +54,23 @@ test "a browser with no GPU is told why there's no picture" {
   expect tab.is_visible("This page needs WebGPU.")
 }
 
+// A screen's first line is its address.
+const only_the_notice = "at /\nThis page needs WebGPU."
+
+test "the page with no GPU says nothing else, however it's pressed" {
+  tab = open_blank_tab()
+  tab.resize(1280, 720)
+  tab.visit("/")
+  wait(100ms)
+  for key in ["2", "1"] {
+    tab.point_at(css("canvas"), 640.0, 10.0)
+    tab.pointer_down()
+    tab.pointer_up()
+    expect tab.screen().trim() == only_the_notice
+    tab.press(key)
+  }
+}
+
 fn is_sand(color: TestColor) -> Bool { color.r > 215 and color.g > 200 and 160 < color.b < color.g }
 
 test "the river starts with one sandbar" {
