@@ -210,6 +210,63 @@ test "the world goes on as it was after the GPU is lost, and after the window is
   expect is_sand(color_of(tab, vec2(30, 60))) and is_black_water(color_of(tab, vec2(24, 4)))
 }
 
+// The page looks for a GPU every two seconds, and shows the notice once it has found none.
+fn without_gpu(tab: BrowserTab, meddle: fn()) {
+  tab.set_gpu_drawing(false)
+  tab.lose_gpu(missing_for: 3s)
+  wait(2500ms)
+  expect tab.is_visible("This page needs WebGPU.")
+  meddle()
+  expect tab.screen().trim() == only_the_notice
+  wait(2s)
+}
+
+test "no press or key does anything behind the notice, and they work again when the GPU is back" {
+  set_time_limit(5m)
+  tab = open_river()
+  tab.click("Sandbar")
+  without_gpu(tab, () => {
+    touch(tab, vec2(60, 30))
+    tab.focus(css("canvas"))
+    for key in ["up", "up", "up", "space", "left", "enter", "p", "h", "1", "3"] { tab.press(key) }
+  })
+
+  expect tab.texts(css("[aria-pressed=true]")) == ["Sandbar"]
+
+  // The aim has never been moved, so it's in the middle.
+  tab.press("enter")
+  skip_ahead(tab, 2s)
+  expect is_sand(color_of(tab, vec2(80, 45)))
+  expect not is_sand(color_of(tab, vec2(60, 30))) and not is_sand(color_of(tab, vec2(80, 36)))
+}
+
+test "a drag scatters nothing behind the notice, and can be let go there" {
+  set_time_limit(5m)
+  tab = open_river()
+  tab.point_at(css("canvas"), 136.0 * 4, 20.0 * 4)
+  tab.pointer_down()
+  without_gpu(tab, () => {
+    tab.point_at(css("canvas"), 148.0 * 4, 30.0 * 4)
+    tab.pointer_up()
+  })
+
+  tab.point_at(css("canvas"), 147.0 * 4, 30.0 * 4)
+  skip_ahead(tab, 500ms)
+  expect shows_fruit_around(tab, vec2(136, 20)) and not shows_fruit_around(tab, vec2(148, 30))
+}
+
+test "a message that's raised just before the notice isn't left beside it" {
+  set_time_limit(5m)
+  tab = open_river()
+  tab.set_gpu_drawing(false)
+  tab.lose_gpu()
+  wait(1500ms)
+  touch(tab, vec2(80, 3))
+  expect tab.is_visible("Fruit has to fall on the water.")
+  wait(1s)
+  expect tab.screen().trim() == only_the_notice
+}
+
 test "the sandbar tool raises one on open water, sinks one that's pressed, and refuses the bank" {
   set_time_limit(5m)
   tab = open_river()
