@@ -14,7 +14,8 @@ drop fruit, egrets pass over, and now and then a dolphin scatters everyone.
 | Sandbar | 2 | Press open water to raise one, or press one to sink it. A sixth sinks the oldest. |
 | Follow | 3 | Press near a fish to see its last two minutes, and the sums behind its choices. |
 
-P pauses and H hurries. With the focus on the river, the arrow keys aim and Enter presses.
+P pauses and H hurries. With the focus on the river, the arrow keys aim and Enter presses. While
+the page says "This page needs WebGPU.", it says nothing else, and presses and keys do nothing.
 
 A sandbar is raised wherever there's room, even where it gives no way across. Then the viewer gets the
 first of these messages that applies. That goes by its place alone, whatever other sandbars there are.
@@ -92,7 +93,7 @@ These are only tested:
 - How fast a fish can swim, and so how long a stroke is. That a shoal keeps together, wherever the lee
   that it's visiting lies, apart from fish that are hemmed in by the seam. That a fish bolts.
 - That each finger has its own drag, that the keys' aim stays in the window, and that a shortcut that's
-  held down acts once.
+  held down acts once. That presses and keys do nothing while there's no GPU.
 - That a press picks the fish under it, and that its card has that fish's own history.
 - That the card has the followed fish's plan, prints the sums that it did or the river that it's
   drawing back to, keeps them until its next beat, and fits a phone.

@@ -25,6 +25,7 @@ main > footer {
 
 .hint { margin: 0; padding: 0.45rem 0.8rem; font-size: 0.9rem; }
 .notice { position: fixed; inset: 40% 1rem auto; text-align: center; }
+main:has(.notice) canvas { cursor: default; outline: none; }
 .toasts { --toasts-inset: auto 0.75rem 4.25rem auto; }
 
 @media (max-width: 700px) and (orientation: portrait) {

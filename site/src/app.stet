@@ -26,6 +26,10 @@ var screen: HTMLCanvasElement? = none
 var has_gpu: Bool? = none
 var listener = shortcuts.Listener()
 
+// While the notice shows there's no river to see, so presses and keys do nothing. A drag can still
+// be let go.
+live shows_notice = @has_gpu == false
+
 // A browser may take its GPU away, as after a long sleep, and then have none for a while.
 task find_gpu {
   loop {
@@ -88,20 +92,22 @@ fn obey_shortcut(event: KeyEvent) {
 }
 
 view Page() {
-  <main class="dark" on.keydown={obey_shortcut(event)}>
+  <main class="dark" on.keydown={if not @shows_notice { obey_shortcut(event) }}>
     <canvas
       role="application"
       tabindex="0"
       aria-label="A black river and a brown one, seen from above, with shoals of fish along the swirling seam between them. The arrow keys aim, and Enter uses the chosen tool."
       on.mount={@screen = element}
-      on.keydown={if @screen is some(canvas) { play_by_keys(event, canvas) }}
-      on.pointerdown={if event.button == 0 { stage.press(event.id, place_of(event)) }}
-      on.pointermove={stage.move(event.id, place_of(event))}
+      on.keydown={if not @shows_notice and @screen is some(canvas) { play_by_keys(event, canvas) }}
+      on.pointerdown={
+        if not @shows_notice and event.button == 0 { stage.press(event.id, place_of(event)) }
+      }
+      on.pointermove={if not @shows_notice { stage.move(event.id, place_of(event)) }}
       on.pointerup={stage.release(event.id)}
       on.pointercancel={stage.withdraw(event.id)}
       on.pointerleave={stage.withdraw(event.id)}
     ></canvas>
-    if @has_gpu == false {
+    if @shows_notice {
       <p class="notice">"This page needs WebGPU."</p>
     } else {
       <header>
@@ -112,8 +118,8 @@ view Page() {
         <FishCard portrait={portrait} on.close={stage.stop_following()}/>
       }
       <Toolbar/>
+      <toasts.ToastList/>
     }
-    <toasts.ToastList/>
     <tooltips.Tooltips/>
   </main>
 }
