@@ -17,9 +17,10 @@ drop fruit, egrets pass over, and now and then a dolphin scatters everyone.
 P pauses and H hurries. With the focus on the river, the arrow keys aim and Enter presses. While
 the page says "This page needs WebGPU.", it says nothing else, and presses and keys do nothing.
 
-A sandbar is raised wherever there's room, even where it gives no way across. Then the viewer gets the
-first of these messages that applies. That goes by its place alone, whatever other sandbars there are.
-A sandbar that's refused or sunk gets neither.
+A sandbar is raised wherever there's room, even where it draws shoals and gives them no way across. The
+viewer gets the first of these messages that applies, if any. That goes by its place alone, whatever
+other sandbars there are. A sandbar that's refused or sunk gets neither. With this tool, a press goes
+through a message to the river under it.
 
 | Its center is | "This sandbar is …" |
 |-|-|
@@ -94,6 +95,7 @@ These are only tested:
   that it's visiting lies, apart from fish that are hemmed in by the seam. That a fish bolts.
 - That each finger has its own drag, that the keys' aim stays in the window, and that a shortcut that's
   held down acts once. That presses and keys do nothing while there's no GPU.
+- Which message a sandbar gets.
 - That a press picks the fish under it, and that its card has that fish's own history.
 - That the card has the followed fish's plan, prints the sums that it did or the river that it's
   drawing back to, keeps them until its next beat, and fits a phone.

@@ -28,6 +28,10 @@ main > footer {
 main:has(.notice) canvas { cursor: default; outline: none; }
 .toasts { --toasts-inset: auto 0.75rem 4.25rem auto; }
 
+/* In a small window a message can lie over the sandbar that it's about, and a press still sinks that. */
+main:has([data-tip="Sandbar"][aria-pressed="true"]) :is(.toasts, .toast) { pointer-events: none; }
+.toast button { pointer-events: auto; }
+
 @media (max-width: 700px) and (orientation: portrait) {
   main > footer { flex-direction: column; align-items: center; }
   .hint { font-size: 0.8rem; text-align: center; }

@@ -281,6 +281,38 @@ test "the sandbar tool raises one on open water, sinks one that's pressed, and r
   expect tab.is_visible("A sandbar needs open water all around it.")
 }
 
+const too_far = "This sandbar is too far from the seam to be much help."
+const too_late = "This sandbar is too near the river's end to be much help."
+
+fn messages(tab: BrowserTab) -> List<Text> {
+  tab.texts(css(".toast")).map(words => words.replace("×", "").trim())
+}
+
+test "a sandbar that can't help gets one message when it's raised, and none when it's sunk" {
+  set_time_limit(5m)
+  tab = open_river()
+  tab.set_gpu_drawing(false)
+  tab.click("Pause")
+  tab.click("Sandbar")
+  cases: List<(F32, F32, List<Text>)> = [
+    (70, 44, []), (70, 53, []), (129, 46, []),
+    (70, 54, [too_far]), (70, 33, [too_far]), (140, 62, [too_far]),
+    (131, 46, [too_late]), (140, 46, [too_late]),
+  ]
+
+  // In a window this small, the message lies over the sandbar at (140, 62).
+  for (x, y, expected) in cases {
+    touch(tab, vec2(x, y))
+    expect (x, y, messages(tab)) == (x, y, expected)
+    touch(tab, vec2(x, y))
+    expect (x, y, messages(tab)) == (x, y, expected)
+    wait(6s)
+  }
+
+  touch(tab, vec2(80, 16))
+  expect messages(tab) == ["A sandbar needs open water all around it."]
+}
+
 test "the keyboard can choose a tool, aim it and use it" {
   set_time_limit(5m)
   tab = open_river()

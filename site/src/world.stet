@@ -114,11 +114,14 @@ pub fn World.drop_fruit(edit self, at: Vec2) -> Bool {
   true
 }
 
-// Sinks the sandbar that's there, or else raises one. Returns false if there's no room for it.
-pub fn World.toggle_sandbar(edit self, at: Vec2) -> Bool {
-  if not @river.sink_sandbar(at) and not @river.raise_sandbar(at) { return false }
+pub type SandbarChange = raised | sunk | refused
+
+// Sinks the sandbar that's there, or else raises one, unless there's no room for it.
+pub fn World.toggle_sandbar(edit self, at: Vec2) -> SandbarChange {
+  is_sunk = @river.sink_sandbar(at)
+  if not is_sunk and not @river.raise_sandbar(at) { return :refused }
   @surface.splash(at, 16)
-  true
+  if is_sunk { :sunk } else { :raised }
 }
 
 // ## Time passing

@@ -40,7 +40,7 @@ test "with no sandbar, each shoal keeps together in the river that it was born i
 test "a sandbar in the brown river doesn't scatter the shoals of the black one" {
   set_time_limit(2m)
   var world = without_sandbars(2)
-  expect world.toggle_sandbar(vec2(70, 66))
+  expect world.toggle_sandbar(vec2(70, 66)) == :raised
   run_for(edit world, 30)
   for shoal in world.shoals {
     expect shoal.fish.count(fish => (fish.at - shoal.center()).length() < 20) >= 24
@@ -204,7 +204,7 @@ test "however the viewer meddles, the fish and the fruit stay on the river" {
   for _ in 0..5 * 40 {
     (x, y) = rng.float32_pair()
     at = vec2(x, y) * channel.size
-    _ = if rng.chance(0.5) { world.drop_fruit(at) } else { world.toggle_sandbar(at) }
+    if rng.chance(0.5) { _ = world.drop_fruit(at) } else { _ = world.toggle_sandbar(at) }
     for _ in 0..12 { world.step() }
 
     risen = world.river.sandbars.filter(bar => bar.age > 2.5 and not bar.is_sinking)

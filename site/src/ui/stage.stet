@@ -81,8 +81,10 @@ pub fn use_tool() {
       )
     }
     :follow => @followed = @world.nearest_fish(at)
-    :sandbar => if not @world.toggle_sandbar(at) {
-      toasts.show("A sandbar needs open water all around it.", duration: 2s)
+    :sandbar => match @world.toggle_sandbar(at) {
+      :raised => if tools.sandbar_warning(at) is some(warning) { toasts.show(warning) }
+      :sunk => {}
+      :refused => toasts.show("A sandbar needs open water all around it.", duration: 2s)
     }
   }
 }
