@@ -59,7 +59,8 @@ pub fn World.new(seed: Int) -> World {
   // Until its first beat, a fish expects nothing, and isn't drawing back.
   claim every shoal in result.shoals {
     every fish in shoal.fish {
-      fish.plan.prospect.food + fish.plan.prospect.company == 0 and fish.plan.drawing_back_to is none
+      fish.plan.prospect.food + fish.plan.prospect.company == 0
+        and fish.plan.drawing_back_to is none
     }
   }
 
