@@ -4,7 +4,8 @@ A black river and a brown one run side by side, seen from above, with eight shoa
 swirling seam between them. A fish's color is the water that it's used to: cyan for black, violet for
 mixed and crimson for brown. One in the wrong water glows white and burns energy. But behind a
 sandbar the rivers blend, and a shoal that lingers there can change sides a step at a time. Trees
-drop fruit, egrets pass over, and now and then a dolphin scatters everyone.
+drop fruit, egrets pass over, and now and then a dolphin scatters everyone. The seasons leave one
+river lean and then the other, so the aim is to get the shoals across in time to keep them fed.
 
     stet run    # serves it at http://127.0.0.1:8080, for a browser that has WebGPU
 
@@ -27,6 +28,11 @@ through a message to the river under it.
 | more than 10 units across the river from the line that the seam would follow without eddies | too far from the seam to be much help. |
 | more than 130 units down the river | too near the river's end to be much help. |
 
+The page also has the season's clock, a gauge for each river's pasture, and a list of the shoals.
+Green specks in the water thin out as a pasture empties. A shoal's row gives the river that it last
+crossed to or began in, and how many of it are hungry. Pressing the row follows its fish with the least
+energy, or the first such, whatever the tool. The list begins folded in a small window.
+
 ## The rules
 Water has nine grades, from black to brown, and a fish's *tolerance* is one of them. Water more than
 one grade from it is a *strain*, which grows with the square of the gap. Each fish feels the water
@@ -36,9 +42,18 @@ either river.
 - **Food and company count only for water that's on the way.** A fish's *way* is every grade from the
   blackest to the brownest of its tolerance and the water at six points of its course, as they were at
   its last beat. It bolts from any other straining water that sweeps over it.
-- **Scraps are a hope.** A fish expects up to 28 food at places with no fruit, and most on the far side
-  of a lee, though grazing is the same in any comfortable water. The brief weighs the *expected*
-  benefit, and that hope is what leads shoals across.
+- **Each river has a *pasture*,** which holds up to 12,000 energy and begins with 6,000. At a beat with
+  no strain, a fish grazes up to 12, to bring it back to 800, and gets only what's left there. Grades 0
+  to 3 use the black pasture, 5 to 8 the brown, and grade 4 the fuller, or the black if they're equal.
+- **High water and low water take turns,** for three minutes each. High water comes first and makes the
+  black river rich, and low water the brown. At every 30th step, before any fish grazes, the rich
+  river's pasture grows by 600 and the other by 60. After a season's last step, a message counts the
+  fish with 600 energy or more. The rest are *hungry*.
+- **A fish expects what the pastures hold.** At a place with no fruit, in grade g, that's
+  28 × (black × (8 − g) + brown × g) / 96,000 food, rounded down. It goes by the pastures as they were
+  in that step once they had grown, before any fish grazed.
+- **A shoal sets out for a lee only while one pasture holds at least 4,000 more than the other,** and
+  only to reach that pasture's river. It may finish a crossing that it has begun.
 - **Strain is charged only at beats,** for the water that a fish is in then. A dip into the other river
   that's over between two beats is free, and no fish can bite during one.
 - **A plan may count a bite that was taken in the same step,** since a fish plans from the fruit as it
