@@ -48,10 +48,12 @@ pub type World {
   claim every later in 0..@fruit.size {
     every earlier in 0..later { @fruit[earlier].id != @fruit[later].id }
   }
-  // Nothing that the viewer does changes a fish, or makes time pass.
+  // Nothing that the viewer does changes a fish or a pasture, or makes time pass.
   claim every method except [step, move_shoals] {
     identical(@shoals, old @shoals)
       and identical(@ledger.bodies, old @ledger.bodies)
+      and @ledger.pastures == old @ledger.pastures
+      and @ledger.grown == old @ledger.grown
       and @steps == old @steps
   }
 

@@ -5,8 +5,8 @@ import ../river/channel
 import ../river/river { River }
 import ../rules/body { Body }
 import ../rules/crossing { Prospect, Worth, is_willing, most_worth, relief }
-import ../rules/grades { Grade, gap, strain }
-import ./fish { Fish, Plan, Side }
+import ../rules/grades { Grade, Side, gap, strain }
+import ./fish { Fish, Plan }
 
 // Companions count if they're bound for somewhere this near.
 const company_range: F32 = 7

@@ -6,7 +6,7 @@ import ../river/channel
 import ../river/river { River }
 import ../rules/body { Body }
 import ../rules/crossing { Prospect, benefit, is_willing }
-import ../rules/grades { Grade, strain }
+import ../rules/grades { Grade, Side, strain }
 import ../rules/ledger { FishId }
 
 // Fish swim low, where they feel only this much of the current.
@@ -14,9 +14,6 @@ const drag: F32 = 0.45
 
 const slowest: F32 = 1.8
 const turning_rate: F32 = 6.5
-
-// One of the two rivers.
-pub type Side = black | brown
 
 // Where a fish means to go, and what it expects of the trip. `chosen_in` is the water that it was
 // in when it weighed that up, and `passed_up` is the best that it refused as not worth crossing

@@ -103,7 +103,7 @@ spec fn has_lived(
   fish.id == was.id
     and identical(fish.at, was.at)
     and if is_due(was.id, step) {
-      now.condition() == body.condition().after_soaking(river.grade_at(was.at))
+      after.has_soaked(was.id, body.condition(), river.grade_at(was.at))
         and choices.is_true_to_life(fish.plan, was, now, mates, river)
         and (fish.plan.prospect.food <= 28 or any scent in scents {
           identical(scent.at, fish.plan.goal) and 40 * fish.plan.prospect.food <= scent.energy
@@ -119,6 +119,7 @@ pub fn Shoal.live(edit self, edit ledger: Ledger, scents: [Scent], river: River,
 
   // A fish that's due has one beat, in the water that it's in, and nothing else changes.
   claim ledger.bodies.size == old ledger.bodies.size and identical(ledger.fruit, old ledger.fruit)
+  claim ledger.pastures.has_not_grown(old ledger.pastures) and ledger.grown == old ledger.grown
   claim every id, body in old ledger.bodies { @has(id) or ledger.bodies[id] == body }
   claim every k, was in old @fish {
     has_lived(was, @fish[k], old ledger, ledger, old @fish, scents, river, step)
@@ -166,6 +167,7 @@ spec fn has_fed(fish: Fish, fruit: [Fruit], before: Ledger, after: Ledger) -> Bo
 pub fn Shoal.feed(self, edit ledger: Ledger, edit surface: Surface, fruit: [Fruit], step: Int) {
   proved require @is_in(ledger)
   claim ledger.bodies.size == old ledger.bodies.size and ledger.has_only_been_bitten(old ledger)
+  claim ledger.pastures == old ledger.pastures and ledger.grown == old ledger.grown
   claim every id, body in old ledger.bodies {
     (@has(id) and is_due(id, step)) or ledger.bodies[id] == body
   }

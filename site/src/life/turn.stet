@@ -33,7 +33,17 @@ pub spec fn has_moved_on(shoal: Shoal, ledger: Ledger, scene: Scene) -> Bool {
         Life { fish: shoal.fish[k], body: ledger.bodies[fish.id] },
         scene,
       )
+      and (not is_due(fish.id, scene.step) or has_grazed_its_fill(fish, ledger, scene))
   }
+}
+
+// A fish only grazes less than it would like if its pasture is bare by the end of the step.
+spec fn has_grazed_its_fill(fish: Fish, ledger: Ledger, scene: Scene) -> Bool {
+  require fish.id < scene.ledger.bodies.size, fish.id < ledger.bodies.size
+
+  was = scene.ledger.bodies[fish.id].condition()
+  eaten = ledger.bodies[fish.id].from_fruit - was.from_fruit
+  ledger.has_soaked(fish.id, was.after_eating(eaten), scene.river.grade_at(fish.at))
 }
 
 // Between its beats, a fish's body and plan stay as they are. On every step it's moved only by the
@@ -49,11 +59,12 @@ pub spec fn is_lawful(was: Life, now: Life, scene: Scene) -> Bool {
 
 // It takes at most one bite, and only with a fruit in reach, and then soaks once where it is.
 spec fn has_had_one_beat(was: Life, body: Body, scene: Scene) -> Bool {
-  eaten = body.from_fruit - was.body.from_fruit
+  (eaten, grazed) = (body.from_fruit - was.body.from_fruit, body.grazed - was.body.grazed)
   0 <= eaten <= 120
     and (eaten == 0 or any one in scene.fruit { one.is_within_reach(was.fish.at) })
-    and body.condition()
-      == was.body.condition().after_eating(eaten).after_soaking(scene.river.grade_at(was.fish.at))
+    and body.condition() == was.body.condition()
+      .after_eating(eaten)
+      .after_soaking(scene.river.grade_at(was.fish.at), grazed)
 }
 
 // Any food beyond scraps is a fruit that floats at its goal, in a heap with 40 energy for each

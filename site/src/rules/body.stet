@@ -5,12 +5,11 @@ import ./grades { Grade, gap, is_mixed, strain }
 pub const capacity = 2000
 pub const starting_energy = 1100
 
-// A fish in comfortable water finds enough scraps to get back to this level. Only fruit takes it
-// any higher.
+// A fish in comfortable water grazes until it's back at this level. Only fruit takes it any higher.
 pub const grazing_level = 800
 
 const upkeep = 3
-const scraps = 12
+const mouthful = 12
 
 // Tolerance moves a step when the exposure reaches this, which takes 8 beats in mixed water, and 24
 // in either river.
@@ -41,9 +40,11 @@ pub fn Body.new(tolerance: Grade) -> Body {
   Body { tolerance }
 }
 
-// Spends one beat, which is half a second, in this water.
-pub fn Body.soak(edit self, water: Grade) {
-  claim @condition() == (old self).condition().after_soaking(water)
+// Spends one beat, which is half a second, in this water. Returns how much it grazed of what was
+// left in the `pasture`.
+pub fn Body.soak(edit self, water: Grade, pasture: Size) -> Size {
+  claim @condition() == (old self).condition().after_soaking(water, pasture)
+  claim result == @grazed - old @grazed and result <= min(pasture, 12)
 
   // Tolerance moves by at most one step, and only toward the water.
   claim gap(@tolerance, old @tolerance) <= 1
@@ -61,8 +62,9 @@ pub fn Body.soak(edit self, water: Grade) {
 
   discomfort = strain(@tolerance, water)
   @spend(upkeep + discomfort)
-  if discomfort == 0 { @graze() }
+  found = if discomfort == 0 { @graze(pasture) } else { 0 }
   @adjust_to(water)
+  found
 }
 
 fn Body.spend(edit self, cost: Size) {
@@ -71,10 +73,11 @@ fn Body.spend(edit self, cost: Size) {
   @spent += paid
 }
 
-fn Body.graze(edit self) {
-  found = (grazing_level - @energy).clamp(0, scraps)
+fn Body.graze(edit self, pasture: Size) -> Size {
+  found = min((grazing_level - @energy).clamp(0, mouthful), pasture)
   @energy += found
   @grazed += found
+  found
 }
 
 // Progress toward one river is lost as soon as the fish is in water that lies the other way.
@@ -104,34 +107,48 @@ pub fn Body.swallow(edit self, offered: Size) -> Size {
 
 // ## The same rules as plain sums, for claims about a whole beat
 
-pub spec data Condition { tolerance: Grade, exposure: Int, energy: Int, from_fruit: Int }
+pub spec data Condition {
+  tolerance: Grade,
+  exposure: Int,
+  energy: Int,
+  from_fruit: Int,
+  grazed: Int,
+}
 
 pub spec fn Body.condition(self) -> Condition {
-  Condition { tolerance: @tolerance, exposure: @exposure, energy: @energy, from_fruit: @from_fruit }
+  Condition {
+    tolerance: @tolerance,
+    exposure: @exposure,
+    energy: @energy,
+    from_fruit: @from_fruit,
+    grazed: @grazed,
+  }
 }
 
 pub spec fn Condition.after_eating(self, eaten: Int) -> Condition {
   Condition { ..self, energy: @energy + eaten, from_fruit: @from_fruit + eaten }
 }
 
-// A beat costs 3 and the strain, and with no strain the fish then grazes 12, up to 800. A step
-// takes 8 beats in mixed water and 24 in either river, counting only those toward it.
-pub spec fn Condition.after_soaking(self, water: Grade) -> Condition {
+// A beat costs 3 and the strain. With no strain the fish then grazes 12, up to 800, or else what's
+// left in the pasture. A step takes 8 beats in mixed water and 24 in either river, counting only
+// those toward it.
+pub spec fn Condition.after_soaking(self, water: Grade, pasture: Int) -> Condition {
   cost = strain(@tolerance, water)
   left = max(@energy - 3 - cost, 0)
-  energy = if cost > 0 { left } else { max(left, min(left + 12, 800)) }
+  energy = if cost > 0 { left } else { max(left, min(left + min(pasture, 12), 800)) }
+  fed = Condition { ..self, energy, grazed: @grazed + energy - left }
   pace = if 1 <= water <= 7 { 24 / 8 } else { 1 }
   if water > @tolerance {
     exposure = max(@exposure, 0) + pace
-    if exposure < 24 { return Condition { ..self, energy, exposure } }
-    return Condition { ..self, energy, exposure: 0, tolerance: @tolerance + 1 }
+    if exposure < 24 { return Condition { ..fed, exposure } }
+    return Condition { ..fed, exposure: 0, tolerance: @tolerance + 1 }
   }
 
   if water < @tolerance {
     exposure = min(@exposure, 0) - pace
-    if exposure > -24 { return Condition { ..self, energy, exposure } }
-    return Condition { ..self, energy, exposure: 0, tolerance: @tolerance - 1 }
+    if exposure > -24 { return Condition { ..fed, exposure } }
+    return Condition { ..fed, exposure: 0, tolerance: @tolerance - 1 }
   }
 
-  Condition { ..self, energy, exposure: 0 }
+  Condition { ..fed, exposure: 0 }
 }

@@ -18,7 +18,7 @@ test "fruit in a fish's own river is no reason to enter the other one" {
 
 test "a spent fish stays at home, and can get back there" {
   var fish = Body(black)
-  for _ in 0..11 { fish.soak(brown) }
+  for _ in 0..11 { _ = fish.soak(brown, 0) }
   expect not is_willing(fish, Prospect(black, [brown], food: 500), black, brown)
   expect is_willing(fish, Prospect(black, []), brown, 7)
 }

@@ -6,6 +6,9 @@ pub const brown = 8
 
 pub type Grade = Int where black <= it <= brown
 
+// One of the two rivers.
+pub type Side = black | brown
+
 pub const worst_strain = 98
 
 pub type Strain = Int where 0 <= it <= worst_strain

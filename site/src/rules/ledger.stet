@@ -1,7 +1,8 @@
-// The accounts of all the fish and all the fruit. Energy can only pass from one to the other by
-// `bite`, and the claim on the type holds whatever other modules do.
-import ./body { Body }
-import ./grades { Grade }
+// The accounts of all the fish, all the fruit and both pastures. Energy can only pass to a fish by
+// `bite` or `soak`, and the claims on the type hold whatever other modules do.
+import ./body { Body, Condition }
+import ./grades { Grade, Side }
+import ./pastures { Pastures }
 
 pub const bite_size = 120
 
@@ -9,21 +10,32 @@ pub type FishId = Size
 pub type FruitId = Int
 
 // `fruit` has the energy that's left in each one. `dropped` is all that fruit ever contained, and
-// `washed_away` is what was still in it when it left the river.
+// `washed_away` is what was still in it when it left the river. `grown` is all that the pastures
+// ever held.
 pub type Ledger {
   pub readonly bodies: List<Body>,
   pub readonly fruit: Map<FruitId, Size> = Map(),
   pub readonly dropped: Int = 0,
   pub readonly washed_away: Int = 0,
+  pub readonly pastures: Pastures,
+  pub readonly grown: Int,
   next_id: FruitId = 0,
 }
   claim @dropped == @bodies.sum(fish => fish.from_fruit) + @fruit.values().sum() + @washed_away
   claim every id, _ in @fruit { id < @next_id }
+  // What fish gain by grazing is exactly what the pastures lose.
+  claim @grown == @bodies.sum(fish => fish.grazed) + @pastures.black + @pastures.brown
+  claim every pub method except [soak] { @pastures == old @pastures and @grown == old @grown }
 
-pub fn Ledger.new(tolerances: [Grade]) -> Ledger {
+pub fn Ledger.new(tolerances: [Grade], pastures: Pastures = Pastures {}) -> Ledger {
   claim result.bodies.size == tolerances.size and result.fruit.is_empty()
+  claim result.pastures == pastures
 
-  Ledger { bodies: tolerances.map(tolerance => Body(tolerance)) }
+  Ledger {
+    bodies: tolerances.map(tolerance => Body(tolerance)),
+    pastures,
+    grown: pastures.black + pastures.brown,
+  }
 }
 
 pub fn Ledger.left_in(self, id: FruitId) -> Size {
@@ -34,13 +46,26 @@ pub fn Ledger.left_in(self, id: FruitId) -> Size {
 
 pub fn Ledger.soak(edit self, fish: FishId, water: Grade) {
   require fish < @bodies.size
-  claim @bodies[fish].condition() == (old @bodies[fish]).condition().after_soaking(water)
+
+  // It grazes from the one pasture that this water uses, which loses just what the fish gains.
+  spec used = (old @pastures).grazed_in(water)
+  claim @bodies[fish].condition()
+    == (old @bodies[fish]).condition().after_soaking(water, (old @pastures).stock(used))
+  claim every side: Side {
+    lost = (old @pastures).stock(side) - @pastures.stock(side)
+    lost == if side == used { @bodies[fish].grazed - old @bodies[fish].grazed } else { 0 }
+  }
+
+  claim @pastures.has_not_grown(old @pastures) and @grown == old @grown
+
   claim @bodies.size == old @bodies.size and identical(@fruit, old @fruit)
   spec was = old @bodies[fish].tolerance
   claim max(min(was, water), was - 1) <= @bodies[fish].tolerance <= min(max(was, water), was + 1)
   claim every other in 0..@bodies.size { other == fish or @bodies[other] == (old @bodies)[other] }
 
-  @bodies[fish].soak(water)
+  side = @pastures.grazed_in(water)
+  eaten = @bodies[fish].soak(water, @pastures.stock(side))
+  @pastures = @pastures.without(side, eaten)
 }
 
 pub fn Ledger.drop_fruit(edit self, energy: Size) -> FruitId {
@@ -105,4 +130,15 @@ pub spec fn Ledger.has_only_been_bitten(self, before: Ledger) -> Bool {
   every id: FruitId {
     @fruit.has(id) == before.fruit.has(id) and @left_in(id) <= before.left_in(id)
   }
+}
+
+// Whether the fish has had one beat in this water since it `was` in that condition, and has grazed
+// its fill unless its pasture has run out.
+pub spec fn Ledger.has_soaked(self, fish: FishId, was: Condition, water: Grade) -> Bool {
+  require fish < @bodies.size
+
+  now = @bodies[fish].condition()
+  gain = now.grazed - was.grazed
+  gain >= 0
+    and now == was.after_soaking(water, if @pastures.has_run_out(water) { gain } else { 12 })
 }

@@ -16,7 +16,7 @@ fn across(eighths: Int) -> Vec2 { vec2(70, channel.midline(70) + F32(eighths) / 
 
 fn worn_by(tolerance: Grade, water: Grade, beats: Int) -> Body {
   var body = Body(tolerance)
-  for _ in 0..beats { body.soak(water) }
+  for _ in 0..beats { _ = body.soak(water, 12_000) }
   body
 }
 
