@@ -19,6 +19,9 @@ import ./world { World, step_seconds }
 claim never uses Ledger.drop_fruit except [World.let_fall]
 claim never uses Ledger.wash_away except [World.move_fruit]
 
+// Likewise, the pastures only grow in a step of the world.
+claim never uses Ledger.grow except [World.step]
+
 // Every pixel is shaded several times, so a very fine screen gets a slightly coarser picture.
 const most_pixels = 2_600_000
 

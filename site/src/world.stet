@@ -14,6 +14,7 @@ import ./river/river { River }
 import ./river/surface { Surface }
 import ./rules/grades { Grade }
 import ./rules/ledger { FishId, Ledger }
+import ./rules/seasons
 
 pub const step_seconds: F32 = 1.0 / 60.0
 
@@ -32,7 +33,7 @@ pub type World {
   pub readonly fruit: List<Fruit> = [],
   pub readonly dolphin: Dolphin = Dolphin {},
   pub readonly surface: Surface = Surface(),
-  steps: Int = 0,
+  pub readonly steps: Int = 0,
   rng: Rng,
 }
   // Each body in the ledger belongs to just one fish.
@@ -145,9 +146,16 @@ spec fn World.follows_from(self, was: World) -> Bool {
 pub fn World.step(edit self) {
   claim @steps == old @steps + 1 and @follows_from(old self)
 
+  // The pastures get this step's growth and no more, and then lose just what the fish graze.
+  spec grown = seasons.after_growth(old @ledger.pastures, old @steps + 1)
+  claim @ledger.pastures.has_not_grown(grown)
+  claim @ledger.bodies.sum(body => body.grazed) - (old @ledger.bodies).sum(body => body.grazed)
+    == grown.black + grown.brown - @ledger.pastures.black - @ledger.pastures.brown
+
   @steps += 1
   if @steps % steps_per_flow == 0 { @river.step(step_seconds * steps_per_flow) }
   if @steps % steps_per_windfall == 0 { @drop_windfall() }
+  @ledger.grow(@steps)
   @move_shoals()
   @move_fruit()
   @dolphin.step(@river, edit @surface, step_seconds)
@@ -200,6 +208,7 @@ fn World.let_fall(edit self, kind: fruit.Kind, at: Vec2) {
 
 fn World.move_shoals(edit self) {
   claim @follows_from(old self) and @steps == old @steps
+  claim @ledger.pastures.has_not_grown(old @ledger.pastures) and @ledger.grown == old @ledger.grown
 
   crowd = @shoals.flat_map(shoal => shoal.fish.map(fish => fish.at))
   scents = fruit.scents_of(@fruit, @ledger)

@@ -1,5 +1,7 @@
 import ./life/fish { Fish }
 import ./river/channel
+import ./rules/ledger { ledger_of }
+import ./rules/pastures { Pastures }
 
 fn run_for(edit world: World, seconds: Int) {
   for _ in 0..seconds * 60 { world.step() }
@@ -253,4 +255,23 @@ test "a fish only swims into worse water that's on its way" {
   }
 
   expect astray == [] and on_the_way > 100
+}
+
+test "a new world's pastures grow at every 30th step, up to their limit" {
+  var world = World(1)
+  for (steps, black, brown) in [
+    (0, 6000, 6000), (29, 6000, 6000), (30, 6600, 6060), (300, 12_000, 6600), (330, 12_000, 6660),
+  ] {
+    while world.steps < steps { world.step() }
+    expect world.ledger.bodies.all(body => body.grazed == 0)
+    expect (world.ledger.pastures.black, world.ledger.pastures.brown) == (black, brown)
+  }
+}
+
+// Fish 0 is in the black river, and its beat falls on the 30th step.
+test "a pasture grows before any fish grazes in that step" {
+  var world = World(1)
+  world.ledger = ledger_of(0, List.filled(224, 500), 0, 0)
+  for _ in 0..30 { world.step() }
+  expect world.ledger.bodies[0].energy == 509 and world.ledger.bodies[1].energy == 497
 }

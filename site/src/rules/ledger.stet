@@ -3,6 +3,7 @@
 import ./body { Body, Condition }
 import ./grades { Grade, Side }
 import ./pastures { Pastures }
+import ./seasons
 
 pub const bite_size = 120
 
@@ -25,7 +26,9 @@ pub type Ledger {
   claim every id, _ in @fruit { id < @next_id }
   // What fish gain by grazing is exactly what the pastures lose.
   claim @grown == @bodies.sum(fish => fish.grazed) + @pastures.black + @pastures.brown
-  claim every pub method except [soak] { @pastures == old @pastures and @grown == old @grown }
+  // Only the season's growth adds to a pasture, and only a beat takes from one.
+  claim every pub method except [grow] { @pastures.has_not_grown(old @pastures) and @grown == old @grown }
+  claim every pub method except [grow, soak] { @pastures == old @pastures }
 
 pub fn Ledger.new(tolerances: [Grade], pastures: Pastures = Pastures {}) -> Ledger {
   claim result.bodies.size == tolerances.size and result.fruit.is_empty()
@@ -56,8 +59,6 @@ pub fn Ledger.soak(edit self, fish: FishId, water: Grade) {
     lost == if side == used { @bodies[fish].grazed - old @bodies[fish].grazed } else { 0 }
   }
 
-  claim @pastures.has_not_grown(old @pastures) and @grown == old @grown
-
   claim @bodies.size == old @bodies.size and identical(@fruit, old @fruit)
   spec was = old @bodies[fish].tolerance
   claim max(min(was, water), was - 1) <= @bodies[fish].tolerance <= min(max(was, water), was + 1)
@@ -66,6 +67,14 @@ pub fn Ledger.soak(edit self, fish: FishId, water: Grade) {
   side = @pastures.grazed_in(water)
   eaten = @bodies[fish].soak(water, @pastures.stock(side))
   @pastures = @pastures.without(side, eaten)
+}
+
+pub fn Ledger.grow(edit self, step: Int) {
+  claim identical(self, Ledger { ..old self, pastures: seasons.after_growth(old @pastures, step), grown: @grown })
+
+  next = seasons.after_growth(@pastures, step)
+  @grown += next.black + next.brown - @pastures.black - @pastures.brown
+  @pastures = next
 }
 
 pub fn Ledger.drop_fruit(edit self, energy: Size) -> FruitId {
