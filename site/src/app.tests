@@ -491,16 +491,16 @@ test "the card's longest line fits, on an upright phone too" {
   expect_card_fits(tab, "that it's already in.")
 }
 
-// Its shoal comes to see the new sandbar, whose lee is all in the brown river.
+// Its shoal tries to cross by the new sandbar, whose lee is all in the black river.
 test "the card says when a fish is drawing back, and that fits a phone too" {
   set_time_limit(5m)
-  line = "Its course: nowhere is worth going, so it's drawing back to the black river."
+  line = "Its course: nowhere is worth going, so it's drawing back to the brown river."
   tab = open_river()
   tab.set_gpu_drawing(false)
   tab.click("Sandbar")
-  touch(tab, vec2(70, 66))
+  touch(tab, vec2(40, 22))
   tab.click("Follow")
-  touch(tab, vec2(56, 26))
+  touch(tab, vec2(40, 64))
   expect tab.has_text(css(".fish-card"), "against strain 0.")
   expect becomes_true(1m, () => tab.is_visible(line))
   expect tab.has_text(css(".fish-card"), "Passed up: ")

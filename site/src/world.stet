@@ -14,6 +14,7 @@ import ./river/river { River }
 import ./river/surface { Surface }
 import ./rules/grades { Grade }
 import ./rules/ledger { FishId, Ledger }
+import ./rules/pastures { Pastures }
 import ./rules/seasons
 
 pub const step_seconds: F32 = 1.0 / 60.0
@@ -130,24 +131,25 @@ pub fn World.toggle_sandbar(edit self, at: Vec2) -> SandbarChange {
 
 // ## Time passing
 
-spec fn World.scene_for(self, shoal: Int, river: River, step: Int) -> Scene {
+spec fn World.scene_for(self, shoal: Int, river: River, pastures: Pastures, step: Int) -> Scene {
   require 0 <= shoal < @shoals.size
 
-  Scene { step, river, mates: @shoals[shoal].fish, fruit: @fruit, ledger: @ledger }
+  Scene { step, river, mates: @shoals[shoal].fish, fruit: @fruit, ledger: @ledger, pastures }
 }
 
-// Whether this step, from the world as it `was`, has kept the rules for every fish.
-spec fn World.follows_from(self, was: World) -> Bool {
+// Whether this step, from the world as it `was`, has kept the rules for every fish. The
+// `pastures` are as they were before any fish grazed.
+spec fn World.follows_from(self, was: World, pastures: Pastures) -> Bool {
   @shoals.size == was.shoals.size and every k, shoal in @shoals {
-    has_moved_on(shoal, @ledger, was.scene_for(k, @river, @steps))
+    has_moved_on(shoal, @ledger, was.scene_for(k, @river, pastures, @steps))
   }
 }
 
 pub fn World.step(edit self) {
-  claim @steps == old @steps + 1 and @follows_from(old self)
+  spec grown = seasons.after_growth(old @ledger.pastures, old @steps + 1)
+  claim @steps == old @steps + 1 and @follows_from(old self, grown)
 
   // The pastures get this step's growth and no more, and then lose just what the fish graze.
-  spec grown = seasons.after_growth(old @ledger.pastures, old @steps + 1)
   claim @ledger.pastures.has_not_grown(grown)
   claim @ledger.bodies.sum(body => body.grazed) - (old @ledger.bodies).sum(body => body.grazed)
     == grown.black + grown.brown - @ledger.pastures.black - @ledger.pastures.brown
@@ -207,11 +209,11 @@ fn World.let_fall(edit self, kind: fruit.Kind, at: Vec2) {
 }
 
 fn World.move_shoals(edit self) {
-  claim @follows_from(old self) and @steps == old @steps
+  claim @follows_from(old self, old @ledger.pastures) and @steps == old @steps
   claim @ledger.pastures.has_not_grown(old @ledger.pastures) and @ledger.grown == old @ledger.grown
 
   crowd = @shoals.flat_map(shoal => shoal.fish.map(fish => fish.at))
-  scents = fruit.scents_of(@fruit, @ledger)
+  (scents, pastures) = (fruit.scents_of(@fruit, @ledger), @ledger.pastures)
   for turn, edit shoal in @shoals {
     invariant every k in 0..@shoals.size { Int(@shoals[k].species) == k }
     invariant every id in turn * shoal_size..@ledger.bodies.size {
@@ -219,15 +221,15 @@ fn World.move_shoals(edit self) {
     }
 
     invariant every k in 0..turn {
-      has_moved_on(@shoals[k], @ledger, (old self).scene_for(k, @river, @steps))
+      has_moved_on(@shoals[k], @ledger, (old self).scene_for(k, @river, pastures, @steps))
     }
 
     shoal.roam(@ledger, @river, step_seconds)
     shoal.feed(edit @ledger, edit @surface, @fruit, @steps)
 
-    shoal.live(edit @ledger, scents, @river, @steps)
+    shoal.live(edit @ledger, scents, pastures, @river, @steps)
     shoal.swim(@ledger, crowd, @dolphin, @river, step_seconds)
-    prove has_moved_on(shoal, @ledger, (old self).scene_for(turn, @river, @steps))
+    prove has_moved_on(shoal, @ledger, (old self).scene_for(turn, @river, pastures, @steps))
   }
 }
 

@@ -1,7 +1,6 @@
 import ./life/fish { Fish }
 import ./river/channel
 import ./rules/ledger { ledger_of }
-import ./rules/pastures { Pastures }
 
 fn run_for(edit world: World, seconds: Int) {
   for _ in 0..seconds * 60 { world.step() }
@@ -39,10 +38,11 @@ test "with no sandbar, each shoal keeps together in the river that it was born i
   }
 }
 
-test "a sandbar in the brown river doesn't scatter the shoals of the black one" {
+// In the first season, it's the shoals of the brown river that visit sandbars.
+test "a sandbar in one river doesn't scatter the shoals of the other" {
   set_time_limit(2m)
   var world = without_sandbars(2)
-  expect world.toggle_sandbar(vec2(70, 66)) == :raised
+  expect world.toggle_sandbar(vec2(70, each(66.0, 24.0))) == :raised
   run_for(edit world, 30)
   for shoal in world.shoals {
     expect shoal.fish.count(fish => (fish.at - shoal.center()).length() < 20) >= 24
@@ -118,8 +118,8 @@ test "fruit that's dropped on a shoal takes 0.45 seconds to land, and isn't bitt
 }
 
 // Heaps fruit across the seam from the tetras, and counts the most that are ever in brown water.
-fn most_tetras_tempted(handfuls: Int) -> Int {
-  var world = without_sandbars(1), most = 0
+fn most_tetras_tempted(start: World, handfuls: Int) -> Int {
+  var world = copy start, most = 0
   run_for(edit world, 2)
   x = world.shoals[0].center().x + 6
   for _ in 0..handfuls { expect world.drop_fruit(vec2(x, channel.midline(x) + 6)) }
@@ -134,8 +134,25 @@ fn most_tetras_tempted(handfuls: Int) -> Int {
 
 test "hungry fish leap the seam for a feast, but not for nothing" {
   set_time_limit(2m)
-  expect most_tetras_tempted(0) == 0
-  expect most_tetras_tempted(4) >= 10
+  expect most_tetras_tempted(without_sandbars(1), 0) == 0
+  expect most_tetras_tempted(without_sandbars(1), 4) >= 10
+}
+
+// Grazing can't be better than this, so fruit has the most to compete with.
+test "with both pastures full, a handful still draws a shoal, and fish still leap for a feast" {
+  var world = without_sandbars(1)
+  world.ledger = Ledger(world.ledger.bodies.map(body => body.tolerance), pastures: Pastures {
+    black: 12_000,
+    brown: 12_000,
+  })
+
+  run_for(edit world, 2)
+  expect world.shoals[2].fish.all(fish => fish.plan.prospect.food == 28)
+  expect most_tetras_tempted(world, 4) >= 10
+
+  expect world.drop_fruit(world.shoals[2].center() - vec2(0, 8))
+  run_for(edit world, 5)
+  expect world.shoals[2].fish.count(fish => world.ledger.bodies[fish.id].from_fruit > 0) >= 14
 }
 
 test "fish stay in the water, and their tolerance follows the water that they're in" {
@@ -235,7 +252,7 @@ test "a fish only swims into worse water that's on its way" {
   set_time_limit(2m)
   var world = World(1), on_the_way = 0, astray = List<(Int, FishId)>()
   var spans = world.ledger.bodies.map(body => (body.tolerance, body.tolerance))
-  for step in 1..=40 * 60 {
+  for step in 1..=60 * 60 {
     fish_before = all_fish(world)
     world.step()
     for was in fish_before {

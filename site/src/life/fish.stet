@@ -8,6 +8,7 @@ import ../rules/body { Body }
 import ../rules/crossing { Prospect, benefit, is_willing }
 import ../rules/grades { Grade, Side, strain }
 import ../rules/ledger { FishId }
+import ../rules/pastures { Pastures }
 
 // Fish swim low, where they feel only this much of the current.
 const drag: F32 = 0.45
@@ -24,6 +25,13 @@ pub data Plan {
   chosen_in: Grade,
   passed_up: Prospect? = none,
   drawing_back_to: Side? = none,
+}
+
+// Whether its food is just what these pastures offer in the water at its goal. A fish that's
+// drawing back expects none.
+pub spec fn Plan.expects_only_grazing(self, pastures: Pastures, river: River) -> Bool {
+  @prospect.food
+    == if @drawing_back_to is none { pastures.food_in(river.grade_at(@goal)) } else { 0 }
 }
 
 // `heading` has a length of 1. `beat` is the angle that its tail has reached in its cycle, and

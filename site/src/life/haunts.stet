@@ -5,79 +5,87 @@ import shading { Vec2, sin, vec2 }
 import ../river/channel
 import ../river/river { River }
 import ../river/sandbars { Sandbar }
-import ../rules/grades { Grade }
+import ../rules/grades { Grade, Side }
+import ../rules/pastures { Pastures }
+import ./census { Home }
 import ./choices { Attraction }
 
-// The most that a fish expects of a place with no fruit.
-pub const most_scraps = 28
-
-// The places lie across the river, up to `spread` on each side of `at`. `lean` is 1 if the shoal
-// expects better grazing toward the brown bank, and -1 if toward the black one. Each shoal
-// favors the part of the river around its `home_x`, which keeps them spread out.
+// The places lie across the river, up to `spread` on each side of `at`. If it's a sandbar's lee,
+// `crossing_to` is the river that the shoal has come to reach. Each shoal favors the part of the
+// river around its `home_x`, which keeps them spread out.
 pub data Haunt {
   at: Vec2,
   home_x: F32,
   spread: F32 = 0,
-  lean: F32 = 0,
   seconds_left: F32 = 0,
-  is_lee: Bool = false,
+  crossing_to: Side? = none,
 }
 
-// A shoal in a lee waits for its stragglers, though not for ever.
-pub fn Haunt.is_over(self, tolerances: [Grade]) -> Bool {
-  @seconds_left <= 0 or (@is_lee and tolerances.all(tolerance => F32(tolerance - 4) * @lean >= 0))
+// A shoal leaves for a lee as soon as it has a reason to. It waits there for its stragglers, though
+// not for ever, and not once the river that it's leaving is much the fuller.
+pub fn Haunt.is_over(self, center: Vec2, tolerances: [Grade], pastures: Pastures, river: River) -> Bool {
+  if @seconds_left <= 0 { return true }
+  side = @crossing_to else {
+    return river_to_reach(tolerances, pastures) is not none and not sandbars_near(center, river).is_empty()
+  }
+
+  have_reached(side, tolerances) or (pastures.much_fuller() else side) != side
 }
 
-// The next haunt of a shoal that's at `center`. On leaving a lee, it keeps to the side that it was
-// making for. `crowding` is the share of all the fish that live in the shoal's own river.
+fn river_to_reach(tolerances: [Grade], pastures: Pastures) -> Side? {
+  side = try pastures.much_fuller()
+  if have_reached(side, tolerances) { none } else { side }
+}
+
+fn have_reached(side: Side, tolerances: [Grade]) -> Bool {
+  home: Home = if side == :black { :black } else { :brown }
+  tolerances.all(tolerance => census.home_of(tolerance) == home)
+}
+
+// The next haunt of a shoal that's at `center`.
 pub fn Haunt.next(
   self,
   center: Vec2,
   tolerances: [Grade],
-  crowding: F32,
+  pastures: Pastures,
   river: River,
   edit rng: Rng,
 ) -> Haunt {
+  // It only sets out for a lee to reach a pasture that holds 4,000 more than the other, and only if
+  // some of its fish aren't yet at home there.
+  claim if result.crossing_to == :black {
+    pastures.black >= pastures.brown + 4000 and any tolerance in tolerances { tolerance > 2 }
+  }
+
+  claim if result.crossing_to == :brown {
+    pastures.brown >= pastures.black + 4000 and any tolerance in tolerances { tolerance < 6 }
+  }
+
   (along, whim) = rng.float32_pair()
-  if not @is_lee and tempting_sandbar(center, crowding, river, edit rng) is some(bar) {
+  if river_to_reach(tolerances, pastures) is some(side)
+      and tempting_sandbar(center, river, edit rng) is some(bar) {
     at = vec2(min(bar.at.x + 19 + along * 14, channel.length - 14), bar.at.y)
-    return Haunt {
-      at,
-      home_x: @home_x,
-      spread: 11,
-      lean: richer_side(tolerances),
-      seconds_left: 75,
-      is_lee: true,
-    }
+    return Haunt { at, home_x: @home_x, spread: 11, seconds_left: 75, crossing_to: side }
   }
 
   x = (@home_x + (along - 0.55) * 70).clamp(16, channel.length - 18)
-  lean: F32 = if @is_lee { @lean } else { 0 }
   Haunt {
     at: vec2(x, channel.midline(x)),
     home_x: @home_x,
     spread: 11 + whim * 11,
-    lean,
     seconds_left: 9 + whim * 9,
   }
 }
 
-// Now and then a shoal visits a sandbar that's nearby, and more often if its own river is crowded.
-// A new one is much more tempting.
-fn tempting_sandbar(center: Vec2, crowding: F32, river: River, edit rng: Rng) -> Sandbar? {
-  nearby =
-    river.sandbars.filter(bar => not bar.is_sinking and (bar.at.x + 20 - center.x).abs() < 45)
+// A new sandbar is more tempting than the others.
+fn tempting_sandbar(center: Vec2, river: River, edit rng: Rng) -> Sandbar? {
+  nearby = sandbars_near(center, river)
   newest = try nearby.last()
-  if newest.age < 25 and rng.chance(0.4) { return newest }
-  if rng.chance(crowding * crowding * 0.55) { rng.choice(nearby) } else { none }
+  if newest.age < 25 and rng.chance(0.4) { newest } else { rng.choice(nearby) }
 }
 
-// A shoal that's all on one side has grazed it bare, and looks to the other. One that's split looks
-// to where most of it is.
-fn richer_side(tolerances: [Grade]) -> F32 {
-  browner = tolerances.count(tolerance => tolerance > 4)
-  majority: F32 = if browner * 2 > tolerances.size { 1 } else { -1 }
-  if min(browner, tolerances.size - browner) <= 2 { -majority } else { majority }
+fn sandbars_near(center: Vec2, river: River) -> List<Sandbar> {
+  river.sandbars.filter(bar => not bar.is_sinking and (bar.at.x + 20 - center.x).abs() < 45)
 }
 
 // Where a shoal that's at `center` is making for: a little way on toward the haunt. It weaves
@@ -87,17 +95,20 @@ pub fn Haunt.waypoint(self, center: Vec2) -> Vec2 {
   vec2(center.x + (@at.x + weave.x - center.x).clamp(-12, 12), @at.y + weave.y)
 }
 
-// Places across the river, on each side of the waypoint. Scraps gather in a sandbar's lee.
-pub fn Haunt.places(self, waypoint: Vec2, river: River) -> List<Attraction> {
-  claim every place in result { place.food <= 28 }
+// Places across the river, on each side of the waypoint. In open water there's one in each river,
+// since any in the seam would lure a hungry shoal over with no sandbar. A lee has a row of them.
+// Of equal places a fish takes the first, so the row begins at the river that it's crossing to.
+pub fn Haunt.places(self, waypoint: Vec2, pastures: Pastures, river: River) -> List<Attraction> {
+  claim every place in result { place.food == pastures.food_in(river.grade_at(place.at)) }
 
-  List.filled_by(7, k => {
-    aside = F32(k - 3) / 3
+  asides: List<F32> = match @crossing_to {
+    none => [-1, 1]
+    some(:black) => List.filled_by(7, k => F32(k - 3) / 3)
+    some(:brown) => List.filled_by(7, k => F32(3 - k) / 3)
+  }
+
+  asides.map(aside => {
     at = vec2(waypoint.x, waypoint.y + aside * @spread)
-    scraps = if @is_lee { river.shelter_at(at) * 6 } else { aside.abs() * 3 }
-    Attraction {
-      at,
-      food: (scraps + (aside * @lean + @lean.abs()) * 11).to_int_clamped(0, most_scraps),
-    }
+    Attraction { at, food: pastures.food_in(river.grade_at(at)) }
   })
 }

@@ -6,6 +6,7 @@ import ../river/river { River }
 import ../river/surface { Surface }
 import ../rules/grades { Grade }
 import ../rules/ledger { FishId, Ledger }
+import ../rules/pastures { Pastures }
 import ./census { Home }
 import ./choices
 import ./dolphin { Dolphin }
@@ -32,6 +33,7 @@ pub type Shoal {
   claim @fish.size == shoal_size
   claim every k, fish in @fish { fish.id == Int(@species) * shoal_size + k }
   claim every method { @species == old @species }
+  claim every method except [roam] { identical(@haunt, old @haunt) }
 
 spec fn Shoal.has(self, id: Int) -> Bool { 0 <= id - Int(@species) * shoal_size < shoal_size }
 
@@ -75,15 +77,16 @@ pub fn Shoal.tolerances(self, ledger: Ledger) -> List<Grade> {
 
 pub fn Shoal.roam(edit self, ledger: Ledger, river: River, seconds: F32) {
   claim identical(@fish, old @fish)
+  claim if @haunt.crossing_to is some(side) {
+    ledger.pastures.much_fuller() == side
+      or (old @haunt.crossing_to == side and identical(@haunt.at, old @haunt.at))
+  }
 
   @haunt.seconds_left -= seconds
   tolerances = @tolerances(ledger)
   @home = census.shared_river(tolerances) else @home
-  if not @haunt.is_over(tolerances) { return }
-  is_browner = tolerances.sum() > 4 * shoal_size
-  neighbors = ledger.bodies.count(body => (body.tolerance > 4) == is_browner)
-  @haunt =
-    @haunt.next(@center(), tolerances, F32(neighbors) / F32(ledger.bodies.size), river, edit @rng)
+  if not @haunt.is_over(@center(), tolerances, ledger.pastures, river) { return }
+  @haunt = @haunt.next(@center(), tolerances, ledger.pastures, river, edit @rng)
 }
 
 // Whether a fish that was due has soaked once and made a true plan, and any other is as it was.
@@ -94,6 +97,7 @@ spec fn has_lived(
   after: Ledger,
   mates: [Fish],
   scents: [Scent],
+  pastures: Pastures,
   river: River,
   step: Int,
 ) -> Bool {
@@ -105,7 +109,7 @@ spec fn has_lived(
     and if is_due(was.id, step) {
       after.has_soaked(was.id, body.condition(), river.grade_at(was.at))
         and choices.is_true_to_life(fish.plan, was, now, mates, river)
-        and (fish.plan.prospect.food <= 28 or any scent in scents {
+        and (fish.plan.expects_only_grazing(pastures, river) or any scent in scents {
           identical(scent.at, fish.plan.goal) and 40 * fish.plan.prospect.food <= scent.energy
         })
     } else {
@@ -114,7 +118,15 @@ spec fn has_lived(
 }
 
 // The fish take turns at their beats, which spreads the work and keeps them from acting as one.
-pub fn Shoal.live(edit self, edit ledger: Ledger, scents: [Scent], river: River, step: Int) {
+// They plan from the `scents` and the `pastures` as they were before any fish ate in this step.
+pub fn Shoal.live(
+  edit self,
+  edit ledger: Ledger,
+  scents: [Scent],
+  pastures: Pastures,
+  river: River,
+  step: Int,
+) {
   proved require @is_in(ledger)
 
   // A fish that's due has one beat, in the water that it's in, and nothing else changes.
@@ -122,12 +134,22 @@ pub fn Shoal.live(edit self, edit ledger: Ledger, scents: [Scent], river: River,
   claim ledger.pastures.has_not_grown(old ledger.pastures) and ledger.grown == old ledger.grown
   claim every id, body in old ledger.bodies { @has(id) or ledger.bodies[id] == body }
   claim every k, was in old @fish {
-    has_lived(was, @fish[k], old ledger, ledger, old @fish, scents, river, step)
+    has_lived(was, @fish[k], old ledger, ledger, old @fish, scents, pastures, river, step)
   }
 
   for k in 0..@fish.size {
     invariant every j in 0..k {
-      has_lived((old @fish)[j], @fish[j], old ledger, ledger, old @fish, scents, river, step)
+      has_lived(
+        (old @fish)[j],
+        @fish[j],
+        old ledger,
+        ledger,
+        old @fish,
+        scents,
+        pastures,
+        river,
+        step,
+      )
     }
 
     // At most one fish of a shoal is due, so it finds its mates as the step did.
@@ -142,8 +164,8 @@ pub fn Shoal.live(edit self, edit ledger: Ledger, scents: [Scent], river: River,
     ledger.soak(id, river.grade_at(at))
     body = ledger.bodies[id]
     waypoint = @haunt.waypoint(@center())
-    attractions =
-      @haunt.places(waypoint, river) + scents.filter_map(scent => scent.attraction_for(body, at))
+    attractions = @haunt.places(waypoint, pastures, river)
+      + scents.filter_map(scent => scent.attraction_for(body, at))
     plan = choices.choose(@fish[k], body, @fish, attractions, waypoint.x, river)
     @fish[k].plan = plan
   }

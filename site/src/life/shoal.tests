@@ -1,4 +1,5 @@
-import ../rules/grades { black }
+import ../rules/grades { Side, black, brown }
+import ../rules/pastures { Stock }
 
 // The tetras, whose ids are 0 to 27, at home in the black river.
 fn tetras() -> (Shoal, Ledger) {
@@ -41,7 +42,7 @@ test "in any 30 steps each fish has one beat, in the water that it's in" {
   (river, first) = (River(1), each(0, 1, 29, 1_000_003))
   var ledger = Ledger(List.filled(shoal_size, black))
   var shoal = Shoal(:tetras, vec2(70, 44), ledger, 1)
-  for step in first..first + 30 { shoal.live(edit ledger, [], river, step) }
+  for step in first..first + 30 { shoal.live(edit ledger, [], ledger.pastures, river, step) }
 
   // The shoal lies across the seam. A beat costs 3, and the strain.
   waters = shoal.fish.map(fish => river.grade_at(fish.at))
@@ -56,7 +57,7 @@ test "however hard it's pressed, a fish swims no faster than 17 units a second, 
   (is_spent, top_speed) = each((false, F32(17)), (true, F32(8)))
   var (shoal, ledger) = tetras(), fastest: F32 = 0
   for id in 0..shoal_size {
-    for _ in 0..if is_spent { 11 } else { 0 } { ledger.soak(id, grades.brown) }
+    for _ in 0..if is_spent { 11 } else { 0 } { ledger.soak(id, brown) }
   }
 
   river = River(1)
@@ -87,14 +88,13 @@ fn Visit.stragglers(self) -> List<FishId> {
     at: vec2(F32(@lee_x), F32(@lee_y)),
     home_x: start.x,
     spread: 11,
-    lean: if @leans_to_brown { 1 } else { -1 },
-    is_lee: true,
+    crossing_to: if @leans_to_brown { :brown } else { :black },
   }
 
   river = River(1)
   var hemmed_in = Set<FishId>()
   for step in 0..20 * 60 {
-    shoal.live(edit ledger, [], river, step)
+    shoal.live(edit ledger, [], ledger.pastures, river, step)
     shoal.swim(ledger, shoal.fish.map(fish => fish.at), Dolphin {}, river, 1.0 / 60.0)
     for fish in shoal.fish {
       if step >= 15 * 60 and grades.is_mixed(river.grade_at(fish.at)) { hemmed_in.add(fish.id) }
@@ -116,4 +116,67 @@ test "a fish that's heading the wrong way along the bank or the seam turns back"
     Visit { tolerance: 0, lee_x: 42, lee_y: 39, leans_to_brown: true },
   )
   expect visit.stragglers() == []
+}
+
+// A river whose first sandbar has had time to stir up its lee.
+fn river_with_lee() -> River {
+  var river = River(1)
+  _ = river.raise_sandbar(vec2(104, 46))
+  for _ in 0..150 { river.step(0.2) }
+  river
+}
+
+test "a place offers the food of its grade, in a lee or out of one" {
+  crossing_to = each<Side?>(none, some(:black), some(:brown))
+  haunt = Haunt { at: vec2(128, 46), home_x: 128, spread: 11, crossing_to }
+  river = river_with_lee()
+  places = haunt.places(haunt.at, Pastures { black: 12_000, brown: 0 }, river)
+  waters = places.map(place => river.grade_at(place.at))
+  expect places.map(place => place.food)
+    == waters.map(water => [28, 24, 21, 17, 14, 10, 7, 3, 0][water])
+  expect Set.of(waters).size >= if crossing_to is none { 2 } else { 5 }
+}
+
+// The river that a shoal at `x` sets out for within 20 seconds, if the pastures stay as they are.
+fn sets_out_for(tolerance: Grade, x: F32, black_stock: Stock, brown_stock: Stock) -> Side? {
+  ledger = Ledger(List.filled(shoal_size, tolerance), pastures: Pastures {
+    black: black_stock,
+    brown: brown_stock,
+  })
+
+  var shoal = Shoal(:tetras, vec2(x, if tolerance < 4 { 26 } else { 64 }), ledger, 1)
+  river = river_with_lee()
+  for _ in 0..20 * 60 {
+    shoal.roam(ledger, river, 1.0 / 60.0)
+    if shoal.haunt.crossing_to is some(side) { return side }
+  }
+
+  none
+}
+
+test sets_out_for {
+  8, 110, 9000, 5001 => none
+  0, 110, 9000, 5001 => none
+  8, 110, 9000, 5000 => some(:black)
+  0, 110, 9000, 5000 => none
+  0, 110, 5001, 9000 => none
+  0, 110, 5000, 9000 => some(:brown)
+  8, 110, 5000, 9000 => none
+  8, 40, 9000, 5000  => none
+}
+
+test "a shoal goes on with its crossing when the pastures even out, but not once they're reversed" {
+  tolerances: List<Grade> = List.filled(shoal_size, brown)
+  river = river_with_lee()
+  var shoal = Shoal(:tetras, vec2(110, 64), Ledger(tolerances), 1)
+  for (lead, crossing_to) in [
+    (4000, some(Side.black)),
+    (0, some(:black)),
+    (-3999, some(:black)),
+    (-4000, none),
+  ] {
+    ledger = Ledger(tolerances, pastures: Pastures { black: 6000 + lead })
+    shoal.roam(ledger, river, 1.0 / 60.0)
+    expect shoal.haunt.crossing_to == crossing_to
+  }
 }

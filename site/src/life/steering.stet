@@ -4,6 +4,7 @@ import ../river/river { River }
 import ../rules/body { Body }
 import ../rules/grades { strain }
 import ../rules/ledger { FishId }
+import ../rules/pastures { best_grazing }
 import ./fish { Fish }
 
 const cruising_speed: F32 = 6.5
@@ -29,9 +30,10 @@ pub fn slot_of(id: FishId) -> Vec2 {
   direction(F32(id) * 2.4) * vec2(12, 4.5) * sqrt((F32(id % 7) + random(id)) / 7)
 }
 
-// The more food it expects, the harder it swims, and the less it keeps to its slot.
+// The more food it expects beyond any grazing, the harder it swims, and the less it keeps to its
+// slot.
 fn toward_goal(fish: Fish) -> Vec2 {
-  eagerness = smoothstep(24, 40, F32(fish.plan.prospect.food))
+  eagerness = smoothstep(best_grazing, 40, F32(fish.plan.prospect.food))
   offset = fish.plan.goal + slot_of(fish.id) * (1 - eagerness) - fish.at
   limit = mix(cruising_speed, dashing_speed, eagerness)
   offset.normalize_or_zero() * min(offset.length() * (0.55 + eagerness * 5), limit)

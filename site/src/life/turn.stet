@@ -5,6 +5,7 @@ import ../rules/body { Body }
 import ../rules/crossing { is_willing }
 import ../rules/grades { Grade, gap, strain }
 import ../rules/ledger { Ledger }
+import ../rules/pastures { Pastures }
 import ./choices { is_true_to_life, water_on_the_way }
 import ./fish { Fish, carried }
 import ./fruit { Fruit, heap_at }
@@ -14,13 +15,14 @@ import ./shoal { Shoal, is_due, shoal_size }
 pub spec data Life { fish: Fish, body: Body }
 
 // What a fish has around it in a step. Its mates, the fruit and the ledger are as the step found
-// them, and the river has already flowed.
+// them, and the river has already flowed. `pastures` have had the step's growth, and no grazing.
 pub spec data Scene {
   step: Int,
   river: River,
   mates: List<Fish>,
   fruit: List<Fruit>,
   ledger: Ledger,
+  pastures: Pastures,
 }
 
 // Whether the step from this scene was lawful for each fish of the shoal.
@@ -67,12 +69,12 @@ spec fn has_had_one_beat(was: Life, body: Body, scene: Scene) -> Bool {
       .after_soaking(scene.river.grade_at(was.fish.at), grazed)
 }
 
-// Any food beyond scraps is a fruit that floats at its goal, in a heap with 40 energy for each
-// point.
+// Its food is either what the pastures really hold, or a fruit that floats at its goal, in a heap
+// with 40 energy for each point.
 spec fn has_a_true_plan(fish: Fish, now: Life, scene: Scene) -> Bool {
   (goal, food) = (now.fish.plan.goal, now.fish.plan.prospect.food)
   is_true_to_life(now.fish.plan, fish, now.body, scene.mates, scene.river)
-    and (food <= 28
+    and (now.fish.plan.expects_only_grazing(scene.pastures, scene.river)
       or (40 * food <= heap_at(goal, scene.fruit, scene.ledger)
         and any one in scene.fruit { one.is_afloat() and identical(one.at, goal) }))
 }

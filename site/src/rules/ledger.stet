@@ -27,7 +27,9 @@ pub type Ledger {
   // What fish gain by grazing is exactly what the pastures lose.
   claim @grown == @bodies.sum(fish => fish.grazed) + @pastures.black + @pastures.brown
   // Only the season's growth adds to a pasture, and only a beat takes from one.
-  claim every pub method except [grow] { @pastures.has_not_grown(old @pastures) and @grown == old @grown }
+  claim every pub method except [grow] {
+    @pastures.has_not_grown(old @pastures) and @grown == old @grown
+  }
   claim every pub method except [grow, soak] { @pastures == old @pastures }
 
 pub fn Ledger.new(tolerances: [Grade], pastures: Pastures = Pastures {}) -> Ledger {
@@ -70,7 +72,11 @@ pub fn Ledger.soak(edit self, fish: FishId, water: Grade) {
 }
 
 pub fn Ledger.grow(edit self, step: Int) {
-  claim identical(self, Ledger { ..old self, pastures: seasons.after_growth(old @pastures, step), grown: @grown })
+  claim identical(self, Ledger {
+    ..old self,
+    pastures: seasons.after_growth(old @pastures, step),
+    grown: @grown,
+  })
 
   next = seasons.after_growth(@pastures, step)
   @grown += next.black + next.brown - @pastures.black - @pastures.brown

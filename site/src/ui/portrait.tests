@@ -194,7 +194,7 @@ fn lay_a_feast(edit world: World) {
 test "with a feast every 20 seconds, every fish's card always adds up" {
   set_time_limit(3m)
   var world = World(1), lines = Set<Text>()
-  for step in 0..60 * 60 {
+  for step in 0..120 * 60 {
     if step % (20 * 60) == 2 * 60 { lay_a_feast(edit world) }
     world.step()
     if step % steps_per_beat != 0 { continue }
