@@ -77,9 +77,12 @@ pub fn Shoal.tolerances(self, ledger: Ledger) -> List<Grade> {
 
 pub fn Shoal.roam(edit self, ledger: Ledger, river: River, seconds: F32) {
   claim identical(@fish, old @fish)
-  claim if @haunt.crossing_to is some(side) {
-    ledger.pastures.much_fuller() == side
-      or (old @haunt.crossing_to == side and identical(@haunt.at, old @haunt.at))
+
+  // It's only bound for a lee to reach a much fuller pasture, or to finish a crossing that it
+  // began.
+  claim if @haunt.crossing is some(crossing) {
+    ledger.pastures.much_fuller() == crossing.to
+      or (identical(@haunt.crossing, old @haunt.crossing) and identical(@haunt.at, old @haunt.at))
   }
 
   @haunt.seconds_left -= seconds

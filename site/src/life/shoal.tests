@@ -1,5 +1,6 @@
 import ../rules/grades { Side, black, brown }
 import ../rules/pastures { Stock }
+import ./haunts { Crossing }
 
 // The tetras, whose ids are 0 to 27, at home in the black river.
 fn tetras() -> (Shoal, Ledger) {
@@ -88,7 +89,10 @@ fn Visit.stragglers(self) -> List<FishId> {
     at: vec2(F32(@lee_x), F32(@lee_y)),
     home_x: start.x,
     spread: 11,
-    crossing_to: if @leans_to_brown { :brown } else { :black },
+    crossing: Crossing {
+      to: if @leans_to_brown { :brown } else { :black },
+      sandbar_at: vec2(F32(@lee_x) - 20, F32(@lee_y)),
+    },
   }
 
   river = River(1)
@@ -127,14 +131,15 @@ fn river_with_lee() -> River {
 }
 
 test "a place offers the food of its grade, in a lee or out of one" {
-  crossing_to = each<Side?>(none, some(:black), some(:brown))
-  haunt = Haunt { at: vec2(128, 46), home_x: 128, spread: 11, crossing_to }
+  crossing = each<Side?>(none, some(:black), some(:brown))
+    .map(to => Crossing { to, sandbar_at: vec2(104, 46) })
+  haunt = Haunt { at: vec2(128, 46), home_x: 128, spread: 11, crossing }
   river = river_with_lee()
   places = haunt.places(haunt.at, Pastures { black: 12_000, brown: 0 }, river)
   waters = places.map(place => river.grade_at(place.at))
   expect places.map(place => place.food)
     == waters.map(water => [28, 24, 21, 17, 14, 10, 7, 3, 0][water])
-  expect Set.of(waters).size >= if crossing_to is none { 2 } else { 5 }
+  expect Set.of(waters).size >= if crossing is none { 2 } else { 5 }
 }
 
 // The river that a shoal at `x` sets out for within 20 seconds, if the pastures stay as they are.
@@ -148,7 +153,7 @@ fn sets_out_for(tolerance: Grade, x: F32, black_stock: Stock, brown_stock: Stock
   river = river_with_lee()
   for _ in 0..20 * 60 {
     shoal.roam(ledger, river, 1.0 / 60.0)
-    if shoal.haunt.crossing_to is some(side) { return side }
+    if shoal.haunt.crossing is some(crossing) { return crossing.to }
   }
 
   none
@@ -177,6 +182,18 @@ test "a shoal goes on with its crossing when the pastures even out, but not once
   ] {
     ledger = Ledger(tolerances, pastures: Pastures { black: 6000 + lead })
     shoal.roam(ledger, river, 1.0 / 60.0)
-    expect shoal.haunt.crossing_to == crossing_to
+    expect shoal.haunt.crossing?.to == crossing_to
+  }
+}
+
+test "a shoal leaves a badly placed sandbar for a well placed one, and leaves one that sinks" {
+  ledger = Ledger(List.filled(shoal_size, brown), pastures: Pastures { black: 12_000, brown: 0 })
+  var river = River(1), shoal = Shoal(:tetras, vec2(110, 64), ledger, each(1..=8))
+  (bad, good) = (each(vec2(90, 24), vec2(132, 46)), vec2(70, 44))
+  presses: List<(Vec2, Vec2?)> = [(bad, bad), (good, good), (good, bad), (bad, none)]
+  for (pressed, expected) in presses {
+    expect river.sink_sandbar(pressed) or river.raise_sandbar(pressed)
+    shoal.roam(ledger, river, 1.0 / 60.0)
+    expect shoal.haunt.crossing?.sandbar_at == expected
   }
 }

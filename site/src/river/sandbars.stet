@@ -7,6 +7,10 @@ import ./field { Field }
 pub const full_radius: F32 = 3.6
 const lee_length: F32 = 52
 
+// A sandbar only gives a way across if its lee takes in both rivers, and has room before their end.
+const farthest_from_seam: F32 = 10
+const farthest_downstream: F32 = 130
+
 const rising_seconds: F32 = 1.5
 const seconds_between_eddies: F32 = 2.3
 
@@ -27,6 +31,12 @@ pub fn has_room(at: Vec2, others: [Sandbar]) -> Bool {
     others.any(other => not other.is_sinking and ((other.at - at) * vec2(0.6, 1)).length() < 11)
   not is_crowded and channel.offshore(at) > full_radius + 3 and 6 < at.x < channel.length - 6
 }
+
+pub fn is_far_from_seam(at: Vec2) -> Bool { (at.y - channel.midline(at.x)).abs() > farthest_from_seam }
+
+pub fn is_near_the_end(at: Vec2) -> Bool { at.x > farthest_downstream }
+
+pub fn Sandbar.is_well_placed(self) -> Bool { not is_far_from_seam(@at) and not is_near_the_end(@at) }
 
 pub fn Sandbar.radius(self) -> F32 { full_radius * smoothstep(-0.2, 1, @height) }
 

@@ -1,7 +1,6 @@
 // What a press on the river can do.
 import shading { Vec2, vec2 }
 import ../paint/marks { Mark }
-import ../river/channel
 import ../river/sandbars
 import ../world { World }
 
@@ -11,17 +10,13 @@ pub table Tool | label: Str | key: Str | hint: Str {
   follow       | "Follow"   | "3"      | "Pick a fish, to see its last two minutes and what it's weighing up."
 }
 
-// A sandbar only gives a way across if its lee takes in both rivers, and has room before their end.
-const farthest_from_seam: F32 = 10
-const farthest_downstream: F32 = 130
-
 // What to tell a viewer who has raised a sandbar here, if it won't be much help.
 pub fn sandbar_warning(at: Vec2) -> Str? {
-  if (at.y - channel.midline(at.x)).abs() > farthest_from_seam {
+  if sandbars.is_far_from_seam(at) {
     return "This sandbar is too far from the seam to be much help."
   }
 
-  if at.x > farthest_downstream {
+  if sandbars.is_near_the_end(at) {
     return "This sandbar is too near the river's end to be much help."
   }
 

@@ -1,3 +1,5 @@
+import ../river/channel
+
 const too_far = "This sandbar is too far from the seam to be much help."
 const too_late = "This sandbar is too near the river's end to be much help."
 
