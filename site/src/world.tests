@@ -199,6 +199,26 @@ test "each fish pays for one beat every half second, in the water that it's in, 
   expect last_beats.size == 224 and last_beats.values().all(last => last > 6 * 60 - 30)
 }
 
+// Fish begin by facing up the river, and a typical one is 3 units long and 1 wide.
+test "the shoals begin with no fish on another, and with no gaps in them" {
+  world = World(1)
+  for fish in all_fish(world) {
+    gaps = all_fish(world)
+      .filter(other => other.id != fish.id)
+      .map(other => ((other.at - fish.at) / vec2(3, 1)).length())
+    expect gaps.min() is some(nearest) and 1 < nearest < 2
+  }
+
+  for shoal in world.shoals {
+    for across in -2..=2 {
+      for along in -2..=2 {
+        place = shoal.center() + vec2(F32(along) * 4, F32(across) * 1.5)
+        expect shoal.fish.any(fish => ((fish.at - place) / vec2(3, 1)).length() < 1.3)
+      }
+    }
+  }
+}
+
 test "a press on any fish picks that one" {
   world = World(1)
   expect all_fish(world).all(fish => world.nearest_fish(fish.at) == fish.id)

@@ -1,11 +1,12 @@
 // Which way a fish would like to swim at this moment, to follow its plan and keep with its shoal.
-import shading { Vec2, direction, mix, random, smoothstep, sqrt, vec2 }
+import shading { Vec2, direction, mix, smoothstep, sqrt, vec2 }
 import ../river/river { River }
 import ../rules/body { Body }
 import ../rules/grades { strain }
 import ../rules/ledger { FishId }
 import ../rules/pastures { best_grazing }
 import ./fish { Fish }
+import ./shoal { shoal_size }
 
 const cruising_speed: F32 = 6.5
 const dashing_speed: F32 = 17
@@ -25,9 +26,10 @@ pub fn wanted_velocity(fish: Fish, body: Body, mates: [Fish], crowd: [Vec2], riv
 // A spent fish is slow.
 pub fn top_speed(body: Body) -> F32 { mix(8, dashing_speed, smoothstep(0, 600, F32(body.energy))) }
 
-// A fish's own place in its shoal, which is long and narrow so as to lie along the current.
+// A fish's own place in its shoal, which is long and narrow so as to lie along the current. The
+// places are set like a sunflower's seeds, which spreads them evenly.
 pub fn slot_of(id: FishId) -> Vec2 {
-  direction(F32(id) * 2.4) * vec2(12, 4.5) * sqrt((F32(id % 7) + random(id)) / 7)
+  direction(F32(id) * 2.4) * vec2(12, 4.5) * sqrt((F32(id % shoal_size) + 0.5) / shoal_size)
 }
 
 // The more food it expects beyond any grazing, the harder it swims, and the less it keeps to its
