@@ -312,3 +312,39 @@ test "a pasture grows before any fish grazes in that step" {
   for _ in 0..30 { world.step() }
   expect world.ledger.bodies[0].energy == 509 and world.ledger.bodies[1].energy == 497
 }
+
+// Runs four seasons with no fruit from the viewer. Returns the fish that were well fed at the end
+// of each, added up, and whether any shoal changed sides.
+fn four_seasons(start: World) -> (Int, Bool) {
+  var world = copy start, well_fed = 0, has_crossed = false
+  for step in 1..=4 * 10_800 {
+    world.step()
+    if step % 10_800 == 0 {
+      well_fed += world.ledger.bodies.count(body => body.energy >= 600)
+    }
+
+    if world.shoals.any(shoal => shoal.home != start.shoals[Int(shoal.species)].home) {
+      has_crossed = true
+    }
+  }
+
+  (well_fed, has_crossed)
+}
+
+test "with no sandbar no shoal changes sides, and the seasons leave many fish hungry" {
+  set_time_limit(15m)
+  runs = [1, 2, 3].map(seed => four_seasons(without_sandbars(seed)))
+  expect runs.all(((_, has_crossed)) => not has_crossed)
+  expect runs.sum(((well_fed, _)) => well_fed) < 12 * 190
+}
+
+test "two well placed sandbars keep nearly every fish fed" {
+  set_time_limit(15m)
+  runs = [1, 2, 3].map(seed => {
+    var world = World(seed)
+    expect world.toggle_sandbar(vec2(45, 43)) == :raised
+    four_seasons(world)
+  })
+
+  expect runs.sum(((well_fed, _)) => well_fed) >= 12 * 210
+}
