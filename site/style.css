@@ -52,6 +52,14 @@ h1 { margin: 0; padding: 0.4rem 0.9rem; font: italic 500 clamp(1rem, 2.2vw, 1.5r
 .census ul { display: flex; justify-content: space-between; margin: 0; padding: 0.2rem 0 0; list-style: none; font-size: 0.8rem; }
 .census li { margin: 0; font-variant-numeric: tabular-nums; }
 
+.season {
+  display: grid; grid-template-columns: 1fr 1fr; gap: 0 0.8rem; flex: 0 1 19rem;
+  padding: 0.3rem 0.7rem 0.45rem; font-size: 0.8rem; font-variant-numeric: tabular-nums;
+}
+.season p { grid-column: 1 / -1; margin: 0; font-size: inherit; }
+.season label { grid-template-columns: 1fr auto; gap: 0; font-size: 0.7rem; font-weight: 400; white-space: nowrap; }
+.season meter { grid-area: 2 / 1 / 3 / 3; width: 100%; height: 0.45rem; }
+
 .fish-card {
   position: fixed; inset: auto auto 4rem 0.75rem; width: min(22rem, 100vw - 1.5rem);
   padding: 0.6rem 0.8rem; font-size: 0.8rem; font-variant-numeric: tabular-nums;

@@ -10,6 +10,7 @@ import ./paint/picture { Picture }
 import ./rules/ledger { Ledger }
 import ./ui/census_chart { CensusChart }
 import ./ui/fish_card { FishCard }
+import ./ui/season_panel { SeasonPanel }
 import ./ui/stage
 import ./ui/toolbar { Toolbar }
 import ./viewport { Viewport }
@@ -115,6 +116,7 @@ view Page() {
     } else {
       <header>
         <h1 class="glass">"Where Two Rivers Meet"</h1>
+        <SeasonPanel line={stage.season_line} pastures={stage.pastures}/>
         <CensusChart tolerances={stage.tolerances}/>
       </header>
       if stage.followed_portrait is some(portrait) {

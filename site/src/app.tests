@@ -390,6 +390,51 @@ test "the census follows the fish, and a shoal that changes sides is announced" 
   expect counts.sum() == 224 and counts != [112, 0, 112]
 }
 
+fn gauges(tab: BrowserTab) -> List<Text?> {
+  ["Black", "Brown"].map(side => tab.attribute(css("meter[aria-label='{side} pasture']"), "value"))
+}
+
+fn season_line(tab: BrowserTab) -> Text { tab.texts(css(".season p"))[0] }
+
+test "the season's clock runs down and the gauges fill, except in a pause" {
+  set_time_limit(5m)
+  tab = open_river()
+  tab.set_gpu_drawing(false)
+  tab.click("Pause")
+  for _ in 0..2 {
+    expect season_line(tab) == "High water: the black river is rich for 3:00."
+    expect gauges(tab) == [some("6000"), some("6000")]
+    wait(2s)
+  }
+
+  tab.click("Pause")
+  wait(5s)
+  expect season_line(tab) == "High water: the black river is rich for 2:55."
+  expect gauges(tab) == [some("12000"), some("6600")]
+  expect tab.texts(css(".season span")) == ["Black pasture", "Brown pasture"]
+  expect tab.texts(css(".season b")) == ["12,000", "6,600"]
+}
+
+fn season_reports(tab: BrowserTab) -> List<Text> {
+  messages(tab).filter(message => message.contains(" is over."))
+}
+
+test "a season's end gets one message, even in a hurry, and then the other river is rich" {
+  set_time_limit(10m)
+  tab = open_river()
+  tab.set_gpu_drawing(false)
+  tab.click("Hurry")
+  wait(59s)
+  expect season_reports(tab) == [] and season_line(tab).starts_with("High water: ")
+  expect becomes_true(2s, () => season_line(tab) == "Low water: the brown river is rich for 3:00.")
+  wait(1s)
+  expect season_reports(tab) is [report]
+    and report.starts_with("High water is over. ")
+    and report.ends_with(" of 224 fish came through well fed.")
+  wait(5s)
+  expect season_reports(tab) == []
+}
+
 test "following a fish shows its card, which keeps up with it" {
   set_time_limit(5m)
   tab = open_river()

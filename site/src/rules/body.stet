@@ -8,6 +8,9 @@ pub const starting_energy = 1100
 // A fish in comfortable water grazes until it's back at this level. Only fruit takes it any higher.
 pub const grazing_level = 800
 
+// A fish with less than this is hungry.
+const well_fed_level = 600
+
 const upkeep = 3
 const mouthful = 12
 
@@ -38,6 +41,12 @@ pub fn Body.new(tolerance: Grade) -> Body {
   claim result.tolerance == tolerance and result.from_fruit == 0
 
   Body { tolerance }
+}
+
+pub fn Body.is_hungry(self) -> Bool {
+  claim result == (@energy < 600)
+
+  @energy < well_fed_level
 }
 
 // Spends one beat, which is half a second, in this water. Returns how much it grazed of what was

@@ -6,6 +6,7 @@ import ../river/channel
 import ../rules/ledger { FishId }
 import ../viewport { Viewport }
 import ../world { World }
+import ./almanac
 import ./hand { Hand, PointerId }
 import ./portrait
 import ./tools { Tool }
@@ -19,6 +20,8 @@ var followed: FishId? = none
 
 pub live tool = @hand.tool
 pub live followed_portrait = @followed.map(id => portrait.of(id, @world))
+pub live season_line = almanac.season_line(@world.steps)
+pub live pastures = @world.ledger.pastures
 pub live tolerances = @world.ledger.bodies.map(body => body.tolerance)
 
 // Where the pointer or the arrow keys have left the viewer's hand.
@@ -36,7 +39,11 @@ pub fn toggle_hurry() { @is_hurried = not @is_hurried }
 pub fn advance(due: Int) -> Int {
   steps = if @is_paused { 0 } else if @is_hurried { due * 3 } else { due }
   homes = @world.shoals.map(shoal => shoal.home)
-  for _ in 0..steps { @world.step() }
+  for _ in 0..steps {
+    @world.step()
+    if almanac.season_report(@world.steps, @world.ledger.bodies) is some(report) { toasts.show(report) }
+  }
+
   for k, shoal in @world.shoals {
     if shoal.home == homes[k] { continue }
     toasts.show("The {shoal.species.title} have crossed to the {shoal.home.title} river.")
