@@ -9,15 +9,23 @@ canvas {
   touch-action: none; cursor: crosshair; outline-offset: -3px;
 }
 
+/* The header, the panels beside the river and the footer each have a row, so none covers another. */
+main {
+  position: fixed; inset: 0; padding: 0.75rem;
+  display: grid; grid-template: auto minmax(0, 1fr) auto / minmax(0, 1fr); gap: 0.5rem;
+}
+main > header, main > footer, .beside {
+  position: relative; pointer-events: none; display: flex; justify-content: space-between; gap: 0.5rem;
+}
+main > header { align-items: start; }
+main > footer { align-items: end; }
+.beside { flex-direction: row-reverse; align-items: start; }
+.beside > * { pointer-events: auto; }
+
 /* The panels lie over the forest, and leave the river clear. */
 .glass {
   color: #f7efe0; background: rgb(8 18 14 / 0.78); backdrop-filter: blur(8px);
   border-radius: 0.8rem; box-shadow: 0 0 0 1px rgb(255 255 255 / 0.1);
-}
-
-main > footer {
-  position: fixed; inset: auto 0.75rem 0.75rem; pointer-events: none;
-  display: flex; justify-content: space-between; align-items: end; gap: 0.5rem;
 }
 
 [role="toolbar"] { --gap: 0.2rem; flex: none; flex-wrap: nowrap; padding: 0.3rem; pointer-events: auto; }
@@ -38,11 +46,6 @@ main:has([data-tip="Sandbar"][aria-pressed="true"]) :is(.toasts, .toast) { point
   .toasts { --toasts-inset: auto 0.75rem 8rem auto; }
 }
 
-main > header {
-  position: fixed; inset: 0.75rem 0.75rem auto; pointer-events: none;
-  display: flex; justify-content: space-between; align-items: start; gap: 0.5rem;
-}
-
 h1 { margin: 0; padding: 0.4rem 0.9rem; font: italic 500 clamp(1rem, 2.2vw, 1.5rem) / 1.25 Georgia, serif; }
 
 .census { flex: none; width: 15rem; padding: 0.35rem 0.7rem 0.3rem; }
@@ -57,11 +60,23 @@ h1 { margin: 0; padding: 0.4rem 0.9rem; font: italic 500 clamp(1rem, 2.2vw, 1.5r
   padding: 0.3rem 0.7rem 0.45rem; font-size: 0.8rem; font-variant-numeric: tabular-nums;
 }
 .season p { grid-column: 1 / -1; margin: 0; font-size: inherit; }
-.season label { grid-template-columns: 1fr auto; gap: 0; font-size: 0.7rem; font-weight: 400; white-space: nowrap; }
-.season meter { grid-area: 2 / 1 / 3 / 3; width: 100%; height: 0.45rem; }
+.gauge { display: grid; grid-template-columns: 1fr auto; gap: 0.1rem 0.3rem; font-size: 0.7rem; white-space: nowrap; }
+.gauge meter { grid-column: 1 / -1; width: 100%; height: 0.4rem; }
+.gauge meter::-webkit-meter-optimum-value { background: #7fd04a; }
+.gauge meter::-moz-meter-bar { background: #7fd04a; }
+
+/* The list scrolls if there isn't room for all of it. */
+.shoals { display: flex; flex-direction: column; min-height: 0; max-height: 100%; overflow: hidden; }
+.shoals > button { flex: none; justify-content: space-between; border-radius: inherit; outline-offset: -2px; color: inherit; }
+.shoals > div { min-height: 0; overflow: auto; border: 0; border-radius: 0; background: none; }
+.shoals thead { position: absolute; clip-path: inset(50%); }
+.shoals tr { --row-background: transparent; }
+.shoals tr:hover { --row-background: rgb(255 255 255 / 0.1); }
+.shoals td { height: 1.5rem; padding: 0 0.6rem; border: 0; font-size: 0.8rem; white-space: nowrap; }
+.shoals td:last-child { min-width: 5rem; }
 
 .fish-card {
-  position: fixed; inset: auto auto 4rem 0.75rem; width: min(22rem, 100vw - 1.5rem);
+  position: relative; flex: none; margin-top: auto; width: min(22rem, 100%);
   padding: 0.6rem 0.8rem; font-size: 0.8rem; font-variant-numeric: tabular-nums;
 }
 .fish-card h2 { margin: 0 1.5rem 0.4rem 0; font-size: 0.95rem; }
@@ -73,7 +88,8 @@ h1 { margin: 0; padding: 0.4rem 0.9rem; font: italic 500 clamp(1rem, 2.2vw, 1.5r
 .energy { display: flex; align-items: center; gap: 0.5rem; }
 
 @media (max-width: 700px) and (orientation: portrait) {
-  .fish-card { bottom: 4.25rem; }
+  .beside { flex-direction: column; }
+  .shoals { align-self: end; }
   main:has(.fish-card) .hint { display: none; }
 }
 

@@ -11,6 +11,7 @@ import ./rules/ledger { Ledger }
 import ./ui/census_chart { CensusChart }
 import ./ui/fish_card { FishCard }
 import ./ui/season_panel { SeasonPanel }
+import ./ui/shoal_list { ShoalList }
 import ./ui/stage
 import ./ui/toolbar { Toolbar }
 import ./viewport { Viewport }
@@ -119,9 +120,12 @@ view Page() {
         <SeasonPanel line={stage.season_line} pastures={stage.pastures}/>
         <CensusChart tolerances={stage.tolerances}/>
       </header>
-      if stage.followed_portrait is some(portrait) {
-        <FishCard portrait={portrait} on.close={stage.stop_following()}/>
-      }
+      <div class="beside">
+        <ShoalList/>
+        if stage.followed_portrait is some(portrait) {
+          <FishCard portrait={portrait} on.close={stage.stop_following()}/>
+        }
+      </div>
       <Toolbar/>
       <toasts.ToastList/>
     }

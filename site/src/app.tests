@@ -131,7 +131,7 @@ test "there's forest on both banks and on the spit" {
 test "a drag scatters more fruit, until it's let go" {
   set_time_limit(5m)
   tab = open_river()
-  tab.point_at(css("canvas"), 136.0 * 4, 20.0 * 4)
+  tab.point_at(css("canvas"), 132.0 * 4, 20.0 * 4)
   tab.pointer_down()
   tab.point_at(css("canvas"), 148.0 * 4, 28.0 * 4)
   tab.pointer_up()
@@ -164,13 +164,13 @@ test "two fingers that rest on the river don't fill it with fruit" {
 test "a drag stops scattering fruit once another tool is chosen" {
   set_time_limit(5m)
   tab = open_river()
-  tab.point_at(css("canvas"), 136.0 * 4, 20.0 * 4)
+  tab.point_at(css("canvas"), 132.0 * 4, 20.0 * 4)
   tab.pointer_down()
   tab.press("3")
   tab.point_at(css("canvas"), 148.0 * 4, 28.0 * 4)
   tab.pointer_up()
   wait(500ms)
-  expect shows_fruit_around(tab, vec2(136, 20)) and not shows_fruit_around(tab, vec2(148, 28))
+  expect shows_fruit_around(tab, vec2(132, 20)) and not shows_fruit_around(tab, vec2(148, 28))
 }
 
 // Foam on the black river is gray, where the water and its reflections are blue.
@@ -243,7 +243,7 @@ test "no press or key does anything behind the notice, and they work again when 
 test "a drag scatters nothing behind the notice, and can be let go there" {
   set_time_limit(5m)
   tab = open_river()
-  tab.point_at(css("canvas"), 136.0 * 4, 20.0 * 4)
+  tab.point_at(css("canvas"), 132.0 * 4, 20.0 * 4)
   tab.pointer_down()
   without_gpu(tab, () => {
     tab.point_at(css("canvas"), 148.0 * 4, 30.0 * 4)
@@ -252,7 +252,7 @@ test "a drag scatters nothing behind the notice, and can be let go there" {
 
   tab.point_at(css("canvas"), 147.0 * 4, 30.0 * 4)
   skip_ahead(tab, 500ms)
-  expect shows_fruit_around(tab, vec2(136, 20)) and not shows_fruit_around(tab, vec2(148, 30))
+  expect shows_fruit_around(tab, vec2(132, 20)) and not shows_fruit_around(tab, vec2(148, 30))
 }
 
 test "a message that's raised just before the notice isn't left beside it" {
@@ -373,6 +373,10 @@ test "a shortcut that's held down acts once, whichever it is" {
   expect tab.attribute("Hurry", "aria-pressed") == "true"
 }
 
+fn shoal_row(tab: BrowserTab, species: Species) -> List<Text> {
+  tab.texts(css(".shoals tbody tr:nth-child({Int(species) + 1}) td"))
+}
+
 test "the census follows the fish, and a shoal that changes sides is announced" {
   set_time_limit(5m)
   tab = open_river()
@@ -385,6 +389,14 @@ test "the census follows the fish, and a shoal that changes sides is announced" 
     destination = if Int(species) % 2 == 0 { "brown" } else { "black" }
     tab.is_visible("The {species.title} have crossed to the {destination} river.")
   })
+
+  // The list agrees with the message.
+  tab.click("Shoals")
+  for species in Species.all {
+    born_in = if Int(species) % 2 == 0 { "black" } else { "brown" }
+    has_crossed = messages(tab).any(message => message.starts_with("The {species.title} "))
+    expect (shoal_row(tab, species)[1] != born_in) == has_crossed
+  }
 
   counts = tab.texts(css(".census b")).filter_map(count => count.to_int())
   expect counts.sum() == 224 and counts != [112, 0, 112]
@@ -435,6 +447,60 @@ test "a season's end gets one message, even in a hurry, and then the other river
   expect season_reports(tab) == []
 }
 
+// It's never drawn, since a large window is slow to draw in software.
+fn open_undrawn(width: Int, height: Int) -> BrowserTab {
+  tab = open_blank_tab()
+  tab.add_gpu()
+  tab.set_gpu_drawing(false)
+  tab.resize(width, height)
+  tab.set_frame_rate(10)
+  tab.visit("/")
+  wait(300ms)
+  tab
+}
+
+test "the list has the eight shoals, and begins folded in a small window" {
+  set_time_limit(5m)
+  (width, height, is_small) = each((1280, 720, false), (390, 844, true), (844, 330, true))
+  tab = open_undrawn(width, height)
+  expect tab.is_visible("pacus") == not is_small
+  if is_small { tab.click("Shoals") }
+  expect tab.texts(css(".shoals td")) == Species.all.flat_map(species => {
+    [Text(species.title), if Int(species) % 2 == 0 { "black" } else { "brown" }, "0 hungry"]
+  })
+
+  tab.click("Shoals")
+  expect not tab.is_visible("pacus")
+}
+
+test "a press anywhere on a row follows a fish of that shoal, and doesn't use or change the tool" {
+  set_time_limit(5m)
+  tab = open_undrawn(1280, 720)
+  tab.click("Pause")
+
+  // The list lies over the river, which would be full of fruit after twenty handfuls.
+  for _ in 0..21 {
+    tab.point_at(css(".shoals tbody tr:nth-child(2)"), 200.0, 12.0)
+    tab.pointer_down()
+    tab.pointer_up()
+  }
+
+  expect tab.texts(css(".fish-card h2")) == ["A pacu, at home in brown water"]
+  expect messages(tab) == []
+
+  // Only some fish have paid for their first beat, and the first tetra isn't among them.
+  for (name, key, title) in [
+    ("tetras", "enter", "A tetra"),
+    ("hatchetfish", "space", "A hatchetfish"),
+  ] {
+    tab.press_in(name, key)
+    expect tab.texts(css(".energy span")) == ["1097"]
+    expect tab.texts(css(".fish-card h2")) == ["{title}, at home in black water"]
+  }
+
+  expect tab.attribute("Fruit", "aria-pressed") == "true"
+}
+
 test "following a fish shows its card, which keeps up with it" {
   set_time_limit(5m)
   tab = open_river()
@@ -458,13 +524,7 @@ test "following a fish shows its card, which keeps up with it" {
 // which the river runs to the right. It's too large to draw in software.
 test "in a window that's only just upright, a press picks the fish that's drawn under it" {
   set_time_limit(5m)
-  (tab, canvas) = (open_blank_tab(), css("canvas"))
-  tab.add_gpu()
-  tab.set_gpu_drawing(false)
-  tab.resize(2000, 2001)
-  tab.set_frame_rate(10)
-  tab.visit("/")
-  wait(300ms)
+  (tab, canvas) = (open_undrawn(2000, 2001), css("canvas"))
   expect tab.attribute(canvas, "width") == "1612" and tab.attribute(canvas, "height") == "1612"
 
   // A unit is 12.5 pixels, and the top of the window is at y = -35.

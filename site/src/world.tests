@@ -1,6 +1,7 @@
 import ./life/fish { Fish }
 import ./river/channel
-import ./rules/ledger { ledger_of }
+import ./rules/body { Energy, starved_to }
+import ./rules/ledger { ledger_of, ledger_with }
 
 fn run_for(edit world: World, seconds: Int) {
   for _ in 0..seconds * 60 { world.step() }
@@ -11,6 +12,15 @@ fn all_fish(world: World) -> List<Fish> { world.shoals.flat_map(shoal => shoal.f
 fn without_sandbars(seed: Int) -> World {
   var world = World(seed)
   expect world.river.sink_sandbar(vec2(104, 46))
+  world
+}
+
+// The same world, but its fish have only these energies.
+pub fn with_energies(start: World, energies: [Energy]) -> World {
+  var world = copy start
+  bodies =
+    List.filled_by(energies.size, id => starved_to(energies[id], start.ledger.bodies[id].tolerance))
+  world.ledger = ledger_with(bodies, start.ledger.pastures)
   world
 }
 

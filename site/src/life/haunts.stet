@@ -13,8 +13,8 @@ import ./choices { Attraction }
 // The river that a shoal means to reach, by the lee of the sandbar that's at this place.
 pub data Crossing { to: Side, sandbar_at: Vec2 }
 
-// The places lie across the river, up to `spread` on each side of `at`. It has a `crossing` if it's a
-// lee. Each shoal favors the part of the river around its `home_x`, which keeps them spread out.
+// The places lie across the river, up to `spread` on each side of `at`. It has a `crossing` if it's
+// a lee. Each shoal favors the part of the river around its `home_x`, which keeps them spread out.
 pub data Haunt {
   at: Vec2,
   home_x: F32,
@@ -24,13 +24,19 @@ pub data Haunt {
 }
 
 // A shoal leaves for a lee as soon as it has a reason to. It waits there for its stragglers, though
-// not for ever. It gives up if the river that it's leaving becomes much the fuller, or if its sandbar
-// sinks or is bettered.
-pub fn Haunt.is_over(self, center: Vec2, tolerances: [Grade], pastures: Pastures, river: River) -> Bool {
+// not for ever. It gives up if the river that it's leaving becomes much the fuller, or if its
+// sandbar sinks or is bettered.
+pub fn Haunt.is_over(
+  self,
+  center: Vec2,
+  tolerances: [Grade],
+  pastures: Pastures,
+  river: River,
+) -> Bool {
   if @seconds_left <= 0 { return true }
-  crossing = @crossing else {
-    return river_to_reach(tolerances, pastures) is not none and not sandbars_near(center, river).is_empty()
-  }
+  crossing = @crossing
+    else return river_to_reach(tolerances, pastures) is not none
+      and not sandbars_near(center, river).is_empty()
 
   have_reached(crossing.to, tolerances)
     or (pastures.much_fuller() else crossing.to) != crossing.to
@@ -92,7 +98,8 @@ fn tempting_sandbar(center: Vec2, river: River, edit rng: Rng) -> Sandbar? {
 
 // A badly placed sandbar only draws a shoal if no well placed one is near.
 fn sandbars_near(center: Vec2, river: River) -> List<Sandbar> {
-  nearby = river.sandbars.filter(bar => not bar.is_sinking and (bar.at.x + 20 - center.x).abs() < 45)
+  nearby =
+    river.sandbars.filter(bar => not bar.is_sinking and (bar.at.x + 20 - center.x).abs() < 45)
   well_placed = nearby.filter(bar => bar.is_well_placed())
   if well_placed.is_empty() { nearby } else { well_placed }
 }

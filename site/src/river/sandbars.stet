@@ -32,11 +32,15 @@ pub fn has_room(at: Vec2, others: [Sandbar]) -> Bool {
   not is_crowded and channel.offshore(at) > full_radius + 3 and 6 < at.x < channel.length - 6
 }
 
-pub fn is_far_from_seam(at: Vec2) -> Bool { (at.y - channel.midline(at.x)).abs() > farthest_from_seam }
+pub fn is_far_from_seam(at: Vec2) -> Bool {
+  (at.y - channel.midline(at.x)).abs() > farthest_from_seam
+}
 
 pub fn is_near_the_end(at: Vec2) -> Bool { at.x > farthest_downstream }
 
-pub fn Sandbar.is_well_placed(self) -> Bool { not is_far_from_seam(@at) and not is_near_the_end(@at) }
+pub fn Sandbar.is_well_placed(self) -> Bool {
+  not is_far_from_seam(@at) and not is_near_the_end(@at)
+}
 
 pub fn Sandbar.radius(self) -> F32 { full_radius * smoothstep(-0.2, 1, @height) }
 

@@ -20,10 +20,15 @@ test "a full fish leaves the rest in the fruit, which the river carries off" {
   expect (ledger.washed_away, ledger.bite(0, id)) == (2100, 0)
 }
 
+// A ledger for fish that haven't yet eaten anything.
+pub fn ledger_with(bodies: List<Body>, pastures: Pastures) -> Ledger {
+  Ledger { bodies, pastures, grown: pastures.black + pastures.brown }
+}
+
 // A ledger whose fish have one tolerance and these energies.
 pub fn ledger_of(tolerance: Grade, energies: [Energy], black: Stock, brown: Stock) -> Ledger {
   bodies = energies.map(energy => starved_to(energy, tolerance))
-  Ledger { bodies, pastures: Pastures { black, brown }, grown: black + brown }
+  ledger_with(bodies, Pastures { black, brown })
 }
 
 // A fish's energy and the two pastures, after one beat.

@@ -11,11 +11,11 @@ pub view SeasonPanel(line: Str, pastures: Pastures) {
   <section class="glass season" aria-label="Season">
     <p>{line}</p>
     for side in Side.all {
-      <label>
+      <div class="gauge">
         <span>{label_of(side)}</span>
         <b>{pastures.stock(side).with_commas()}</b>
         <meter aria-label={label_of(side)} max={fullest} value={pastures.stock(side)}></meter>
-      </label>
+      </div>
     }
   </section>
 }

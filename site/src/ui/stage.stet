@@ -1,6 +1,7 @@
 // The page's state: the world, and what the viewer is doing to it.
 import shading { Vec2 }
 import widgets/toasts
+import ../life/species { Species }
 import ../paint/marks { Mark }
 import ../river/channel
 import ../rules/ledger { FishId }
@@ -9,6 +10,7 @@ import ../world { World }
 import ./almanac
 import ./hand { Hand, PointerId }
 import ./portrait
+import ./roster
 import ./tools { Tool }
 
 pub var world = World(Random.below(1_000_000))
@@ -22,12 +24,17 @@ pub live tool = @hand.tool
 pub live followed_portrait = @followed.map(id => portrait.of(id, @world))
 pub live season_line = almanac.season_line(@world.steps)
 pub live pastures = @world.ledger.pastures
+pub live shoal_rows = roster.rows(@world)
 pub live tolerances = @world.ledger.bodies.map(body => body.tolerance)
 
 // Where the pointer or the arrow keys have left the viewer's hand.
 var aim: Vec2? = none
 
 pub fn choose(tool: Tool) { @hand.choose(tool) }
+
+pub fn follow_hungriest(species: Species) {
+  @followed = roster.hungriest(species, @world.ledger.bodies)
+}
 
 pub fn stop_following() { @followed = none }
 
@@ -41,7 +48,9 @@ pub fn advance(due: Int) -> Int {
   homes = @world.shoals.map(shoal => shoal.home)
   for _ in 0..steps {
     @world.step()
-    if almanac.season_report(@world.steps, @world.ledger.bodies) is some(report) { toasts.show(report) }
+    if almanac.season_report(@world.steps, @world.ledger.bodies) is some(report) {
+      toasts.show(report)
+    }
   }
 
   for k, shoal in @world.shoals {
