@@ -85,6 +85,7 @@ h1 { margin: 0; padding: 0.4rem 0.9rem; font: italic 500 clamp(1rem, 2.2vw, 1.5r
 .fish-card dt, .fish-card dd, .fish-card p { margin: 0; font-size: inherit; }
 .strip { display: flex; height: 0.8rem; overflow: hidden; border-radius: 3px; outline: 1px solid rgb(255 255 255 / 0.2); }
 .strip span, .energy meter { flex: 1; }
+.fish-card .time-axis { grid-column: 2; display: flex; justify-content: space-between; font-size: 0.7rem; line-height: 1; }
 .energy { display: flex; align-items: center; gap: 0.5rem; }
 
 @media (max-width: 700px) and (orientation: portrait) {

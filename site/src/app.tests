@@ -510,6 +510,14 @@ test "following a fish shows its card, which keeps up with it" {
   expect tab.texts(css(".fish-card h2")) == ["A pacu, at home in brown water"]
   expect tab.count(css(".strip span")) == 120
 
+  // The strips' ends are labeled, and their newest entries are on the right.
+  expect tab.texts(css(".time-axis span")) == ["2 minutes ago", "now"]
+  (strip, now) = (
+    tab.bounding_box(css(".strip:first-of-type span:last-child")),
+    tab.bounding_box(css(".time-axis span:last-child")),
+  )
+  expect (strip.x + strip.width - now.x - now.width).abs() < 1
+
   // Two seconds are four beats, and the upkeep for each is 3.
   energy = tab.texts(css(".energy span"))[0].to_int() else 0
   wait(2s)

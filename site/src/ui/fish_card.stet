@@ -24,6 +24,7 @@ pub view FishCard(portrait: Portrait, on.close) {
       <dd class="strip">
         for k, entry in portrait.history key k { <Swatch color={fishes.coat(entry.tolerance)}/> }
       </dd>
+      <dd class="time-axis muted"><span>"2 minutes ago"</span><span>"now"</span></dd>
       <dt>"Energy"</dt>
       <dd class="energy">
         <meter aria-label="Energy" max={capacity} value={portrait.energy}></meter>
