@@ -18,7 +18,7 @@ main > header, main > footer, .beside {
   position: relative; pointer-events: none; display: flex; justify-content: space-between; gap: 0.5rem;
 }
 main > header { align-items: start; }
-main > footer { align-items: end; }
+main > footer { align-items: end; justify-content: end; }
 .beside { flex-direction: row-reverse; align-items: start; }
 .beside > * { pointer-events: auto; }
 
@@ -31,7 +31,7 @@ main > footer { align-items: end; }
 [role="toolbar"] { --gap: 0.2rem; flex: none; flex-wrap: nowrap; padding: 0.3rem; pointer-events: auto; }
 [role="toolbar"] [aria-pressed="true"] { color: #21140a; background: #f0c98c; }
 
-.hint { margin: 0; padding: 0.45rem 0.8rem; font-size: 0.9rem; }
+.hint { margin: 0 auto 0 0; padding: 0.45rem 0.8rem; font-size: 0.9rem; }
 .notice { position: fixed; inset: 40% 1rem auto; text-align: center; }
 main:has(.notice) canvas { cursor: default; outline: none; }
 .toasts { --toasts-inset: auto 0.75rem 4.25rem auto; }
@@ -39,12 +39,6 @@ main:has(.notice) canvas { cursor: default; outline: none; }
 /* In a small window a message can lie over the sandbar that it's about, and a press still sinks that. */
 main:has([data-tip="Sandbar"][aria-pressed="true"]) :is(.toasts, .toast) { pointer-events: none; }
 .toast button { pointer-events: auto; }
-
-@media (max-width: 700px) and (orientation: portrait) {
-  main > footer { flex-direction: column; align-items: center; }
-  .hint { font-size: 0.8rem; text-align: center; }
-  .toasts { --toasts-inset: auto 0.75rem 8rem auto; }
-}
 
 h1 { margin: 0; padding: 0.4rem 0.9rem; font: italic 500 clamp(1rem, 2.2vw, 1.5rem) / 1.25 Georgia, serif; }
 
@@ -66,9 +60,10 @@ h1 { margin: 0; padding: 0.4rem 0.9rem; font: italic 500 clamp(1rem, 2.2vw, 1.5r
 .gauge meter::-moz-meter-bar { background: #7fd04a; }
 
 /* The list scrolls if there isn't room for all of it. */
-.shoals { display: flex; flex-direction: column; min-height: 0; max-height: 100%; overflow: hidden; }
+.shoals { flex: none; display: flex; flex-direction: column; min-height: 0; max-height: 100%; overflow: hidden; }
 .shoals > button { flex: none; justify-content: space-between; border-radius: inherit; outline-offset: -2px; color: inherit; }
-.shoals > div { min-height: 0; overflow: auto; border: 0; border-radius: 0; background: none; }
+.shoals > div { min-height: 0; margin: 0; padding: 0; overflow: auto; border: 0; border-radius: 0; background: none; }
+/* Its headings are only for screen readers, since each row explains itself. */
 .shoals thead { position: absolute; clip-path: inset(50%); }
 .shoals tr { --row-background: transparent; }
 .shoals tr:hover { --row-background: rgb(255 255 255 / 0.1); }
@@ -76,7 +71,7 @@ h1 { margin: 0; padding: 0.4rem 0.9rem; font: italic 500 clamp(1rem, 2.2vw, 1.5r
 .shoals td:last-child { min-width: 5rem; }
 
 .fish-card {
-  position: relative; flex: none; margin-top: auto; width: min(22rem, 100%);
+  position: relative; margin-top: auto; width: min(22rem, 100%);
   padding: 0.6rem 0.8rem; font-size: 0.8rem; font-variant-numeric: tabular-nums;
 }
 .fish-card h2 { margin: 0 1.5rem 0.4rem 0; font-size: 0.95rem; }
@@ -88,14 +83,37 @@ h1 { margin: 0; padding: 0.4rem 0.9rem; font: italic 500 clamp(1rem, 2.2vw, 1.5r
 .fish-card .time-axis { grid-column: 2; display: flex; justify-content: space-between; font-size: 0.7rem; line-height: 1; }
 .energy { display: flex; align-items: center; gap: 0.5rem; }
 
+/* A small window, as in shoal_list.stet. */
+@media (max-width: 700px), (max-height: 480px) {
+  h1 { padding-inline: 0.6rem; font-size: 1rem; }
+  .census { width: 12rem; padding-inline: 0.5rem; }
+  .census h2 { font-size: 0.65rem; }
+  .census ul { font-size: 0.75rem; }
+  .hint { font-size: 0.75rem; }
+}
+
 @media (max-width: 700px) and (orientation: portrait) {
+  main > header { display: grid; grid-template-columns: auto auto; }
+  .season { grid-area: 2 / 1 / 3 / 3; }
   .beside { flex-direction: column; }
-  .shoals { align-self: end; }
+  .shoals { flex: 0 1 auto; align-self: end; }
+  main > footer { flex-direction: column; align-items: center; }
+  .hint { margin: 0; font-size: 0.8rem; text-align: center; }
   main:has(.fish-card) .hint { display: none; }
+  .toasts { --toasts-inset: auto 0.75rem 8rem auto; }
+}
+
+@media (max-width: 440px) {
+  main { padding: 0.5rem; gap: 0.4rem; }
+  h1 { font-size: 0.9rem; }
+  [role="toolbar"] { --gap: 0; }
+  [role="toolbar"] button:not(.icon) { padding-inline: 0.4rem; gap: 0.2rem; font-size: 0.8rem; }
 }
 
 @media (max-height: 480px) {
-  h1 { font-size: 1rem; }
-  .hint { font-size: 0.75rem; }
+  main { padding: 0.5rem; gap: 0.4rem; }
   .census h2 { display: none; }
+  .shoals td { height: 1.3rem; }
+  .fish-card { width: min(27rem, 100%); padding-block: 0.4rem; }
+  main:has(.fish-card) .hint { display: none; }
 }

@@ -448,8 +448,9 @@ test "a season's end gets one message, even in a hurry, and then the other river
 }
 
 // It's never drawn, since a large window is slow to draw in software.
-fn open_undrawn(width: Int, height: Int) -> BrowserTab {
+fn open_undrawn(width: Int, height: Int, has_touch: Bool = false) -> BrowserTab {
   tab = open_blank_tab()
+  if has_touch { tab.add_touch_screen() }
   tab.add_gpu()
   tab.set_gpu_drawing(false)
   tab.resize(width, height)
@@ -585,7 +586,7 @@ fn is_inside(inner: BoundingBox, outer: BoundingBox) -> Bool {
 
 fn expect_card_fits(tab: BrowserTab, words: Str) {
   tab.click("Pause")
-  for (width, height) in [(320, 568), (390, 800), (640, 360)] {
+  for (width, height) in [(320, 568), (390, 800), (390, 844), (640, 360), (844, 330)] {
     tab.resize(width, height)
     card = tab.bounding_box(css(".fish-card"))
     expect tab.has_text(css(".fish-card"), words)
@@ -594,7 +595,57 @@ fn expect_card_fits(tab: BrowserTab, words: Str) {
     expect not tab.overflows_horizontally(css(".fish-card p"))
     expect not card.overlaps(tab.bounding_box(css("header")))
     expect not card.overlaps(tab.bounding_box(css("[role=toolbar]")))
+    expect_panels_fit(tab, width, height)
   }
+}
+
+fn panels(tab: BrowserTab) -> List<BoundingBox> {
+  tab.bounding_boxes(css(".glass")).filter(panel => panel.width > 0)
+}
+
+fn expect_panels_fit(tab: BrowserTab, width: Int, height: Int) {
+  (window, boxes) =
+    (BoundingBox { x: 0.0, y: 0.0, width: F64(width), height: F64(height) }, panels(tab))
+  expect (width, boxes.filter(panel => not is_inside(panel, window))) == (width, [])
+  expect (width, boxes.filter(panel => boxes.count(other => other.overlaps(panel)) > 1))
+    == (width, [])
+  expect not tab.overflows_horizontally(css(".glass"))
+}
+
+test "in a small window no panel runs off the screen or covers another, whatever is open" {
+  set_time_limit(10m)
+  (width, height) = each((320, 568), (390, 844), (844, 330))
+  tab = open_undrawn(width, height, has_touch: each(false, true))
+  expect panels(tab).size == 6
+  for tool in ["Fruit", "Sandbar", "Follow"] {
+    tab.click(tool)
+    expect_panels_fit(tab, width, height)
+    if width == 390 {
+      expect panels(tab).sum(panel => panel.width * panel.height) <= 390 * 844 / 3.0
+    }
+  }
+
+  // The list scrolls to its last row if it has to. The headstanders' card has the longest title.
+  tab.click("Shoals")
+  expect_panels_fit(tab, width, height)
+  tab.click("headstanders")
+  expect_panels_fit(tab, width, height)
+  tab.click("jaraquis")
+  expect tab.texts(css(".fish-card h2")) == ["A jaraqui, at home in brown water"]
+  tab.click("Shoals")
+  expect_panels_fit(tab, width, height)
+
+  // A sandbar that's tried on the spit gets a message.
+  tab.click("Stop following")
+  tab.click("Sandbar")
+  tab.point_at(
+    css("canvas"),
+    if width < height { F64(width / 2) } else { 2.0 },
+    if width < height { 2.0 } else { F64(height / 2) },
+  )
+  tab.pointer_down()
+  wait(500ms)
+  expect is_inside(tab.bounding_box(css(".toast")), tab.bounding_box(css("canvas")))
 }
 
 test "the card's longest line fits, on an upright phone too" {
