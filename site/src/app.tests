@@ -128,6 +128,29 @@ test "there's forest on both banks and on the spit" {
   expect not shows_near(tab, vec2(8, 24), is_green)
 }
 
+// How many of 800 pixels along the river are green, from `y` to 5 units below it.
+fn specks_along(tab: BrowserTab, y: F32) -> Int {
+  List
+    .filled_by(800, k => color_of(tab, vec2(F32(k % 160), y + F32(k / 160))))
+    .count(color => color.g > color.r and color.g > color.b + 15)
+}
+
+test "a river that's grazed bare loses its green specks, and a full one has more" {
+  set_time_limit(10m)
+  tab = open_river()
+  (black, brown) = (specks_along(tab, 24), specks_along(tab, 62))
+  expect black > 0 and brown > 0
+
+  tab.click("Sandbar")
+  touch(tab, vec2(104, 46))
+  tab.click("Hurry")
+  skip_ahead(tab, 33s)
+  expect gauges(tab).map(stock => stock?.to_int()) is [some(11_000..=12_000), some(0..=60)]
+
+  // A few of the floating leaves are green too.
+  expect specks_along(tab, 24) > black and specks_along(tab, 62) < brown / 4
+}
+
 test "a drag scatters more fruit, until it's let go" {
   set_time_limit(5m)
   tab = open_river()

@@ -10,6 +10,7 @@ import ./egrets
 import ./fishes
 import ./forest
 import ./fruits
+import ./grazing { Grazing }
 import ./light
 import ./marks { Mark }
 import ./sand
@@ -66,9 +67,11 @@ fn Picture.layer(self, edit frame: Frame, draw: fn(edit RenderPass)) -> Texture 
 fn Picture.blur(self) -> F32 { @viewport.camera.size.x / F32(@long) }
 
 fn Picture.draw_underwater(self, edit pass: RenderPass, world: World, fine_silt: Texture) {
+  (pastures, time, blur) = (Grazing.of(world.ledger.pastures), world.time(), @blur())
   pass.fill(pixel => {
-    seen = fine_silt.sample(pixel.position_2d() / channel.size)
-    water.color(seen.r, seen.g, pixel.position_2d())
+    at = pixel.position_2d()
+    seen = fine_silt.sample(at / channel.size)
+    pastures.over(water.color(seen.r, seen.g, at), seen.r, at, time, blur)
   })
 
   boto.draw(edit pass, world.dolphin, fine_silt, world.time())
