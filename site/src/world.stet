@@ -75,6 +75,7 @@ pub fn World.new(seed: Int) -> World {
   for _ in 0..150 { river.step(0.2) }
 
   ledger = Ledger(Species.all.flat_map(species => List.filled(shoal_size, birthplace(species))))
+  prove ledger.bodies.size == 8 * shoal_size
   shoals = Species.all.map(species => {
     y: F32 = if birthplace(species) == grades.black { 26 } else { 64 }
     Shoal(species, vec2(24 + F32(Int(species)) * 16, y), ledger, seed)
@@ -158,6 +159,11 @@ pub fn World.step(edit self) {
   if @steps % steps_per_flow == 0 { @river.step(step_seconds * steps_per_flow) }
   if @steps % steps_per_windfall == 0 { @drop_windfall() }
   @ledger.grow(@steps)
+  prove @ledger.pastures == grown
+  prove every at: Vec2 {
+    heap_at(at, @fruit, @ledger) == heap_at(at, old @fruit, old @ledger)
+  }
+
   @move_shoals()
   @move_fruit()
   @dolphin.step(@river, edit @surface, step_seconds)
