@@ -31,7 +31,8 @@ through a message to the river under it.
 The page also has the season's clock, a gauge for each river's pasture, and a list of the shoals.
 Green specks in the water thin out as a pasture empties. A shoal's row gives the river that it last
 crossed to or began in, and how many of it are hungry. Pressing the row follows its fish with the least
-energy, or the first such, whatever the tool. The list begins folded in a small window.
+energy, or the first such, whatever the tool. The list begins folded in a window that's at most 700
+wide or 480 high, and scrolls if there isn't room for it.
 
 ## The rules
 Water has nine grades, from black to brown, and a fish's *tolerance* is one of them. Water more than
@@ -53,7 +54,12 @@ either river.
   28 × (black × (8 − g) + brown × g) / 96,000 food, rounded down. It goes by the pastures as they were
   in that step once they had grown, before any fish grazed.
 - **A shoal sets out for a lee only while one pasture holds at least 4,000 more than the other,** and
-  only to reach that pasture's river. It may finish a crossing that it has begun.
+  only to reach that pasture's river. It goes at once if any of its fish isn't at home there and a
+  sandbar is *near*, which is when the shoal is less than 45 units up or down the river from a point
+  20 behind it. A sandbar that would get one of the messages above only draws it if no other is near.
+- **A shoal may finish a crossing that it has begun.** It stays until all of its fish are at home in
+  the new river, or for 75 seconds, and then thinks again. It gives up sooner if the pasture that it's
+  leaving gets 4,000 ahead, or if its sandbar sinks or is no longer one that would draw it.
 - **Strain is charged only at beats,** for the water that a fish is in then. A dip into the other river
   that's over between two beats is free, and no fish can bite during one.
 - **A plan may count a bite that was taken in the same step,** since a fish plans from the fruit as it
@@ -61,7 +67,8 @@ either river.
 
 These are proved, by `stet prove`, of every fish at every step of the world:
 - **Each fish has just one beat in every 30 steps, in the water that it's in.** Its tolerance, energy
-  and plan don't change between beats, and nothing that the viewer does changes a fish directly.
+  and plan don't change between beats, and nothing that the viewer does changes a fish or a pasture
+  directly.
 - **Tolerance moves by at most one step in a beat, and only toward the water,** at just the pace above.
   It never moves on two beats running, every beat in other water brings the next step nearer, and
   eating doesn't move it.
@@ -73,9 +80,9 @@ These are proved, by `stet prove`, of every fish at every step of the world:
   way, food and company alone outweigh that strain, and it has the energy for four beats of it. The rule
   never refuses it such water, or water that's no strain, or nearer to its own.
 - **What a fish expects was real at its last beat,** or else it expects nothing. Its company is the
-  number of other fish of its shoal that were bound for within 7 units of its goal. Any food above 28
-  is a fruit that was afloat at its goal, with at least 40 energy within 8 units for each point of
-  food. So a plan that's made with no fruit afloat never takes it out into water 7 or 8 grades from
+  number of other fish of its shoal that were bound for within 7 units of its goal. Its food is
+  either the sum above, for the water at its goal and what the pastures held in that step, or a fruit
+  that was afloat at its goal, with at least 40 energy within 8 units for each point of food. So a plan that's made with no fruit afloat never takes it out into water 7 or 8 grades from
   its own.
 - **A fish chooses a course through other, straining water only if food, company and relief add up to
   more than the strain.** What it passes up adds up to no more than its strain, unless it hasn't the
@@ -93,6 +100,13 @@ These are proved, by `stet prove`, of every fish at every step of the world:
   with anything left only washes away past the river's end, or after 70 seconds.
 - **A beat in straining water costs that strain,** on top of the upkeep of 3, until the fish has nothing
   left. Only fruit raises a fish's energy above the 800 that grazing can bring it back to.
+- **What fish gain by grazing is exactly what the pastures lose.** A beat takes from the one pasture
+  that its water uses, and a fish gets less than its fill only if that leaves the pasture bare.
+- **Only the season's growth adds to a pasture,** at just the steps and by just the amounts above.
+- **A shoal only sets out for a lee to reach a pasture that holds at least 4,000 more,** and never
+  when all of its fish are already at home in that river.
+- **A shoal's row has its own count of fish under 600,** and the fish that's picked for a press is the
+  first of that shoal with the least energy.
 
 Where the proofs stop:
 - The rule for crossing doesn't bind the river. The current, the shore or a passing eddy can put a fish
@@ -111,13 +125,21 @@ These are only tested:
 - That each finger has its own drag, that the keys' aim stays in the window, and that a shortcut that's
   held down acts once. That presses and keys do nothing while there's no GPU.
 - Which message a sandbar gets.
+- That a shoal does set out when it has a reason, which sandbar it takes, and when it gives up.
+- The season's line, the gauges, and that a season's message comes once with the right count.
+- That the list shows its rows, that a press on one follows the fish that was picked, and which river a
+  shoal last crossed to.
+- That no panel runs off the screen or covers another at 320 x 568, 390 x 844 and 844 x 330. A message
+  may lie over a panel until it fades.
+- That the shoals begin with no fish on another.
+- How many fish come through a season well fed (below).
 - That a press picks the fish under it, and that its card has that fish's own history.
 - That the card has the followed fish's plan, prints the sums that it did or the river that it's
   drawing back to, keeps them until its next beat, and fits a phone.
 - That fish keep off the banks and the sandbars, and keep to their own rivers when there's neither a
   sandbar nor a feast. That they leap for a feast, and that a whole shoal changes sides by a lee.
 - The current, the mixing, and the picture. Page tests look in it for both rivers, the lee, the
-  forest, fish, fruit, sandbars, ripples, the dolphin and the egrets, and read the page's text. No
+  forest, fish, fruit, specks, sandbars, ripples, the dolphin and the egrets, and read the page's text. No
   test looks for the lilies, the floating leaves or the glints. The shaders have only been run on
   Chromium's software GPU.
 
@@ -125,7 +147,22 @@ Where the brief is silent: fish don't die or breed. A spent one turns pale and s
 in comfortable water. Fruit is eaten in bites, so several fish share one. Any of a handful that would
 miss the water falls at the handful's center.
 
+## How the fish fare
+These are the well fed fish, out of 224, at the end of each of four seasons with no fruit from the
+viewer. The tests run the first and the last row, and ask for an average under 190 and of at least 210.
+
+| Sandbars | World 1 | World 2 | World 3 | Average | Crossings |
+|-|-|-|-|-|-|
+| None | 181, 163, 176, 188 | 183, 176, 178, 174 | 180, 193, 168, 184 | 178.7 | 0 |
+| (104, 46), as a world begins | 224, 221, 221, 214 | 224, 224, 224, 220 | 224, 224, 217, 224 | 221.8 | 55 |
+| (104, 46) and (45, 43) | 221, 220, 224, 224 | 224, 224, 224, 220 | 219, 224, 224, 224 | 222.7 | 82 |
+
+So the sandbar that a world begins with does nearly as well as two, even if the viewer does nothing.
+The shoals that are too far upstream for it get by on the fruit that falls from the spit.
+
 ## The followed fish's card
+Its strips run from two minutes ago, on the left, to now.
+
 It gives the sums as the fish did them at its last beat, with the water that it was in then. The strain
 S is that of the strangest water on its way. Its course reads as the first of these that applies:
 
@@ -148,14 +185,14 @@ It's all in site/src. Start with world.stet, which moves everything and doesn't 
 
 | | |
 |-|-|
-| rules/ | Tolerance, strain, crossing and energy, in whole numbers. Each rule's own claims are here. |
+| rules/ | Tolerance, strain, crossing, energy, pastures and seasons, in whole numbers. Each rule's own claims are here. |
 | river/ | The banks, the current, eddies, sandbars and silt. |
 | life/ | How fish choose and steer, and their shoals, fruit and the dolphin. turn.stet says all that a step may do to a fish, which `World.step` claims. |
 | paint/ | The shaders, from picture.stet down. The fish feel a coarse grid of silt, and the GPU carries a finer copy that's held close to it. |
 | ui/ | The page's state, tools and panels. |
 
-The page uses Stet's look, icons, toasts, tooltips and shortcuts. It has no table, dialog or menu, so it
-needs none of the other parts.
+The page uses Stet's look, icons, toasts, tooltips and shortcuts, and its data table for the list of
+shoals. It has no dialog or menu, so it needs none of the other parts.
 
     stet prove --thorough
-    stet test --thorough --scripts    # takes a few minutes, since the GPU is drawn in software
+    stet test --thorough --scripts    # takes several minutes, since the GPU is drawn in software

@@ -548,6 +548,9 @@ test "following a fish shows its card, which keeps up with it" {
   expect energy is 1097 | 1100 and tab.texts(css(".energy span")) == ["{energy - 12}"]
   expect tab.has_text(css(".fish-card"), "against strain 0.")
 
+  // The brown pasture now holds about 6,240.
+  expect tab.has_text(css(".fish-card"), "Its course: food 14 + ")
+
   tab.click("Stop following")
   expect tab.count(css(".fish-card")) == 0
 }
