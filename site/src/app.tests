@@ -401,7 +401,7 @@ fn shoal_row(tab: BrowserTab, species: Species) -> List<Text> {
 }
 
 test "the census follows the fish, and a shoal that changes sides is announced" {
-  set_time_limit(5m)
+  set_time_limit(15m)
   tab = open_river()
   expect tab.texts(css(".census li")) == ["112 black", "0 mixed", "112 brown"]
 

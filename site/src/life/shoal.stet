@@ -85,6 +85,14 @@ pub fn Shoal.roam(edit self, ledger: Ledger, river: River, seconds: F32) {
       or (identical(@haunt.crossing, old @haunt.crossing) and identical(@haunt.at, old @haunt.at))
   }
 
+  // It never sets out for a river that all of its fish are already at home in.
+  claim if @haunt.crossing is some(crossing) and old @haunt.crossing is none {
+    any fish in @fish {
+      tolerance = ledger.bodies[fish.id].tolerance
+      if crossing.to == :black { tolerance > 2 } else { tolerance < 6 }
+    }
+  }
+
   @haunt.seconds_left -= seconds
   tolerances = @tolerances(ledger)
   @home = census.shared_river(tolerances) else @home
