@@ -5,7 +5,8 @@ swirling seam between them. A fish's color is the water that it's used to: cyan 
 mixed and crimson for brown. One in the wrong water glows white and burns energy. But behind a
 sandbar the rivers blend, and a shoal that lingers there can change sides a step at a time. Trees
 drop fruit, egrets pass over, and now and then a dolphin scatters everyone. The seasons leave one
-river lean and then the other, so the aim is to get the shoals across in time to keep them fed.
+river lean and then the other, so the aim is to get the shoals across in time, and all 224 fish
+through well fed.
 
     stet run    # serves it at http://127.0.0.1:8080, for a browser that has WebGPU
 
@@ -15,8 +16,9 @@ river lean and then the other, so the aim is to get the shoals across in time to
 | Sandbar | 2 | Press open water to raise one, or press one to sink it. A sixth sinks the oldest. |
 | Follow | 3 | Press near a fish to see its last two minutes, and the sums behind its choices. |
 
-P pauses and H hurries. With the focus on the river, the arrow keys aim and Enter presses. While
-the page says "This page needs WebGPU.", it says nothing else, and presses and keys do nothing.
+P pauses and H hurries. F, or Feed on its card, tosses the followed fish a berry, whatever the tool.
+With the focus on the river, the arrow keys aim and Enter presses. While the page says
+"This page needs WebGPU.", it says nothing else, and presses and keys do nothing.
 
 A sandbar is raised wherever there's room, even where it draws shoals and gives them no way across. The
 viewer gets the first of these messages that applies, if any. That goes by its place alone, whatever
@@ -32,7 +34,8 @@ The page also has the season's clock, a gauge for each river's pasture, and a li
 Green specks in the water thin out as a pasture empties. A shoal's row gives the river that it last
 crossed to or began in, and how many of it are hungry. Pressing the row follows its fish with the least
 energy, or the first such, whatever the tool. The list begins folded in a window that's at most 700
-wide or 480 high, and scrolls if there isn't room for it.
+wide or 480 high, and scrolls if there isn't room for it. At 1280 x 720, no panel covers the first
+sandbar's lee, from 104 to 160 units down the river and from 30 to 62 across.
 
 ## The rules
 Water has nine grades, from black to brown, and a fish's *tolerance* is one of them. Water more than
@@ -64,6 +67,15 @@ either river.
   that's over between two beats is free, and no fish can bite during one.
 - **A plan may count a bite that was taken in the same step,** since a fish plans from the fruit as it
   was at the start of that step.
+- **A *berry* has 100 energy, and belongs to the fish that it's tossed to.** It falls for 0.45 seconds,
+  as other fruit does, and then stays at that fish's mouth. No other fish bites it, it draws no fish,
+  and it isn't one of the 60 fruit that fill the river. A fish has one waiting at a time, and a press
+  in the meantime does nothing.
+- **A fish swallows its berry whole, at its first beat with room for it** once it has landed. That's
+  the beat's one bite, and comes before any other fruit. A fish holds 2,000, so one with more than 1,900
+  bites other fruit as usual while its berry waits. A berry never sinks or washes away.
+- **A berry has to fall on the water,** like any fruit. So for the moment that a rising sandbar is under
+  a fish, Feed tosses nothing, and says "Fruit has to fall on the water."
 
 These are proved, by `stet prove`, of every fish at every step of the world:
 - **Each fish has just one beat in every 30 steps, in the water that it's in.** Its tolerance, energy
