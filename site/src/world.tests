@@ -358,3 +358,28 @@ test "two well placed sandbars keep nearly every fish fed" {
 
   expect runs.sum(((well_fed, _)) => well_fed) >= 12 * 210
 }
+
+// All that the fish have had from fruit, grazed and spent, and their places added up, after a
+// minute and a half with three handfuls of fruit.
+fn totals_without_berries(seed: Int) -> (Int, Int, Int, Int) {
+  var world = World(seed)
+  for second in 0..90 {
+    if second % 30 == 10 { expect world.drop_fruit(vec2(30 + F32(second), 51)) }
+    run_for(edit world, 1)
+  }
+
+  bodies = world.ledger.bodies
+  (
+    bodies.sum(body => body.from_fruit),
+    bodies.sum(body => body.grazed),
+    bodies.sum(body => body.spent),
+    all_fish(world).sum(fish => ((fish.at.x + fish.at.y) * 100).to_int_clamped(0, 25_000)),
+  )
+}
+
+// These figures were recorded before there were berries. Any change to how fish live moves them.
+test "if nobody presses Feed, the fish do just what they did before" {
+  set_time_limit(3m)
+  expect totals_without_berries(1) == (65_680, 27_140, 140_196, 2_478_600)
+  expect totals_without_berries(2) == (66_376, 22_559, 133_930, 2_476_796)
+}
