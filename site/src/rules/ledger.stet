@@ -1,28 +1,38 @@
 // The accounts of all the fish, all the fruit and both pastures. Energy can only pass to a fish by
-// `bite` or `soak`, and the claims on the type hold whatever other modules do.
+// `bite`, `swallow_berry` or `soak`, and the claims on the type hold whatever other modules do.
 import ./body { Body, Condition }
 import ./grades { Grade, Side }
 import ./pastures { Pastures }
 import ./seasons
 
 pub const bite_size = 120
+pub const berry_energy = 100
+
+// A berry takes as long to land as other fruit does, which is 0.45 seconds.
+pub const berry_falling_steps = 27
 
 pub type FishId = Size
 pub type FruitId = Int
 
 // `fruit` has the energy that's left in each one. `dropped` is all that fruit ever contained, and
 // `washed_away` is what was still in it when it left the river. `grown` is all that the pastures
-// ever held.
+// ever held. `berries` has each fish that has one waiting, and the step that it was tossed after. A
+// berry is always whole, so there's nothing else to keep.
 pub type Ledger {
   pub readonly bodies: List<Body>,
   pub readonly fruit: Map<FruitId, Size> = Map(),
+  pub readonly berries: Map<FishId, Int> = Map(),
   pub readonly dropped: Int = 0,
   pub readonly washed_away: Int = 0,
   pub readonly pastures: Pastures,
   pub readonly grown: Int,
   next_id: FruitId = 0,
 }
-  claim @dropped == @bodies.sum(fish => fish.from_fruit) + @fruit.values().sum() + @washed_away
+  claim @dropped
+    == @bodies.sum(fish => fish.from_fruit)
+      + @fruit.values().sum()
+      + 100 * @berries.size
+      + @washed_away
   claim every id, _ in @fruit { id < @next_id }
   // What fish gain by grazing is exactly what the pastures lose.
   claim @grown == @bodies.sum(fish => fish.grazed) + @pastures.black + @pastures.brown
@@ -31,10 +41,12 @@ pub type Ledger {
     @pastures.has_not_grown(old @pastures) and @grown == old @grown
   }
   claim every pub method except [grow, soak] { @pastures == old @pastures }
+  // A berry can't be bitten or washed away.
+  claim every pub method except [toss_berry, swallow_berry] { identical(@berries, old @berries) }
 
 pub fn Ledger.new(tolerances: [Grade], pastures: Pastures = Pastures {}) -> Ledger {
   claim result.bodies.size == tolerances.size and result.fruit.is_empty()
-  claim result.pastures == pastures
+  claim result.pastures == pastures and result.berries.is_empty()
 
   Ledger {
     bodies: tolerances.map(tolerance => Body(tolerance)),
@@ -126,6 +138,62 @@ pub fn Ledger.wash_away(edit self, id: FruitId) {
   claim identical(@bodies, old @bodies)
 
   @washed_away += @fruit.swap_remove(id) else 0
+}
+
+// Does nothing if the fish already has a berry waiting.
+pub fn Ledger.toss_berry(edit self, fish: FishId, after_step: Int) {
+  require fish < @bodies.size
+
+  claim if (old @berries).has(fish) {
+    identical(self, old self)
+  } else {
+    @berries.get(fish) == after_step and @dropped == old @dropped + 100
+  }
+
+  claim every other: FishId {
+    other == fish or @berries.get(other) == (old @berries).get(other)
+  }
+
+  claim identical(@bodies, old @bodies) and identical(@fruit, old @fruit)
+
+  if @berries.has(fish) { return }
+  @berries[fish] = after_step
+  @dropped += berry_energy
+}
+
+// Whether the fish has a berry that had landed before this step, and room for all of it.
+pub spec fn Ledger.is_berry_ready(self, fish: FishId, step: Int) -> Bool {
+  require fish < @bodies.size
+
+  @berries.get(fish) is some(tossed) and step > tossed + 27 and @bodies[fish].energy <= 1900
+}
+
+// Returns whether the fish swallowed its berry.
+pub fn Ledger.swallow_berry(edit self, fish: FishId, step: Int) -> Bool {
+  require fish < @bodies.size
+
+  // The fish has the whole berry or none of it.
+  claim result == (old self).is_berry_ready(fish, step)
+  claim if result {
+    @bodies[fish].condition() == (old @bodies[fish]).condition().after_eating(100)
+      and not @berries.has(fish)
+  } else {
+    identical(self, old self)
+  }
+
+  // No other fish, berry or fruit is touched.
+  claim @bodies.size == old @bodies.size and identical(@fruit, old @fruit)
+  claim every other in 0..@bodies.size { other == fish or @bodies[other] == (old @bodies)[other] }
+  claim every other: FishId {
+    other == fish or @berries.get(other) == (old @berries).get(other)
+  }
+
+  tossed = @berries.get(fish) else return false
+  has_room = @bodies[fish].energy + berry_energy <= body.capacity
+  if step - tossed <= berry_falling_steps or not has_room { return false }
+  _ = @bodies[fish].swallow(berry_energy)
+  @berries.swap_remove(fish)
+  true
 }
 
 // Whether the fish has had all that it could of one bite from this fruit, and no other fruit is

@@ -69,3 +69,28 @@ test "of two fish that graze in one step, the second gets what the first has lef
   expect ledger.bodies.map(fish => fish.energy) == [509, 500]
   expect ledger.pastures == Pastures { black: 0, brown: 0 }
 }
+
+test "a fish has one berry at a time, which is its own, and swallows it once it has landed" {
+  var ledger = Ledger([0, 0])
+  for after_step in [10, 10, 20] { ledger.toss_berry(1, after_step) }
+  expect ledger.dropped == 100
+  expect not ledger.swallow_berry(1, 37) and not ledger.swallow_berry(0, 38)
+  expect ledger.swallow_berry(1, 38) and not ledger.swallow_berry(1, 68)
+  expect ledger.bodies.map(fish => fish.energy) == [1100, 1200] and ledger.berries.is_empty()
+}
+
+// A fish's energy after it has tried a berry that has landed, and whether that's still waiting.
+fn after_a_berry(energy: Energy) -> (Int, Bool) {
+  var ledger = Ledger([0])
+  id = ledger.drop_fruit(energy - 1100)
+  while ledger.bite(0, id) > 0 {}
+  ledger.toss_berry(0, 0)
+  _ = ledger.swallow_berry(0, 30)
+  (ledger.bodies[0].energy, ledger.berries.has(0))
+}
+
+test after_a_berry {
+  1900 => (2000, false)
+  1901 => (1901, true)
+  2000 => (2000, true)
+}
