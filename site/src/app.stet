@@ -6,6 +6,7 @@ import shading { Vec2, vec2 }
 import widgets/shortcuts
 import widgets/toasts
 import widgets/tooltips
+import ./life/shoal { Shoal }
 import ./paint/picture { Picture }
 import ./rules/ledger { Ledger }
 import ./ui/census_chart { CensusChart }
@@ -17,9 +18,12 @@ import ./ui/toolbar { Toolbar }
 import ./viewport { Viewport }
 import ./world { World, step_seconds }
 
-// Fruit has one way into the river and one way out, so the claims of those two cover all of it.
+// Fruit has one way into the river and one way out, and so does a berry. The claims of those
+// functions cover all of it.
 claim never uses Ledger.drop_fruit except [World.let_fall]
 claim never uses Ledger.wash_away except [World.move_fruit]
+claim never uses Ledger.toss_berry except [World.toss_berry]
+claim never uses Ledger.swallow_berry except [Shoal.feed]
 
 // Likewise, the pastures only grow in a step of the world.
 claim never uses Ledger.grow except [World.step]

@@ -58,8 +58,14 @@ pub type World {
       and @ledger.grown == old @ledger.grown
       and @steps == old @steps
   }
+  // Only Feed makes a berry, and only a fish's beat ends one.
+  claim every method except [step, move_shoals, toss_berry] {
+    identical(@ledger.berries, old @ledger.berries)
+  }
 
 pub fn World.new(seed: Int) -> World {
+  claim result.ledger.berries.is_empty()
+
   // Until its first beat, a fish expects nothing, and isn't drawing back.
   claim every shoal in result.shoals {
     every fish in shoal.fish {
@@ -118,6 +124,37 @@ pub fn World.drop_fruit(edit self, at: Vec2) -> Bool {
   }
 
   true
+}
+
+pub type Toss = tossed | already_waiting | over_land
+
+// Tosses a berry to a fish. It's kept apart from the fruit that floats, so no other fish can bite
+// it or smell it, and it takes up none of the river's room.
+pub fn World.toss_berry(edit self, fish: FishId) -> Toss {
+  require fish < @ledger.bodies.size
+
+  // Like any fruit, it only falls on the water, and nothing else but a waiting berry stops it.
+  spec at = (old self).fish(fish).at
+  claim (result == :tossed)
+    == (not (old @ledger.berries).has(fish) and @river.is_water(at) and 0 <= at.x <= 160)
+  claim if result == :tossed {
+    @ledger.berries.get(fish) == @steps
+  } else {
+    identical(self, old self)
+  }
+
+  // No other fish's berry changes, and nor does the fruit, or what will fall by chance.
+  claim every other: FishId {
+    other == fish or @ledger.berries.get(other) == (old @ledger.berries).get(other)
+  }
+
+  claim identical(self, World { ..old self, ledger: @ledger })
+    and identical(@ledger.fruit, old @ledger.fruit)
+
+  if @ledger.berries.has(fish) { return :already_waiting }
+  if not fruit.can_fall_at(@fish(fish).at, @river) { return :over_land }
+  @ledger.toss_berry(fish, @steps)
+  :tossed
 }
 
 pub type SandbarChange = raised | sunk | refused
@@ -224,6 +261,10 @@ fn World.move_shoals(edit self) {
     invariant every k in 0..@shoals.size { Int(@shoals[k].species) == k }
     invariant every id in turn * shoal_size..@ledger.bodies.size {
       @ledger.bodies[id] == (old @ledger.bodies)[id]
+    }
+
+    invariant every id in turn * shoal_size..@ledger.bodies.size {
+      @ledger.berries.get(id) == (old @ledger.berries).get(id)
     }
 
     invariant every k in 0..turn {

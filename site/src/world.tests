@@ -383,3 +383,126 @@ test "if nobody presses Feed, the fish do just what they did before" {
   expect totals_without_berries(1) == (65_680, 27_140, 140_196, 2_478_600)
   expect totals_without_berries(2) == (66_376, 22_559, 133_930, 2_476_796)
 }
+
+// ## Berries
+
+fn hungry_world() -> World { with_energies(World(1), List.filled(224, 310)) }
+
+// Each fish that has had anything from fruit, and how much.
+fn gains(world: World) -> List<(FishId, Int)> {
+  all_fish(world)
+    .map(fish => (fish.id, world.ledger.bodies[fish.id].from_fruit))
+    .filter(((_, gain)) => gain > 0)
+}
+
+// The first windfall comes after four seconds, so there's no other fruit.
+test "a hungry pacu in the middle of its shoal has its berry within two seconds, and draws no other" {
+  set_time_limit(2m)
+  var world = hungry_world()
+  pacu = world.nearest_fish(world.shoals[1].center())
+  is_fleeing = each(false, true)
+  if is_fleeing {
+    world.dolphin = Dolphin { at: world.fish(pacu).at + vec2(9, 0), due_in: 0 }
+  }
+
+  for _ in 0..each(0, 4, 5, 20) { world.step() }
+
+  var unfed = copy world
+  expect (world.dolphin.fright_at(world.fish(pacu).at).length() > 0) == is_fleeing
+  expect world.toss_berry(pacu) == :tossed
+  while world.ledger.berries.has(pacu) and world.steps < unfed.steps + 120 { world.step() }
+
+  expect gains(world) == [(pacu, 100)] and world.ledger.berries.is_empty()
+
+  // Up to that step, every other fish has planned just what it would have with no berry.
+  while unfed.steps < world.steps { unfed.step() }
+  expect all_fish(world).all(fish => fish.id == pacu or fish.plan == unfed.fish(fish.id).plan)
+}
+
+test "three tosses in one step give one berry, and another after it's swallowed gives a second" {
+  var world = hungry_world()
+  for total in [100, 200] {
+    for expected in [Toss.tossed, Toss.already_waiting, Toss.already_waiting] {
+      expect world.toss_berry(5) == expected
+    }
+
+    run_for(edit world, 1)
+    expect gains(world) == [(5, total)]
+  }
+}
+
+test "every fish can have a berry at once, and each swallows its own at its first beat after it lands" {
+  var world = hungry_world()
+  for id in 0..224 { expect world.toss_berry(id) == :tossed }
+  for step in 1..=57 {
+    world.step()
+    for id, body in world.ledger.bodies {
+      first_beat = 28 + (-id - 28).floor_mod(30)
+      expect body.from_fruit == if step >= first_beat { 100 } else { 0 }
+    }
+  }
+
+  expect world.ledger.berries.is_empty() and world.ledger.dropped == 22_400
+}
+
+test "a berry needs no room in the river, and leaves room for as much fruit" {
+  var world = hungry_world()
+  for id in 0..3 { expect world.toss_berry(id) == :tossed }
+  for k in 0..21 { expect world.drop_fruit(vec2(140, 70)) == (k < 20) }
+  expect world.fruit.size == 60 and world.toss_berry(3) == :tossed
+  run_for(edit world, 1)
+  expect world.ledger.bodies[..5].map(body => body.from_fruit) == [100, 100, 100, 100, 0]
+}
+
+// It needs 34 beats of upkeep to make room, or more if it finds a windfall.
+test "a full fish keeps its berry until there's room for all of it, and meanwhile no fish is affected" {
+  set_time_limit(2m)
+  var world = World(1)
+  meal = world.ledger.drop_fruit(900)
+  while world.ledger.bite(28, meal) > 0 {}
+  world.ledger.wash_away(meal)
+
+  var unfed = copy world
+  expect world.toss_berry(28) == :tossed
+  while world.ledger.bodies[28].energy > 1900 {
+    world.step()
+    unfed.step()
+    expect world.ledger.berries.has(28) and world.ledger.bodies == unfed.ledger.bodies
+  }
+
+  expect all_fish(world) == all_fish(unfed) and world.fruit == unfed.fruit
+  for _ in 0..30 { world.step() }
+  expect world.ledger.berries.is_empty()
+  expect world.ledger.bodies[28].from_fruit == unfed.ledger.bodies[28].from_fruit + 100
+}
+
+test "no berry falls on a sandbar that has just risen under its fish" {
+  var world = World(1)
+  expect world.toggle_sandbar(world.fish(28).at) == :raised
+  expect world.toss_berry(28) == :over_land and world.ledger.berries.is_empty()
+  run_for(edit world, 1)
+  expect world.toss_berry(28) == :tossed
+}
+
+// The viewer feeds a fish at every step, and heaps fruit on the seam to draw them into every water.
+test "amid other fruit and in any water, a hungry fish has its berry within a second" {
+  set_time_limit(3m)
+  var world = hungry_world()
+  var rng = random.new(1)
+  var deadlines = Map<FishId, Int>()
+  var waters = Set<Grade>()
+  for step in 0..40 * 60 {
+    if step % 120 == 0 { _ = world.drop_fruit(vec2(30 + F32(rng.float()) * 120, 45)) }
+    id = rng.below(224)
+    if world.toss_berry(id) == :tossed and world.ledger.bodies[id].is_hungry() {
+      deadlines[id] = step + 60
+      waters.add(world.river.grade_at(world.fish(id).at))
+    }
+
+    world.step()
+    deadlines.retain((fish, _) => world.ledger.berries.has(fish))
+    expect deadlines.all((_, deadline) => world.steps < deadline)
+  }
+
+  expect waters.size == 9
+}

@@ -142,6 +142,7 @@ pub fn Shoal.live(
 
   // A fish that's due has one beat, in the water that it's in, and nothing else changes.
   claim ledger.bodies.size == old ledger.bodies.size and identical(ledger.fruit, old ledger.fruit)
+  claim identical(ledger.berries, old ledger.berries)
   claim ledger.pastures.has_not_grown(old ledger.pastures) and ledger.grown == old ledger.grown
   claim every id, body in old ledger.bodies { @has(id) or ledger.bodies[id] == body }
   claim every k, was in old @fish {
@@ -182,10 +183,18 @@ pub fn Shoal.live(
   }
 }
 
-// Whether the fish has had one bite of a fruit in its reach, or else had none to take.
-spec fn has_fed(fish: Fish, fruit: [Fruit], before: Ledger, after: Ledger) -> Bool {
+// Whether the fish has swallowed its berry if that was ready. Otherwise it has had one bite of a
+// fruit in its reach, or else had none to take.
+spec fn has_fed(fish: Fish, fruit: [Fruit], before: Ledger, after: Ledger, step: Int) -> Bool {
   require fish.id < before.bodies.size, fish.id < after.bodies.size
 
+  if before.is_berry_ready(fish.id, step) {
+    return after.bodies[fish.id].condition() == before.bodies[fish.id].condition().after_eating(100)
+      and not after.berries.has(fish.id)
+      and identical(after.fruit, before.fruit)
+  }
+
+  if not identical(after.berries, before.berries) { return false }
   (any one in fruit {
     one.is_within_reach(fish.at)
       and before.left_in(one.id) > 0
@@ -196,7 +205,8 @@ spec fn has_fed(fish: Fish, fruit: [Fruit], before: Ledger, after: Ledger) -> Bo
     })
 }
 
-// A fish takes a bite on each beat that it's beside a fruit that has anything left in it.
+// A fish takes a bite on each beat that it's beside a fruit that has anything left in it, unless it
+// swallows its berry instead.
 pub fn Shoal.feed(self, edit ledger: Ledger, edit surface: Surface, fruit: [Fruit], step: Int) {
   proved require @is_in(ledger)
   claim ledger.bodies.size == old ledger.bodies.size and ledger.has_only_been_bitten(old ledger)
@@ -205,18 +215,27 @@ pub fn Shoal.feed(self, edit ledger: Ledger, edit surface: Surface, fruit: [Frui
     (@has(id) and is_due(id, step)) or ledger.bodies[id] == body
   }
 
+  claim every id: FishId {
+    (@has(id) and is_due(id, step)) or ledger.berries.get(id) == (old ledger.berries).get(id)
+  }
+
   claim every fish in @fish {
-    if is_due(fish.id, step) { has_fed(fish, fruit, old ledger, ledger) }
+    if is_due(fish.id, step) { has_fed(fish, fruit, old ledger, ledger, step) }
   }
 
   for k, fish in @fish {
     invariant every j in 0..k {
-      if is_due(@fish[j].id, step) { has_fed(@fish[j], fruit, old ledger, ledger) }
+      if is_due(@fish[j].id, step) { has_fed(@fish[j], fruit, old ledger, ledger, step) }
     }
 
     invariant identical(ledger, old ledger) or any j in 0..k { is_due(@fish[j].id, step) }
 
     if (fish.id + step) % steps_per_beat != 0 { continue }
+    if ledger.swallow_berry(fish.id, step) {
+      surface.splash(fish.at + fish.heading, 2.4)
+      continue
+    }
+
     nearby = fruit.first_where(one => one.is_within_reach(fish.at) and ledger.left_in(one.id) > 0)
       else continue
     if ledger.bite(fish.id, nearby.id) > 0 { surface.splash(fish.at + fish.heading, 2.4) }

@@ -1,4 +1,6 @@
+import ../rules/body { Energy }
 import ../rules/grades { Side, black, brown }
+import ../rules/ledger { ledger_of }
 import ../rules/pastures { Stock }
 import ./haunts { Crossing }
 
@@ -195,5 +197,38 @@ test "a shoal leaves a badly placed sandbar for a well placed one, and leaves on
     expect river.sink_sandbar(pressed) or river.raise_sandbar(pressed)
     shoal.roam(ledger, river, 1.0 / 60.0)
     expect shoal.haunt.crossing?.sandbar_at == expected
+  }
+}
+
+// A tetra's energy after the beat at which it swallows its berry.
+fn after_its_berry(energy: Energy, water: Grade, black_stock: Stock) -> Int {
+  river = River(1)
+  var ledger = ledger_of(black, List.filled(shoal_size, energy), black_stock, 0)
+  var shoal = Shoal(:tetras, vec2(70, 28), ledger, 1), surface = Surface()
+  at = List
+      .filled_by(80, k => vec2(70, 40 + F32(k) / 8))
+      .first_where(place => river.grade_at(place) == water)
+    else panic("the seam has every grade")
+  shoal.fish[0] = Fish(0, at, ledger.bodies[0])
+  ledger.toss_berry(0, 0)
+  shoal.feed(edit ledger, edit surface, [], 30)
+  shoal.live(edit ledger, [], ledger.pastures, river, 30)
+  ledger.bodies[0].energy
+}
+
+test after_its_berry {
+  310, 0, 0      => 407
+  310, 0, 12_000 => 419
+  310, 3, 12_000 => 399
+  900, 0, 12_000 => 997
+}
+
+test "a berry is its beat's one bite, and comes before other fruit once it has landed" {
+  var (shoal, ledger) = tetras(), surface = Surface()
+  fruit = [afloat_at(shoal.fish[0].at, 500, edit ledger)]
+  ledger.toss_berry(0, 10)
+  for (step, gained, left) in [(30, 120, 380), (60, 220, 380), (90, 340, 260)] {
+    shoal.feed(edit ledger, edit surface, fruit, step)
+    expect (ledger.bodies[0].from_fruit, ledger.left_in(fruit[0].id)) == (gained, left)
   }
 }

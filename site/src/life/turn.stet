@@ -11,8 +11,18 @@ import ./fish { Fish, carried }
 import ./fruit { Fruit, heap_at }
 import ./shoal { Shoal, is_due, shoal_size }
 
-// A fish and its body at one moment.
-pub spec data Life { fish: Fish, body: Body }
+// A fish and its body at one moment. If it has a berry waiting, `berry` is the step that it was
+// tossed after.
+pub spec data Life { fish: Fish, body: Body, berry: Int? }
+
+// A fish swallows its berry at a beat, once the berry has had 27 steps to land and there's room for
+// all 100 of it.
+spec fn Life.swallows_berry(self, step: Int) -> Bool {
+  is_due(@fish.id, step)
+    and @berry is some(tossed)
+    and step > tossed + 27
+    and @body.energy + 100 <= 2000
+}
 
 // What a fish has around it in a step. Its mates, the fruit and the ledger are as the step found
 // them, and the river has already flowed. `pastures` have had the step's growth, and no grazing.
@@ -31,8 +41,12 @@ pub spec fn has_moved_on(shoal: Shoal, ledger: Ledger, scene: Scene) -> Bool {
     fish.id < scene.ledger.bodies.size
       and fish.id < ledger.bodies.size
       and is_lawful(
-        Life { fish, body: scene.ledger.bodies[fish.id] },
-        Life { fish: shoal.fish[k], body: ledger.bodies[fish.id] },
+        Life { fish, body: scene.ledger.bodies[fish.id], berry: scene.ledger.berries.get(fish.id) },
+        Life {
+          fish: shoal.fish[k],
+          body: ledger.bodies[fish.id],
+          berry: ledger.berries.get(fish.id),
+        },
         scene,
       )
       and (not is_due(fish.id, scene.step) or has_grazed_its_fill(fish, ledger, scene))
@@ -49,9 +63,10 @@ spec fn has_grazed_its_fill(fish: Fish, ledger: Ledger, scene: Scene) -> Bool {
 }
 
 // Between its beats, a fish's body and plan stay as they are. On every step it's moved only by the
-// river, and by a stroke that keeps the rule for crossing.
+// river, and by a stroke that keeps the rule for crossing. Its berry waits until it's swallowed.
 pub spec fn is_lawful(was: Life, now: Life, scene: Scene) -> Bool {
   now.fish.has_swum_from(was.fish.at, now.body, scene.river, 1.0 / 60.0)
+    and now.berry == (if was.swallows_berry(scene.step) { none } else { was.berry })
     and if is_due(was.fish.id, scene.step) {
       has_had_one_beat(was, now.body, scene) and has_a_true_plan(was.fish, now, scene)
     } else {
@@ -59,11 +74,16 @@ pub spec fn is_lawful(was: Life, now: Life, scene: Scene) -> Bool {
     }
 }
 
-// It takes at most one bite, and only with a fruit in reach, and then soaks once where it is.
+// It swallows its berry, or else takes at most one bite, and only with a fruit in reach. Then it
+// soaks once where it is.
 spec fn has_had_one_beat(was: Life, body: Body, scene: Scene) -> Bool {
   (eaten, grazed) = (body.from_fruit - was.body.from_fruit, body.grazed - was.body.grazed)
   0 <= eaten <= 120
-    and (eaten == 0 or any one in scene.fruit { one.is_within_reach(was.fish.at) })
+    and (if was.swallows_berry(scene.step) {
+      eaten == 100
+    } else {
+      eaten == 0 or any one in scene.fruit { one.is_within_reach(was.fish.at) }
+    })
     and body.condition() == was.body.condition()
       .after_eating(eaten)
       .after_soaking(scene.river.grade_at(was.fish.at), grazed)
@@ -98,7 +118,19 @@ pub proof fn keeps_the_brief(was: Life, now: Life, scene: Scene) {
 
   claim now.body.energy <= max(was.body.energy + now.body.from_fruit - was.body.from_fruit, 800)
   claim if now.body.from_fruit != was.body.from_fruit {
-    any one in scene.fruit { one.is_afloat() }
+    (was.berry is not none and now.berry is none) or any one in scene.fruit { one.is_afloat() }
+  }
+}
+
+// A berry is only ever gone because its own fish has gained all of it. A fish that has no other
+// fruit in reach gains that or nothing, whatever berries are around it.
+pub proof fn a_berry_is_eaten_whole_by_its_own_fish(was: Life, now: Life, scene: Scene) {
+  require is_lawful(was, now, scene)
+
+  spec gain = now.body.from_fruit - was.body.from_fruit
+  claim now.berry == was.berry or (now.berry is none and gain == 100)
+  claim if now.berry == was.berry and gain != 0 {
+    any one in scene.fruit { one.is_within_reach(was.fish.at) }
   }
 }
 
