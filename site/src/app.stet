@@ -127,7 +127,11 @@ view Page() {
       <div class="beside">
         <ShoalList/>
         if stage.followed_portrait is some(portrait) {
-          <FishCard portrait={portrait} on.close={stage.stop_following()}/>
+          <FishCard
+            portrait={portrait}
+            on.feed={stage.feed_followed()}
+            on.close={stage.stop_following()}
+          />
         }
       </div>
       <Toolbar/>

@@ -697,6 +697,146 @@ test "the card says when a fish is drawing back, and that fits a phone too" {
   expect_card_fits(tab, line)
 }
 
+fn energy_shown(tab: BrowserTab) -> Int {
+  tab.texts(css(".energy span"))[0].to_int() else panic("the card shows a number")
+}
+
+// What the followed fish gains in some whole seconds, beyond its upkeep of 6 a second. A new fish
+// has too much energy to graze.
+fn gain_over(tab: BrowserTab, seconds: Int) -> Int {
+  before = energy_shown(tab)
+  wait(1s * seconds)
+  energy_shown(tab) - before + 6 * seconds
+}
+
+test "Feed and F give the followed fish one berry at a time, and leave the tool as it was" {
+  set_time_limit(5m)
+  tab = open_undrawn(1280, 720)
+  tab.click("Sandbar")
+  tab.click("jaraquis")
+  for _ in 0..3 { tab.click("Feed") }
+  expect gain_over(tab, 2) == 100
+  tab.press("f")
+  expect gain_over(tab, 2) == 100
+  expect tab.texts(css("[aria-pressed=true]")) == ["Sandbar"] and messages(tab) == []
+}
+
+// In a pause, a row picks the same fish each time.
+test "with the card shut, F does nothing" {
+  set_time_limit(5m)
+  tab = open_undrawn(1280, 720)
+  tab.click("Pause")
+  tab.click("jaraquis")
+  tab.click("Stop following")
+  tab.press("f")
+  expect tab.count(css(".fish-card")) == 0 and messages(tab) == []
+  tab.click("jaraquis")
+  tab.click("Pause")
+  expect gain_over(tab, 2) == 0
+}
+
+test "holding F for five seconds gives one berry" {
+  set_time_limit(5m)
+  tab = open_undrawn(1280, 720)
+  tab.click("jaraquis")
+  tab.key_down("f")
+  var gained = 0
+  for _ in 0..5 {
+    gained += gain_over(tab, 1)
+    tab.key_repeat("f")
+  }
+
+  tab.key_up("f")
+  expect gained == 100
+}
+
+test "a berry that's tossed in a pause waits, and stays its fish's own when another is followed" {
+  set_time_limit(5m)
+  tab = open_river()
+  tab.set_gpu_drawing(false)
+  tab.click("Pause")
+  tab.click("Follow")
+  touch(tab, vec2(24, 26))
+  energy = energy_shown(tab)
+  tab.click("Feed")
+  wait(2s)
+  expect energy_shown(tab) == energy
+  tab.click("Shoals")
+  tab.click("pacus")
+  tab.click("Pause")
+  expect gain_over(tab, 1) == 0
+
+  // The tetra has swum a little way since.
+  tab.click("Pause")
+  expect List.filled_by(49, k => vec2(18 + F32(k % 7) * 2, 20 + F32(k / 7) * 2)).any(at => {
+    touch(tab, at)
+    energy_shown(tab) == energy + 100 - 6
+  })
+
+  expect tab.texts(css(".fish-card h2")) == ["A tetra, at home in black water"]
+}
+
+test "Feed works when the river is full of fruit, and gets no message" {
+  set_time_limit(5m)
+  tab = open_river()
+  tab.set_gpu_drawing(false)
+  tab.click("Pause")
+  for _ in 0..21 { touch(tab, vec2(110, 30)) }
+  expect messages(tab) == ["The river is full of fruit."]
+  wait(3s)
+  tab.click("Follow")
+  touch(tab, vec2(24, 26))
+  tab.click("Feed")
+  expect messages(tab) == []
+  tab.click("Pause")
+  expect gain_over(tab, 2) == 100
+}
+
+// Where Feed is in each of three small windows, and the height of the line on the fish's course.
+fn feed_on_phones(tab: BrowserTab) -> List<(BoundingBox, F64)> {
+  [(320, 568), (390, 844), (844, 330)].map(((width, height)) => {
+    tab.resize(width, height)
+    expect_panels_fit(tab, width, height)
+    expect is_inside(tab.bounding_box("Feed"), tab.bounding_box(css(".fish-card")))
+    (tab.bounding_box("Feed"), tab.bounding_boxes(css(".fish-card p"))[0].height)
+  })
+}
+
+test "Feed stays in one place on a phone, however the card's lines wrap" {
+  set_time_limit(10m)
+  tab = open_undrawn(640, 360, has_touch: each(false, true))
+  for _ in 0..4 { touch(tab, vec2(30, 51)) }
+  tab.click("Follow")
+  touch(tab, vec2(26, 30))
+  short = feed_on_phones(tab)
+
+  // The tetra leaps for the feast, which gives it the card's longest line.
+  expect becomes_true(10s, () => tab.has_text(css(".fish-card"), "It meets nothing worse"))
+  for k, (feed, line_height) in feed_on_phones(tab) {
+    expect feed == short[k].0 and line_height > short[k].1
+  }
+}
+
+test "Feed says why it can't toss a berry onto a rising sandbar" {
+  set_time_limit(5m)
+  tab = open_blank_tab()
+  tab.add_gpu()
+  tab.set_gpu_drawing(false)
+  tab.resize(640, 360)
+  tab.visit("/")
+
+  // No step is taken, so the fish is where every world begins with it.
+  tab.click("Pause")
+  wait(100ms)
+  for tool in ["Follow", "Sandbar"] {
+    tab.click(tool)
+    touch(tab, World(1).fish(56).at)
+  }
+
+  tab.click("Feed")
+  expect messages(tab) == ["Fruit has to fall on the water.", too_far]
+}
+
 test "half a minute in, the dolphin comes up for air beside the sandbar" {
   set_time_limit(5m)
   tab = open_river()

@@ -9,7 +9,7 @@ const water_colors: [u32; 9] = [
   0x0b151e, 0x281e1b, 0x432616, 0x603818, 0x7d4a20, 0x99622c, 0xb17e45, 0xc69a60, 0xd8b07a,
 ]
 
-pub view FishCard(portrait: Portrait, on.close) {
+pub view FishCard(portrait: Portrait, on.feed, on.close) {
   <aside class="glass fish-card" aria-label="The fish that you're following">
     <h2>{portrait.title}</h2>
     <button class="ghost icon small" aria-label="Stop following" on.click={on.close()}>
@@ -31,7 +31,21 @@ pub view FishCard(portrait: Portrait, on.close) {
         <span>"{portrait.energy}"</span>
       </dd>
     </dl>
-    <p>{portrait.choice}</p>
-    <p class="muted">{portrait.refusal}</p>
+    <div class="foot">
+      // Enter repeats while it's held down, and would press this again each time.
+      <button
+        class="primary small"
+        data-tip="Toss it a berry"
+        data-tip-keys="F"
+        on.click={on.feed()}
+        on.keydown={if event.key == "Enter" and event.repeat { event.prevent_default() }}
+      >
+        "Feed"
+      </button>
+      <div>
+        <p>{portrait.choice}</p>
+        <p class="muted">{portrait.refusal}</p>
+      </div>
+    </div>
   </aside>
 }

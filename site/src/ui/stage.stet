@@ -13,6 +13,8 @@ import ./portrait
 import ./roster
 import ./tools { Tool }
 
+const missed_the_water = "Fruit has to fall on the water."
+
 pub var world = World(Random.below(1_000_000))
 pub var is_paused = false
 pub var is_hurried = false
@@ -37,6 +39,11 @@ pub fn follow_hungriest(species: Species) {
 }
 
 pub fn stop_following() { @followed = none }
+
+pub fn feed_followed() {
+  id = @followed else return
+  if @world.toss_berry(id) == :over_land { toasts.show(missed_the_water, duration: 2s) }
+}
 
 pub fn toggle_pause() { @is_paused = not @is_paused }
 
@@ -88,11 +95,7 @@ pub fn use_tool() {
   match @tool {
     :fruit => if not @world.drop_fruit(at) {
       toasts.show(
-        if @world.river.is_water(at) {
-          "The river is full of fruit."
-        } else {
-          "Fruit has to fall on the water."
-        },
+        if @world.river.is_water(at) { "The river is full of fruit." } else { missed_the_water },
         duration: 2s,
       )
     }

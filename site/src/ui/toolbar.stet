@@ -1,10 +1,10 @@
-// The buttons along the bottom of the window, and the keys that do the same things.
+// The buttons along the bottom of the window, and the keys for those and for the card's Feed.
 import icons { Icon }
 import widgets/shortcuts { Command }
 import ./stage
 import ./tools { Tool }
 
-pub type Order = choose(Tool) | pause | hurry
+pub type Order = choose(Tool) | pause | hurry | feed
 
 pub live commands = Tool.all.map(tool => Command {
   id: Order.choose(tool),
@@ -14,6 +14,7 @@ pub live commands = Tool.all.map(tool => Command {
   + [
     Command { id: Order.pause, label: "Pause", keys: "p" },
     Command { id: Order.hurry, label: "Hurry", keys: "h" },
+    Command { id: Order.feed, label: "Feed", keys: "f" },
   ]
 
 pub fn obey(order: Order) {
@@ -21,6 +22,7 @@ pub fn obey(order: Order) {
     :choose(tool) => stage.choose(tool)
     :pause => stage.toggle_pause()
     :hurry => stage.toggle_hurry()
+    :feed => stage.feed_followed()
   }
 }
 
