@@ -71,7 +71,7 @@ h1 { margin: 0; padding: 0.4rem 0.9rem; font: italic 500 clamp(1rem, 2.2vw, 1.5r
 .shoals td:last-child { min-width: 5rem; }
 
 .fish-card {
-  position: relative; margin-top: auto; width: min(22rem, 100%);
+  position: relative; margin-top: auto; width: min(26rem, 100%);
   padding: 0.6rem 0.8rem; font-size: 0.8rem; font-variant-numeric: tabular-nums;
 }
 .fish-card h2 { margin: 0 1.5rem 0.4rem 0; font-size: 0.95rem; }
@@ -85,6 +85,16 @@ h1 { margin: 0; padding: 0.4rem 0.9rem; font: italic 500 clamp(1rem, 2.2vw, 1.5r
 .strip span, .energy meter { flex: 1; }
 .fish-card .time-axis { grid-column: 2; display: flex; justify-content: space-between; font-size: 0.7rem; line-height: 1; }
 .energy { display: flex; align-items: center; gap: 0.5rem; }
+
+/* In a wide window the list and the card go into the corners, over the forest. That keeps the list
+   off the first sandbar's lee, which begins 240 pixels down at 1280 x 720. */
+@media (min-width: 1100px) and (min-height: 481px) {
+  main > header { margin-right: 16rem; }
+  .shoals { position: fixed; top: 0.75rem; right: 0.75rem; width: 15.5rem; }
+  .shoals td { height: 1.4rem; }
+  .fish-card { position: fixed; bottom: 0.75rem; left: 0.75rem; }
+  main:has(.fish-card) > footer { margin-left: 26.5rem; }
+}
 
 /* A small window, as in shoal_list.stet. */
 @media (max-width: 700px), (max-height: 480px) {
@@ -117,6 +127,6 @@ h1 { margin: 0; padding: 0.4rem 0.9rem; font: italic 500 clamp(1rem, 2.2vw, 1.5r
   main { padding: 0.5rem; gap: 0.4rem; }
   .census h2 { display: none; }
   .shoals td { height: 1.3rem; }
-  .fish-card { width: min(27rem, 100%); padding-block: 0.4rem; }
+  .fish-card { width: min(30rem, 100%); padding-block: 0.4rem; }
   main:has(.fish-card) .hint { display: none; }
 }

@@ -674,6 +674,29 @@ test "in a small window no panel runs off the screen or covers another, whatever
   expect is_inside(tab.bounding_box(css(".toast")), tab.bounding_box(css("canvas")))
 }
 
+// A unit of the river is eight pixels.
+test "at 1280 x 720 the whole list shows, and no panel covers the first sandbar's lee" {
+  set_time_limit(5m)
+  tab = open_undrawn(1280, 720, has_touch: each(false, true))
+  lee = BoundingBox { x: 104 * 8.0, y: 30 * 8.0, width: 56 * 8.0, height: 32 * 8.0 }
+  tab.click("headstanders")
+  for tool in ["Fruit", "Sandbar", "Follow"] {
+    tab.click(tool)
+    expect panels(tab).size == 7 and panels(tab).filter(panel => panel.overlaps(lee)) == []
+    expect_panels_fit(tab, 1280, 720)
+  }
+
+  (list, rows) = (tab.bounding_box(css(".shoals")), tab.bounding_boxes(css(".shoals tbody tr")))
+  expect rows.size == 8 and rows.all(row => is_inside(row, list))
+  expect not tab.overflows_horizontally(css(".shoals > div"))
+
+  // The panels are closest together on either side of the width at which they move.
+  for (width, height) in [(1100, 481), (1099, 481), (701, 481)] {
+    tab.resize(width, height)
+    expect_panels_fit(tab, width, height)
+  }
+}
+
 test "the card's longest line fits, on an upright phone too" {
   set_time_limit(5m)
   tab = follow_to_a_feast()
@@ -790,6 +813,34 @@ test "Feed works when the river is full of fruit, and gets no message" {
   expect messages(tab) == []
   tab.click("Pause")
   expect gain_over(tab, 2) == 100
+}
+
+fn is_berry(color: TestColor) -> Bool { color.r > 190 and color.g > 180 and color.b < 70 }
+
+// Whether a berry shows among the pencilfish, near where they begin.
+fn shows_berry(tab: BrowserTab) -> Bool {
+  List
+    .filled_by(2 * 17, k => vec2(52 + F32(k / 2) / 2, 20 + F32(k % 2) * 6))
+    .any(at => shows_near(tab, at, is_berry))
+}
+
+test "a berry shows by its fish from the toss until it's swallowed, with the card shut too" {
+  set_time_limit(10m)
+  tab = open_river()
+  tab.click("Pause")
+  tab.click("Follow")
+  touch(tab, vec2(56, 26))
+  wait(100ms)
+  expect not shows_berry(tab)
+  tab.click("Feed")
+  tab.click("Stop following")
+  wait(100ms)
+  expect shows_berry(tab)
+  tab.click("Pause")
+  wait(400ms)
+  expect shows_berry(tab)
+  wait(600ms)
+  expect not shows_berry(tab)
 }
 
 // Where Feed is in each of three small windows, and the height of the line on the fish's course.

@@ -13,7 +13,7 @@ import ./river/channel
 import ./river/river { River }
 import ./river/surface { Surface }
 import ./rules/grades { Grade }
-import ./rules/ledger { FishId, Ledger }
+import ./rules/ledger { FishId, Ledger, berry_falling_steps }
 import ./rules/pastures { Pastures }
 import ./rules/seasons
 
@@ -203,6 +203,7 @@ pub fn World.step(edit self) {
 
   @move_shoals()
   @move_fruit()
+  @splash_berries()
   @dolphin.step(@river, edit @surface, step_seconds)
   @surface.step(@river, step_seconds)
   if @steps % steps_per_entry == 0 { @record_histories() }
@@ -296,6 +297,14 @@ fn World.move_fruit(edit self) {
   }
 
   @fruit.retain(one => @ledger.fruit.has(one.id))
+}
+
+fn World.splash_berries(edit self) {
+  for id, tossed in @ledger.berries {
+    if @steps - tossed == berry_falling_steps {
+      @surface.splash(@fish(id).at + @fish(id).heading, 4)
+    }
+  }
 }
 
 fn World.record_histories(edit self) {

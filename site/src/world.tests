@@ -419,6 +419,18 @@ test "a hungry pacu in the middle of its shoal has its berry within two seconds,
   expect all_fish(world).all(fish => fish.id == pacu or fish.plan == unfed.fish(fish.id).plan)
 }
 
+test "a berry takes as long to land as other fruit, and splashes once" {
+  var world = World(1)
+  expect (F32(berry_falling_steps) * step_seconds - fruit.falling_seconds).abs() < 0.001
+  expect world.toss_berry(0) == :tossed
+  for step in 1..30 {
+    world.step()
+    expect world.surface.ripples.size == if step < 27 { 0 } else { 1 }
+  }
+
+  expect (world.surface.ripples[0].at - world.fish(0).at).length() < 2.4
+}
+
 test "three tosses in one step give one berry, and another after it's swallowed gives a second" {
   var world = hungry_world()
   for total in [100, 200] {

@@ -10,6 +10,7 @@ import ../life/species { Species }
 import ../river/channel
 import ../rules/body { capacity }
 import ../rules/grades { Grade, strain }
+import ../rules/ledger { FishId }
 import ../world { World }
 import ./light
 import ./patterns { coverage }
@@ -54,6 +55,13 @@ fn figure_of(fish: Fish, species: Species, world: World) -> Figure {
     stress: smoothstep(8, 70, F32(strain(body.tolerance, world.river.grade_at(fish.at)))),
     depth: saturate(sin(world.time() * 0.4 + F32(fish.id) * 2.1)).powi(2),
   }
+}
+
+// The tip of a fish's nose, as it's drawn.
+pub fn mouth_of(id: FishId, world: World) -> Vec2 {
+  figure = figure_of(world.fish(id), world.shoal_of(id).species, world)
+  figure.at
+    + (figure.heading * 0.45 + figure.heading.perpendicular() * figure.spine(0)) * figure.length
 }
 
 // `blur` is the size of a pixel.
@@ -101,9 +109,12 @@ fn Figure.quad(self, offset: Vec2) -> Quad {
 fn Figure.spot(self, at: Vec2) -> Vec2 {
   offset = (at - @at) / @length
   along = 0.45 - offset.dot(@heading)
-  spine =
-    sin(@beat - along * 5.5) * (0.012 + along * along * 0.1) + @bend * (along - 0.35).powi(2) * 0.6
-  vec2(along, (offset.dot(@heading.perpendicular()) - spine).abs())
+  vec2(along, (offset.dot(@heading.perpendicular()) - @spine(along)).abs())
+}
+
+// How far the spine is bent to one side.
+fn Figure.spine(self, along: F32) -> F32 {
+  sin(@beat - along * 5.5) * (0.012 + along * along * 0.1) + @bend * (along - 0.35).powi(2) * 0.6
 }
 
 fn Figure.half_width(self, along: F32) -> F32 {

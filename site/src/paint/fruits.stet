@@ -5,9 +5,14 @@ import shading {
   Quad, Rgb, Rgba, Vec2, direction, noise, saturate, sin, smoothstep, srgb, vec2, white,
 }
 import ../life/fruit { Fruit, falling_seconds, floating_seconds }
-import ../world { World }
+import ../river/channel
+import ../rules/ledger { FishId }
+import ../world { World, step_seconds }
+import ./fishes
 import ./light
 import ./patterns { coverage }
+
+const berry_radius: F32 = 0.6
 
 // `eaten` runs from 0 to 1, and so does `height`, which is 0 once it's afloat.
 data Figure {
@@ -21,8 +26,10 @@ data Figure {
   flesh: Rgb,
 }
 
+fn height_at(age: F32) -> F32 { 1 - saturate(age / falling_seconds).powi(2) }
+
 fn figure_of(fruit: Fruit, world: World) -> Figure {
-  height = 1 - saturate(fruit.age / falling_seconds).powi(2)
+  height = height_at(fruit.age)
   eaten = 1 - F32(world.ledger.left_in(fruit.id)) / F32(fruit.kind.energy)
   Figure {
     at: fruit.at - vec2(0, height * 2),
@@ -36,8 +43,38 @@ fn figure_of(fruit: Fruit, world: World) -> Figure {
   }
 }
 
+// A berry falls to its fish's mouth and stays there, but no farther than the picture's ends. Its
+// yellow is like no fish's color, and shows on both rivers.
+fn berry_of(fish: FishId, tossed: Int, world: World) -> Figure {
+  age = F32(world.steps - tossed) * step_seconds
+  height = height_at(age)
+  held = fishes.mouth_of(fish, world) + world.fish(fish).heading * (berry_radius * 0.6)
+  Figure {
+    at: vec2(held.x.clamp(berry_radius, channel.length - berry_radius), held.y - height * 2),
+    radius: berry_radius * (1 + height * 1.2),
+    turn: age * 0.6,
+    height,
+    eaten: 0,
+    opacity: 1,
+    skin: srgb(0xffee10),
+    flesh: white,
+  }
+}
+
 pub fn draw(edit pass: RenderPass, world: World, blur: F32) {
-  figures = gpu.Buffer.of(world.fruit.map(fruit => figure_of(fruit, world)))
+  draw_figures(edit pass, world.fruit.map(fruit => figure_of(fruit, world)), blur)
+}
+
+pub fn draw_berries(edit pass: RenderPass, world: World, blur: F32) {
+  draw_figures(
+    edit pass,
+    world.ledger.berries.map((fish, tossed) => berry_of(fish, tossed, world)),
+    blur,
+  )
+}
+
+fn draw_figures(edit pass: RenderPass, fruit: [Figure], blur: F32) {
+  figures = gpu.Buffer.of(fruit)
   pass.draw_quads(
     figures,
     :alpha,

@@ -83,5 +83,8 @@ fn Picture.draw_above_water(self, edit pass: RenderPass, world: World) {
   sand.draw(edit pass, world.river.sandbars, world.time())
   fruits.draw(edit pass, world, @blur())
   forest.draw(edit pass, @forest, world.time())
+
+  // A berry still shows when its fish swims under the trees.
+  fruits.draw_berries(edit pass, world, @blur())
   egrets.draw(edit pass, world.time(), @blur())
 }
