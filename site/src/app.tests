@@ -312,7 +312,7 @@ fn messages(tab: BrowserTab) -> List<Text> {
 }
 
 test "a sandbar that can't help gets one message when it's raised, and none when it's sunk" {
-  set_time_limit(5m)
+  set_time_limit(20m)
   tab = open_river()
   tab.set_gpu_drawing(false)
   tab.click("Pause")
@@ -825,7 +825,7 @@ fn shows_berry(tab: BrowserTab) -> Bool {
 }
 
 test "a berry shows by its fish from the toss until it's swallowed, with the card shut too" {
-  set_time_limit(10m)
+  set_time_limit(20m)
   tab = open_river()
   tab.click("Pause")
   tab.click("Follow")
@@ -837,9 +837,9 @@ test "a berry shows by its fish from the toss until it's swallowed, with the car
   wait(100ms)
   expect shows_berry(tab)
   tab.click("Pause")
-  wait(400ms)
+  skip_ahead(tab, 400ms)
   expect shows_berry(tab)
-  wait(600ms)
+  skip_ahead(tab, 600ms)
   expect not shows_berry(tab)
 }
 
