@@ -6,7 +6,7 @@ import ./life/dolphin { Dolphin }
 import ./life/fish { Fish }
 import ./life/fruit { Fruit, heap_at }
 import ./life/history { Entry, History, steps_per_entry }
-import ./life/shoal { Shoal, shoal_size }
+import ./life/shoal { Shoal, is_due, shoal_size }
 import ./life/species { Species }
 import ./life/turn { Scene, has_moved_on }
 import ./river/channel
@@ -264,8 +264,8 @@ fn World.move_shoals(edit self) {
       @ledger.bodies[id] == (old @ledger.bodies)[id]
     }
 
-    invariant every id in turn * shoal_size..@ledger.bodies.size {
-      @ledger.berries.get(id) == (old @ledger.berries).get(id)
+    invariant every id: FishId {
+      id < turn * shoal_size or @ledger.berries.get(id) == (old @ledger.berries).get(id)
     }
 
     invariant every k in 0..turn {
@@ -274,6 +274,11 @@ fn World.move_shoals(edit self) {
 
     shoal.roam(@ledger, @river, step_seconds)
     shoal.feed(edit @ledger, edit @surface, @fruit, @steps)
+    prove every fish in shoal.fish {
+      is_swallowed = is_due(fish.id, @steps) and (old @ledger).is_berry_ready(fish.id, @steps)
+      @ledger.berries.get(fish.id)
+        == if is_swallowed { none } else { (old @ledger.berries).get(fish.id) }
+    }
 
     shoal.live(edit @ledger, scents, pastures, @river, @steps)
     shoal.swim(@ledger, crowd, @dolphin, @river, step_seconds)

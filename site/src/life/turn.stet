@@ -4,7 +4,7 @@ import ../river/river { River }
 import ../rules/body { Body }
 import ../rules/crossing { is_willing }
 import ../rules/grades { Grade, gap, strain }
-import ../rules/ledger { Ledger }
+import ../rules/ledger { FishId, Ledger }
 import ../rules/pastures { Pastures }
 import ./choices { is_true_to_life, water_on_the_way }
 import ./fish { Fish, carried }
@@ -131,6 +131,59 @@ pub proof fn a_berry_is_eaten_whole_by_its_own_fish(was: Life, now: Life, scene:
   claim now.berry == was.berry or (now.berry is none and gain == 100)
   claim if now.berry == was.berry and gain != 0 {
     any one in scene.fruit { one.is_within_reach(was.fish.at) }
+  }
+}
+
+// Whether these are one fish's lives from the toss of a berry, and after each of the next 60 steps.
+spec fn is_second_after_toss(lives: [Life], scenes: [Scene], id: FishId, tossed: Size) -> Bool {
+  lives.size == 61 and scenes.size == 60 and lives[0].berry == tossed and every k in 0..60 {
+    scenes[k].step == tossed + k + 1
+      and lives[k].fish.id == id
+      and is_lawful(lives[k], lives[k + 1], scenes[k])
+  }
+}
+
+// A hungry fish has all of its berry within a second, whatever water and fruit it meets.
+pub proof fn a_hungry_fish_soon_has_its_berry(
+  lives: [Life],
+  scenes: [Scene],
+  id: FishId,
+  tossed: Size,
+) {
+  require is_second_after_toss(lives, scenes, id, tossed), lives[0].body.energy < 600
+
+  claim any k in 0..60 {
+    lives[k].berry == tossed
+      and lives[k + 1].berry is none
+      and lives[k + 1].body.from_fruit == lives[k].body.from_fruit + 100
+  }
+
+  // This many steps come before its first beat with the berry landed.
+  spec wait = 56 - (id + tossed + 57) % 30
+  it_still_has_room(lives, scenes, id, tossed, wait, wait)
+  prove is_lawful(lives[wait], lives[wait + 1], scenes[wait])
+  prove lives[wait].swallows_berry(scenes[wait].step)
+}
+
+// It has at most one beat while the berry falls, and that can't fill it.
+proof fn it_still_has_room(
+  lives: [Life],
+  scenes: [Scene],
+  id: FishId,
+  tossed: Size,
+  wait: Int,
+  k: Size,
+) {
+  require is_second_after_toss(lives, scenes, id, tossed), lives[0].body.energy < 600
+  require 27 <= wait <= 56, is_due(id, tossed + wait + 1), k <= wait
+
+  claim lives[k].berry == tossed
+    and lives[k].body.energy <= if k > max(wait - 30, 0) { 800 } else { 599 }
+
+  if k > 0 {
+    it_still_has_room(lives, scenes, id, tossed, wait, k - 1)
+    prove is_lawful(lives[k - 1], lives[k], scenes[k - 1])
+    prove is_due(id, scenes[k - 1].step) == (k - 1 == wait - 30)
   }
 }
 
