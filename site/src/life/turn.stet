@@ -161,7 +161,8 @@ pub proof fn a_hungry_fish_soon_has_its_berry(
   // This many steps come before its first beat with the berry landed.
   spec wait = 56 - (id + tossed + 57) % 30
   it_still_has_room(lives, scenes, id, tossed, wait, wait)
-  prove is_lawful(lives[wait], lives[wait + 1], scenes[wait])
+
+  // That beat is the one that the claim asks for.
   prove lives[wait].swallows_berry(scenes[wait].step)
 }
 
@@ -183,7 +184,6 @@ proof fn it_still_has_room(
   if k > 0 {
     it_still_has_room(lives, scenes, id, tossed, wait, k - 1)
     prove is_lawful(lives[k - 1], lives[k], scenes[k - 1])
-    prove is_due(id, scenes[k - 1].step) == (k - 1 == wait - 30)
   }
 }
 
