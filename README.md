@@ -104,12 +104,18 @@ These are proved, by `stet prove`, of every fish at every step of the world:
   draws back, expecting nothing.
 - **The card's line on a course says that nowhere is worth going exactly when the fish drew back,** and a
   fish draws back exactly when each place on offer is either refused or worse than going home.
-- **Fruit is only dropped over the water,** between the river's ends.
-- **A fish takes at most one bite in a beat, of up to 120, and only with a fruit in reach.** That's
-  one that has had 0.45 seconds to land, and is less than 2.4 units away.
+- **Fruit is only dropped over the water,** between the river's ends, and a berry is only tossed to a
+  fish that's there.
+- **A fish takes at most one bite in a beat, of up to 120, and only of its own berry or with a fruit in
+  reach.** That's one that has had 0.45 seconds to land, and is less than 2.4 units away.
 - **A fish gains from a bite exactly what the fruit loses.** All the energy that fruit ever contained
-  is in fruit that's on the water, was gained by fish, or went with fruit that washed away. A fruit
-  with anything left only washes away past the river's end, or after 70 seconds.
+  is in fruit that's on the water or in waiting berries, was gained by fish, or went with fruit that
+  washed away. A fruit with anything left only washes away past the river's end, or after 70 seconds.
+- **No fish eats part of a berry, or another fish's.** A berry is only ever gone because its own fish
+  has gained all 100, at its first beat with room once the berry has had 27 steps to land.
+- **A hungry fish has its berry within 60 steps,** which is a second, whatever water and fruit it meets.
+- **A toss gives a fish on the water one berry, unless it has one waiting,** however much fruit there
+  is. Nothing else makes a berry, and a toss changes no fish, no other fruit and no other berry.
 - **A beat in straining water costs that strain,** on top of the upkeep of 3, until the fish has nothing
   left. Only fruit raises a fish's energy above the 800 that grazing can bring it back to.
 - **What fish gain by grazing is exactly what the pastures lose.** A beat takes from the one pasture
@@ -136,6 +142,11 @@ These are only tested:
   that it's visiting lies, apart from fish that are hemmed in by the seam. That a fish bolts.
 - That each finger has its own drag, that the keys' aim stays in the window, and that a shortcut that's
   held down acts once. That presses and keys do nothing while there's no GPU.
+- That Feed and F toss to the followed fish and leave the tool alone, and that a berry splashes and is
+  drawn at its fish's mouth. Enter that's held down on Feed is meant to act once too, but a test's
+  browser doesn't repeat that press, so it isn't tested.
+- That with no press of Feed the fish do just what they did before there were berries, and that a
+  waiting berry changes nothing that they do.
 - Which message a sandbar gets.
 - That a shoal does set out when it has a reason, which sandbar it takes, and when it gives up.
 - The season's line, the gauges, and that a season's message comes once with the right count.
@@ -143,6 +154,8 @@ These are only tested:
   shoal last crossed to.
 - That no panel runs off the screen or covers another at 320 x 568, 390 x 844 and 844 x 330. A message
   may lie over a panel until it fades.
+- That Feed stays put at those sizes as the card's lines wrap, and that the panels keep off the lee at
+  1280 x 720.
 - That the shoals begin with no fish on another.
 - How many fish come through a season well fed (below).
 - That a press picks the fish under it, and that its card has that fish's own history.
@@ -151,12 +164,12 @@ These are only tested:
 - That fish keep off the banks and the sandbars, and keep to their own rivers when there's neither a
   sandbar nor a feast. That they leap for a feast, and that a whole shoal changes sides by a lee.
 - The current, the mixing, and the picture. Page tests look in it for both rivers, the lee, the
-  forest, fish, fruit, specks, sandbars, ripples, the dolphin and the egrets, and read the page's text. No
-  test looks for the lilies, the floating leaves or the glints. The shaders have only been run on
-  Chromium's software GPU.
+  forest, fish, fruit, berries, specks, sandbars, ripples, the dolphin and the egrets, and read the
+  page's text. No test looks for the lilies, the floating leaves or the glints. The shaders have only
+  been run on Chromium's software GPU.
 
 Where the brief is silent: fish don't die or breed. A spent one turns pale and slow until it has grazed
-in comfortable water. Fruit is eaten in bites, so several fish share one. Any of a handful that would
+in comfortable water. Floating fruit is eaten in bites, so several fish share one. Any of a handful that would
 miss the water falls at the handful's center.
 
 ## How the fish fare
@@ -173,7 +186,9 @@ So the sandbar that a world begins with does nearly as well as two, even if the 
 The shoals that are too far upstream for it get by on the fruit that falls from the spit.
 
 ## The followed fish's card
-Its strips run from two minutes ago, on the left, to now.
+Its strips run from two minutes ago, on the left, to now. Feed is in its bottom left corner, which
+stays put as the card grows. In a window at least 1,100 wide, the card and the list sit in opposite
+corners.
 
 It gives the sums as the fish did them at its last beat, with the water that it was in then. The strain
 S is that of the strangest water on its way. Its course reads as the first of these that applies:
@@ -197,7 +212,7 @@ It's all in site/src. Start with world.stet, which moves everything and doesn't 
 
 | | |
 |-|-|
-| rules/ | Tolerance, strain, crossing, energy, pastures and seasons, in whole numbers. Each rule's own claims are here. |
+| rules/ | Tolerance, strain, crossing, energy, berries, pastures and seasons, in whole numbers. Each rule's own claims are here. |
 | river/ | The banks, the current, eddies, sandbars and silt. |
 | life/ | How fish choose and steer, and their shoals, fruit and the dolphin. turn.stet says all that a step may do to a fish, which `World.step` claims. |
 | paint/ | The shaders, from picture.stet down. The fish feel a coarse grid of silt, and the GPU carries a finer copy that's held close to it. |
