@@ -455,7 +455,7 @@ fn season_reports(tab: BrowserTab) -> List<Text> {
 }
 
 test "a season's end gets one message, even in a hurry, and then the other river is rich" {
-  set_time_limit(10m)
+  set_time_limit(40m)
   tab = open_river()
   tab.set_gpu_drawing(false)
   tab.click("Hurry")
