@@ -46,6 +46,8 @@ either river.
 - **Food and company count only for water that's on the way.** A fish's *way* is every grade from the
   blackest to the brownest of its tolerance and the water at six points of its course, as they were at
   its last beat. It bolts from any other straining water that sweeps over it.
+- **A fish with nowhere worth going *draws back*** toward the river that suits it better. It expects
+  nothing there, and only its own grade counts as on its way.
 - **Each river has a *pasture*,** which holds up to 12,000 energy and begins with 6,000. At a beat with
   no strain, a fish grazes up to 12, to bring it back to 800, and gets only what's left there. Grades 0
   to 3 use the black pasture, 5 to 8 the brown, and grade 4 the fuller, or the black if they're equal.
@@ -84,26 +86,27 @@ These are proved, by `stet prove`, of every fish at every step of the world:
 - **Tolerance moves by at most one step in a beat, and only toward the water,** at just the pace above.
   It never moves on two beats running, every beat in other water brings the next step nearer, and
   eating doesn't move it.
-- **A fish is moved only by the river, and by at most one stroke in a step.** Where the river takes it
-  depends on its place, and on nothing that it wants or does.
-- **A fish's own stroke takes it into a different, straining water only if the benefit exceeds the
-  strain.** The benefit is the food and company that it expects if the new water is on its way, plus the
-  relief of leaving if that's nearer to its own. It never takes on more strain unless the water is on its
-  way, food and company alone outweigh that strain, and it has the energy for four beats of it. The rule
-  never refuses it such water, or water that's no strain, or nearer to its own.
+- **A fish is moved only by the river, and by at most one *stroke* of its own in a step.** Where the
+  river takes it depends on its place, and on nothing that it wants or does.
+- **A stroke takes a fish into a different, straining water only if the benefit exceeds the strain.**
+  The benefit is the food and company that it expects, if the new water is on its way. If the new water
+  is nearer to its own, it also counts *relief*, which is the strain that it leaves behind.
+- **A stroke takes it into more strain only if food and company alone outweigh that strain,** the water
+  is on its way, and it has the energy for four beats there. It never refuses such a stroke, or one into
+  water that's no strain, or nearer to its own.
 - **What a fish expects was real at its last beat,** or else it expects nothing. Its company is the
-  number of other fish of its shoal that were bound for within 7 units of its goal. Its food is
-  either the sum above, for the water at its goal and what the pastures held in that step, or a fruit
-  that was afloat at its goal, with at least 40 energy within 8 units for each point of food. So a plan that's made with no fruit afloat never takes it out into water 7 or 8 grades from
-  its own.
-- **A fish chooses a course through other, straining water only if food, company and relief add up to
-  more than the strain.** What it passes up adds up to no more than its strain, unless it hasn't the
-  energy for four beats of that.
-- **A fish never makes for water that's worse than going home.** The food and company that it expects
-  there make up for any strain beyond what the river that suits it better would cost. Otherwise it
-  draws back, expecting nothing.
-- **The card's line on a course says that nowhere is worth going exactly when the fish drew back,** and a
-  fish draws back exactly when each place on offer is either refused or worse than going home.
+  number of other fish of its shoal that were bound for within 7 units of its goal. Its food is either
+  what the pastures offered there, by the sum above, or a fruit that was afloat there. Each point of
+  food from fruit stands for at least 40 energy within 8 units.
+- **Only fruit is worth a leap.** A plan that's made with no fruit afloat never takes a fish out into
+  water 7 or 8 grades from its own.
+- **A fish weighs a course by the strangest water on its way.** If that's a strain, and isn't the water
+  that it's in, it takes the course only if food, company and relief add up to more. A course that it
+  passes up adds up to no more than its strain, unless the fish hasn't the energy for four beats of that.
+- **A fish never makes for a place that's worse than going home.** The food and company that it expects
+  there make up for any strain beyond what the river that suits it better would cost.
+- **A fish draws back exactly when each place on offer is either passed up or worse than going home.**
+  Then, and only then, the card's line on its course says that nowhere is worth going.
 - **Fruit is only dropped over the water,** between the river's ends, and a berry is only tossed to a
   fish that's there.
 - **A fish takes at most one bite in a beat, of up to 120, and only of its own berry or with a fruit in
@@ -113,7 +116,8 @@ These are proved, by `stet prove`, of every fish at every step of the world:
   washed away. A fruit with anything left only washes away past the river's end, or after 70 seconds.
 - **No fish eats part of a berry, or another fish's.** A berry is only ever gone because its own fish
   has gained all 100, at its first beat with room once the berry has had 27 steps to land.
-- **A hungry fish has its berry within 60 steps,** which is a second, whatever water and fruit it meets.
+- **A fish that's hungry when its berry is tossed has it within 60 steps,** which is a second, whatever
+  water and fruit it meets.
 - **A toss gives a fish on the water one berry, unless it has one waiting,** however much fruit there
   is. Nothing else makes a berry, and a toss changes no fish, no other fruit and no other berry.
 - **A beat in straining water costs that strain,** on top of the upkeep of 3, until the fish has nothing
@@ -132,6 +136,10 @@ Where the proofs stop:
 - They take the river's word for the grade, the current, the land and its push at a place, and say
   nothing of a step that panics.
 - A stroke is judged by the water at its end, and a course by the water at six points on the way.
+- A fish that draws back doesn't weigh its course, which may lie through any water. The rules for a
+  stroke still hold for it.
+- The 0.45 and 70 seconds go by the age that a floating fruit has on record. That this keeps time with
+  the steps is only tested, and only as far as its landing.
 
 These are only tested:
 - That the page takes 60 steps a second, and which grade a given amount of silt is.
