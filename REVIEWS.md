@@ -10,7 +10,7 @@ spit and five sandbars, which never put a fish on land.
 
 **Tried on the page:** Feed by a slow press, Enter and Space. Enter, Space and a capital F held down
 in a real Chromium, which each act once. Ctrl+F, a toss in a pause and then a lost GPU, feeding a fish
-until it's full, a message beside Feed, random steps, and 17 window sizes.
+until it's full, a message beside Feed, random steps, and 16 window sizes.
 
 ### Bug: on a small phone that's on its side, Feed moves and the card runs under the toolbar
 - **Input:** a touch screen, with the list folded. At 640 x 360, press four times with Fruit at
