@@ -102,10 +102,10 @@ These are proved, by `stet prove`, of every fish at every step of the world:
   water 7 or 8 grades from its own.
 - **A fish weighs a course by the strangest water on its way.** If that's a strain, and isn't the water
   that it's in, it takes the course only if food, company and relief add up to more. A course that it
-  passes up adds up to no more than its strain, unless the fish hasn't the energy for four beats of that.
+  refuses adds up to no more than its strain, unless the fish hasn't the energy for four beats of that.
 - **A fish never makes for a place that's worse than going home.** The food and company that it expects
   there make up for any strain beyond what the river that suits it better would cost.
-- **A fish draws back exactly when each place on offer is either passed up or worse than going home.**
+- **A fish draws back exactly when each place on offer is either refused or worse than going home.**
   Then, and only then, the card's line on its course says that nowhere is worth going.
 - **Fruit is only dropped over the water,** between the river's ends, and a berry is only tossed to a
   fish that's there.
