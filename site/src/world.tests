@@ -1,6 +1,6 @@
 import ./life/fish { Fish }
 import ./river/channel
-import ./rules/body { Energy, starved_to }
+import ./rules/body { Body, Energy, starved_to }
 import ./rules/ledger { ledger_of, ledger_with }
 
 fn run_for(edit world: World, seconds: Int) {
@@ -20,6 +20,14 @@ pub fn with_energies(start: World, energies: [Energy]) -> World {
   var world = copy start
   bodies =
     List.filled_by(energies.size, id => starved_to(energies[id], start.ledger.bodies[id].tolerance))
+  world.ledger = ledger_with(bodies, start.ledger.pastures)
+  world
+}
+
+// The same world, but one shoal's fish are fresh ones with these tolerances.
+pub fn with_tolerances(start: World, species: Species, tolerances: [Grade]) -> World {
+  var world = copy start, bodies = copy start.ledger.bodies
+  for k, tolerance in tolerances { bodies[Int(species) * shoal_size + k] = Body(tolerance) }
   world.ledger = ledger_with(bodies, start.ledger.pastures)
   world
 }
