@@ -40,6 +40,8 @@ pub type World {
   // Each body in the ledger belongs to just one fish.
   claim @ledger.bodies.size == @shoals.size * shoal_size
   claim every k, shoal in @shoals { Int(shoal.species) == k }
+  // A shoal's home is never behind its fish, even by a step.
+  claim every shoal in @shoals { (shoal.majority(@ledger) else shoal.home) == shoal.home }
   // The ledger's fruit is just the fruit on the water, and none holds more than it fell with.
   claim every one in @fruit {
     @ledger.fruit.has(one.id) and @ledger.left_in(one.id) <= one.kind.energy
@@ -186,6 +188,11 @@ spec fn World.follows_from(self, was: World, pastures: Pastures) -> Bool {
 pub fn World.step(edit self) {
   spec grown = seasons.after_growth(old @ledger.pastures, old @steps + 1)
   claim @steps == old @steps + 1 and @follows_from(old self, grown)
+
+  // While neither river has most of a shoal, its home stays as it was.
+  claim every k, shoal in @shoals {
+    shoal.home == (shoal.majority(@ledger) else (old @shoals)[k].home)
+  }
 
   // The pastures get this step's growth and no more, and then lose just what the fish graze.
   claim @ledger.pastures.has_not_grown(grown)

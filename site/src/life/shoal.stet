@@ -41,6 +41,15 @@ pub spec fn Shoal.is_in(self, ledger: Ledger) -> Bool {
   (Int(@species) + 1) * shoal_size <= ledger.bodies.size
 }
 
+// The river that more than half of its fish are at home in, if there is one.
+pub spec fn Shoal.majority(self, ledger: Ledger) -> Home? {
+  require @is_in(ledger)
+
+  if @fish.count(fish => ledger.bodies[fish.id].tolerance <= 2) > 14 { return :black }
+  if @fish.count(fish => ledger.bodies[fish.id].tolerance >= 6) > 14 { return :brown }
+  none
+}
+
 // Whether a fish's beat falls on this step. There are 60 steps in a second.
 pub spec fn is_due(id: Int, step: Int) -> Bool { (id + step) % 30 == 0 }
 

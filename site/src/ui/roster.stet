@@ -19,6 +19,14 @@ pub fn rows(world: World) -> List<Row> {
         == world.shoals[k].fish.count(fish => world.ledger.bodies[fish.id].energy < 600)
   }
 
+  // A row never names one river while more than half of its shoal is at home in the other.
+  claim every k, row in result {
+    tolerances = world.shoals[k].fish.map(fish => world.ledger.bodies[fish.id].tolerance)
+    (row.river == "black" or 2 * tolerances.count(tolerance => tolerance <= 2) <= tolerances.size)
+      and (row.river == "brown"
+        or 2 * tolerances.count(tolerance => tolerance >= 6) <= tolerances.size)
+  }
+
   world.shoals.map(shoal => Row {
     species: shoal.species,
     river: shoal.home.title,
