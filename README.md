@@ -65,6 +65,9 @@ either river.
 - **A shoal may finish a crossing that it has begun.** It stays until all of its fish are at home in
   the new river, or for 75 seconds, and then thinks again. It gives up sooner if the pasture that it's
   leaving gets 4,000 ahead, or if its sandbar sinks or is no longer one that would draw it.
+- **A shoal *has crossed* as soon as more than half of its fish are at home in the other river.** That's
+  15 of the 28, with a tolerance of 0 to 2 for the black river, or 6 to 8 for the brown. Its row changes
+  in that step, and one message says so. While neither river has more than half, the row stays as it was.
 - **Strain is charged only at beats,** for the water that a fish is in then. A dip into the other river
   that's over between two beats is free, and no fish can bite during one.
 - **A plan may count a bite that was taken in the same step,** since a fish plans from the fruit as it
@@ -127,6 +130,8 @@ These are proved, by `stet prove`, of every fish at every step of the world:
 - **Only the season's growth adds to a pasture,** at just the steps and by just the amounts above.
 - **A shoal only sets out for a lee to reach a pasture that holds at least 4,000 more,** and never
   when all of its fish are already at home in that river.
+- **A row never names one river while more than half of its shoal is at home in the other,** and it
+  doesn't change while neither has that many.
 - **A shoal's row has its own count of fish under 600,** and the fish that's picked for a press is the
   first of that shoal with the least energy.
 
@@ -158,8 +163,8 @@ These are only tested:
 - Which message a sandbar gets.
 - That a shoal does set out when it has a reason, which sandbar it takes, and when it gives up.
 - The season's line, the gauges, and that a season's message comes once with the right count.
-- That the list shows its rows, that a press on one follows the fish that was picked, and which river a
-  shoal last crossed to.
+- That the list shows its rows, that a press on one follows the fish that was picked, and that a
+  crossing gets one message.
 - That no panel runs off the screen or covers another at 320 x 568, 390 x 844 and 844 x 330. A message
   may lie over a panel until it fades.
 - That Feed stays put at those sizes as the card's lines wrap, and that the panels keep off the lee at
@@ -187,8 +192,8 @@ viewer. The tests run the first and the last row, and ask for an average under 1
 | Sandbars | World 1 | World 2 | World 3 | Average | Crossings |
 |-|-|-|-|-|-|
 | None | 181, 163, 176, 188 | 183, 176, 178, 174 | 180, 193, 168, 184 | 178.7 | 0 |
-| (104, 46), as a world begins | 224, 221, 221, 214 | 224, 224, 224, 220 | 224, 224, 217, 224 | 221.8 | 55 |
-| (104, 46) and (45, 43) | 221, 220, 224, 224 | 224, 224, 224, 220 | 219, 224, 224, 224 | 222.7 | 82 |
+| (104, 46), as a world begins | 224, 221, 221, 214 | 224, 224, 224, 220 | 224, 224, 217, 224 | 221.8 | 57 |
+| (104, 46) and (45, 43) | 221, 220, 224, 224 | 224, 224, 224, 220 | 219, 224, 224, 224 | 222.7 | 84 |
 
 So the sandbar that a world begins with does nearly as well as two, even if the viewer does nothing.
 The shoals that are too far upstream for it get by on the fruit that falls from the spit.

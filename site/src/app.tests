@@ -400,7 +400,7 @@ fn shoal_row(tab: BrowserTab, species: Species) -> List<Text> {
   tab.texts(css(".shoals tbody tr:nth-child({Int(species) + 1}) td"))
 }
 
-test "the census follows the fish, and a shoal that changes sides is announced" {
+test "the census follows the fish, and a shoal that changes sides is announced once" {
   set_time_limit(15m)
   tab = open_river()
   expect tab.texts(css(".census li")) == ["112 black", "0 mixed", "112 brown"]
@@ -423,6 +423,12 @@ test "the census follows the fish, and a shoal that changes sides is announced" 
 
   counts = tab.texts(css(".census b")).filter_map(count => count.to_int())
   expect counts.sum() == 224 and counts != [112, 0, 112]
+
+  // The message comes once, and not again as the rest of the shoal follows in the next minute.
+  first = messages(tab)[0]
+  expect messages(tab).count(message => message == first) == 1
+  wait(6s)
+  expect not becomes_true(14s, () => tab.is_visible(first))
 }
 
 fn gauges(tab: BrowserTab) -> List<Text?> {

@@ -262,6 +262,9 @@ fn World.let_fall(edit self, kind: fruit.Kind, at: Vec2) {
 fn World.move_shoals(edit self) {
   claim @follows_from(old self, old @ledger.pastures) and @steps == old @steps
   claim @ledger.pastures.has_not_grown(old @ledger.pastures) and @ledger.grown == old @ledger.grown
+  claim every k, shoal in @shoals {
+    shoal.home == (shoal.majority(@ledger) else (old @shoals)[k].home)
+  }
 
   crowd = @shoals.flat_map(shoal => shoal.fish.map(fish => fish.at))
   (scents, pastures) = (fruit.scents_of(@fruit, @ledger), @ledger.pastures)
@@ -291,6 +294,8 @@ fn World.move_shoals(edit self) {
     shoal.swim(@ledger, crowd, @dolphin, @river, step_seconds)
     prove has_moved_on(shoal, @ledger, (old self).scene_for(turn, @river, pastures, @steps))
   }
+
+  for edit shoal in @shoals { shoal.update_home(@ledger) }
 }
 
 fn World.move_fruit(edit self) {

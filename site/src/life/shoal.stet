@@ -21,7 +21,7 @@ pub const shoal_size = 28
 // Each fish feels the water, and thinks again, once in this many steps.
 pub const steps_per_beat = 30
 
-// `home` is the river that nearly all of its fish were last at home in.
+// `home` is the river that more than half of its fish were last at home in.
 pub type Shoal {
   pub readonly species: Species,
   pub readonly fish: List<Fish>,
@@ -65,6 +65,7 @@ pub proof fn one_beat_in_any_half_second(id: FishId, first_step: Size) {
 // The ledger has each species' fish together, in the order of the table.
 pub fn Shoal.new(species: Species, center: Vec2, ledger: Ledger, seed: Int) -> Shoal {
   claim result.species == species
+  claim result.is_in(ledger) and result.home == (result.majority(ledger) else :mixed)
 
   fish = List.filled_by(shoal_size, k => {
     id = Int(species) * shoal_size + k
@@ -72,8 +73,9 @@ pub fn Shoal.new(species: Species, center: Vec2, ledger: Ledger, seed: Int) -> S
   })
 
   haunt = Haunt { at: center, home_x: center.x }
-  home = census.home_of(ledger.bodies[fish[0].id].tolerance)
-  Shoal { species, fish, home, haunt, rng: random.stream(seed, Int(species)) }
+  var shoal = Shoal { species, fish, home: :mixed, haunt, rng: random.stream(seed, Int(species)) }
+  shoal.update_home(ledger)
+  shoal
 }
 
 pub fn Shoal.center(self) -> Vec2 {
@@ -82,6 +84,14 @@ pub fn Shoal.center(self) -> Vec2 {
 
 pub fn Shoal.tolerances(self, ledger: Ledger) -> List<Grade> {
   @fish.map(fish => ledger.bodies[fish.id].tolerance)
+}
+
+// A shoal has crossed as soon as more than half of its fish are at home in the other river.
+pub fn Shoal.update_home(edit self, ledger: Ledger) {
+  proved require @is_in(ledger)
+  claim identical(self, Shoal { ..old self, home: (old self).majority(ledger) else old @home })
+
+  @home = census.shared_river(@tolerances(ledger)) else @home
 }
 
 pub fn Shoal.roam(edit self, ledger: Ledger, river: River, seconds: F32) {
@@ -104,7 +114,6 @@ pub fn Shoal.roam(edit self, ledger: Ledger, river: River, seconds: F32) {
 
   @haunt.seconds_left -= seconds
   tolerances = @tolerances(ledger)
-  @home = census.shared_river(tolerances) else @home
   if not @haunt.is_over(@center(), tolerances, ledger.pastures, river) { return }
   @haunt = @haunt.next(@center(), tolerances, ledger.pastures, river, edit @rng)
 }
