@@ -849,6 +849,81 @@ test "a berry shows by its fish from the toss until it's swallowed, with the car
   expect not shows_berry(tab)
 }
 
+// Whether one of the page's canvases has such a color near a point of the window, clear of any
+// panel or message that lies over that canvas.
+fn shows_at(
+  tab: BrowserTab,
+  canvas: Str,
+  x: F64,
+  y: F64,
+  is_wanted: fn(TestColor) -> Bool,
+) -> Bool {
+  frame = tab.bounding_box(canvas)
+  covers = tab.bounding_boxes(css(".glass, .toast")).filter(panel => not is_inside(frame, panel))
+  List
+    .filled_by(32 * 32, k => (x - 31 + F64(k % 32) * 2, y - 31 + F64(k / 32) * 2))
+    .any(((left, top)) => {
+      spot = BoundingBox { x: left, y: top, width: 1.0, height: 1.0 }
+      is_inside(spot, frame)
+        and not covers.any(panel => panel.overlaps(spot))
+        and is_wanted(tab.color_at(canvas, left - frame.x, top - frame.y))
+    })
+}
+
+// Whether this color shows by the followed fish, in a close-up on the card or else in the river.
+fn shows_by_fish(tab: BrowserTab, at: Vec2, is_wanted: fn(TestColor) -> Bool) -> Bool {
+  if tab.count(css(".fish-card canvas")) == 1 {
+    frame = tab.bounding_box(css(".fish-card canvas"))
+    return shows_at(
+      tab,
+      css(".fish-card canvas"),
+      frame.x + frame.width / 2,
+      frame.y + frame.height / 2,
+      is_wanted,
+    )
+  }
+
+  window = tab.bounding_box(css("main > canvas"))
+  unit = max(window.width, window.height) / 160
+  (along, across) = (F64(at.x) * unit, F64(at.y - 45) * unit + min(window.width, window.height) / 2)
+  (x, y) = if window.height > window.width { (across, along) } else { (along, across) }
+  shows_at(tab, css("main > canvas"), x, y, is_wanted)
+}
+
+fn draw_a_frame(tab: BrowserTab) {
+  tab.set_gpu_drawing(true)
+  wait(100ms)
+  tab.set_gpu_drawing(false)
+}
+
+// Presses a shoal's row, and leaves the list folded.
+fn follow_from_list(tab: BrowserTab, species: Species) {
+  if not tab.is_visible(species.title) { tab.click("Shoals") }
+  tab.click(species.title)
+  tab.click("Shoals")
+}
+
+fn expect_fish_and_berry(tab: BrowserTab, species: Species) {
+  draw_a_frame(tab)
+  at = World(1).shoals[Int(species)].center()
+  has_fish = shows_by_fish(tab, at, color => if Int(species) % 2 == 0 {
+    is_cyan(color)
+  } else {
+    is_crimson(color)
+  })
+
+  expect (species, has_fish, shows_by_fish(tab, at, is_berry)) == (species, true, true)
+}
+
+test "on a small phone, the card doesn't hide the hatchetfish that's fed" {
+  set_time_limit(5m)
+  tab = open_undrawn(320, 568, has_touch: true)
+  tab.click("Pause")
+  follow_from_list(tab, :hatchetfish)
+  tab.click("Feed")
+  expect_fish_and_berry(tab, :hatchetfish)
+}
+
 // Where Feed is in each of three small windows, and the height of the line on the fish's course.
 fn feed_on_phones(tab: BrowserTab) -> List<(BoundingBox, F64)> {
   [(320, 568), (390, 844), (844, 330)].map(((width, height)) => {
