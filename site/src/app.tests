@@ -924,6 +924,23 @@ test "on a small phone, the card doesn't hide the hatchetfish that's fed" {
   expect_fish_and_berry(tab, :hatchetfish)
 }
 
+// The shoals lie all along both rivers, so some fish is under each panel.
+test "wherever the followed fish is, it shows with its berry, and Feed doesn't make way" {
+  set_time_limit(20m)
+  (width, height) = each((320, 568), (390, 844), (568, 320), (844, 330), (1280, 720))
+  tab = open_undrawn(width, height)
+  tab.click("Pause")
+  var places = List<BoundingBox>()
+  for species in Species.all {
+    follow_from_list(tab, species)
+    tab.click("Feed")
+    expect_fish_and_berry(tab, species)
+    places.push(tab.bounding_box("Feed"))
+  }
+
+  expect places == List.filled(8, places[0])
+}
+
 // Where Feed is in each of three small windows, and the height of the line on the fish's course.
 fn feed_on_phones(tab: BrowserTab) -> List<(BoundingBox, F64)> {
   [(320, 568), (390, 844), (844, 330)].map(((width, height)) => {
