@@ -169,6 +169,7 @@ These are only tested:
   may lie over a panel until it fades.
 - That Feed stays put at those sizes as the card's lines wrap, and that the panels keep off the lee at
   1280 x 720.
+- That the close-up shows the followed fish and its own berry, with nothing over it.
 - That the shoals begin with no fish on another.
 - How many fish come through a season well fed (below).
 - That a press picks the fish under it, and that its card has that fish's own history.
@@ -203,7 +204,11 @@ Its strips run from two minutes ago, on the left, to now. Feed is in its bottom 
 stays put as the card grows. In a window at least 1,100 wide, the card and the list sit in opposite
 corners.
 
-It gives the sums as the fish did them at its last beat, with the water that it was in then. The strain
+Above Feed is a close-up of the fish, alone in its water, with its berry if it has one. So both show
+wherever the fish swims, even under a panel or a tree, and no message lies over them. A berry is at the
+fish's mouth there from the toss, and only the river shows it falling.
+
+The card gives the sums as the fish did them at its last beat, with the water that it was in then. The strain
 S is that of the strangest water on its way. Its course reads as the first of these that applies:
 
 | When | "Its course: …" |

@@ -4,7 +4,7 @@
 
 html, body { margin: 0; height: 100%; overflow: hidden; background: #06100c; }
 
-canvas {
+main > canvas {
   position: fixed; inset: 0; width: 100%; height: 100%;
   touch-action: none; cursor: crosshair; outline-offset: -3px;
 }
@@ -72,15 +72,19 @@ h1 { margin: 0; padding: 0.4rem 0.9rem; font: italic 500 clamp(1rem, 2.2vw, 1.5r
 
 .fish-card {
   position: relative; margin-top: auto; width: min(26rem, 100%);
+  display: grid; grid-template: "title title" auto "feeding chart" auto "feeding sums" 1fr / 4rem minmax(0, 1fr); gap: 0.4rem 0.6rem;
   padding: 0.6rem 0.8rem; font-size: 0.8rem; font-variant-numeric: tabular-nums;
 }
-.fish-card h2 { margin: 0 1.5rem 0.4rem 0; font-size: 0.95rem; }
+.fish-card h2 { grid-area: title; margin: 0 1.5rem 0 0; font-size: 0.95rem; }
 .fish-card > button { position: absolute; top: 0.3rem; right: 0.3rem; }
-.fish-card dl { display: grid; grid-template-columns: auto 1fr; align-items: center; gap: 0.15rem 0.6rem; margin: 0 0 0.4rem; }
+.fish-card dl { display: grid; grid-template-columns: auto 1fr; align-items: center; gap: 0.15rem 0.6rem; margin: 0; }
 .fish-card dt, .fish-card dd, .fish-card p { margin: 0; font-size: inherit; }
-/* The card grows upward as its lines wrap, so Feed stays put in the bottom corner. Messages come on the other side. */
-.fish-card .foot { display: flex; align-items: end; gap: 0.6rem; }
-.fish-card .foot button { flex: none; width: 3.5rem; padding-inline: 0; touch-action: manipulation; }
+/* The card grows upward as its lines wrap, so the close-up and Feed stay put in the bottom corner.
+   Messages come on the other side, and stop short of them. */
+.feeding { grid-area: feeding; align-self: end; display: grid; gap: 0.3rem; }
+.feeding canvas { width: 4rem; height: 4rem; border-radius: 0.4rem; outline: 1px solid rgb(255 255 255 / 0.2); }
+.feeding button { padding-inline: 0; touch-action: manipulation; }
+main:has(.fish-card) .toasts { max-width: calc(100vw - 7rem); }
 .strip { display: flex; height: 0.8rem; overflow: hidden; border-radius: 3px; outline: 1px solid rgb(255 255 255 / 0.2); }
 .strip span, .energy meter { flex: 1; }
 .fish-card .time-axis { grid-column: 2; display: flex; justify-content: space-between; font-size: 0.7rem; line-height: 1; }

@@ -8,7 +8,7 @@ import widgets/toasts
 import widgets/tooltips
 import ./life/shoal { Shoal }
 import ./paint/picture { Picture }
-import ./rules/ledger { Ledger }
+import ./rules/ledger { FishId, Ledger }
 import ./ui/census_chart { CensusChart }
 import ./ui/fish_card { FishCard }
 import ./ui/season_panel { SeasonPanel }
@@ -32,6 +32,7 @@ claim never uses Ledger.grow except [World.step]
 const most_pixels = 2_600_000
 
 var screen: HTMLCanvasElement? = none
+var close_up_screen: HTMLCanvasElement? = none
 var has_gpu: Bool? = none
 var listener = shortcuts.Listener()
 
@@ -69,8 +70,16 @@ task play {
     steps = stage.advance(due)
     graphics.resize_to_display(canvas, most_pixels)
     if not picture.fits(canvas) { picture = Picture(canvas) }
-    picture.draw(stage.world, stage.marks(), canvas, F32(steps) * step_seconds)
+    picture.draw(stage.world, stage.marks(), canvas, fit_close_up(), F32(steps) * step_seconds)
   }
+}
+
+// Sizes the canvas on the card, if that's open, and returns it with the fish that it's to show.
+fn fit_close_up() -> (FishId, HTMLCanvasElement)? {
+  (id, canvas) = (try stage.followed, try @close_up_screen)
+  if not canvas.is_connected { return none }
+  graphics.resize_to_display(canvas)
+  (id, canvas)
 }
 
 fn place_of(event: PointerEvent) -> Vec2 {
@@ -131,7 +140,13 @@ view Page() {
             portrait={portrait}
             on.feed={stage.feed_followed()}
             on.close={stage.stop_following()}
-          />
+          >
+            <canvas
+              role="img"
+              aria-label="The fish, close up"
+              on.mount={@close_up_screen = element}
+            ></canvas>
+          </FishCard>
         }
       </div>
       <Toolbar/>

@@ -1,6 +1,6 @@
 import shading { Vec2, vec2 }
 import test_tabs {
-  BoundingBox, BrowserTab, TestColor, css, open_blank_tab, open_tab, wait, becomes_true,
+  BoundingBox, BrowserTab, TestColor, css, open_blank_tab, open_tab, role, wait, becomes_true,
 }
 import ./life/species { Species }
 import ./ui/reading { adds_up }
@@ -27,7 +27,7 @@ fn skip_ahead(tab: BrowserTab, time: Duration) {
 }
 
 fn color_of(tab: BrowserTab, at: Vec2) -> TestColor {
-  tab.color_at(css("canvas"), at.x * 4, at.y * 4)
+  tab.color_at(css("main > canvas"), at.x * 4, at.y * 4)
 }
 
 fn is_black_water(color: TestColor) -> Bool { color.r < 50 and color.r < color.b < 80 }
@@ -63,7 +63,7 @@ test "the page with no GPU says nothing else, however it's pressed" {
   tab.visit("/")
   wait(100ms)
   for key in ["2", "1"] {
-    tab.point_at(css("canvas"), 640.0, 10.0)
+    tab.point_at(css("main > canvas"), 640.0, 10.0)
     tab.pointer_down()
     tab.pointer_up()
     expect tab.screen().trim() == only_the_notice
@@ -97,7 +97,7 @@ test "fish of the black river are cyan, and those of the brown river are crimson
 }
 
 fn touch(tab: BrowserTab, at: Vec2) {
-  tab.point_at(css("canvas"), at.x * 4, at.y * 4)
+  tab.point_at(css("main > canvas"), at.x * 4, at.y * 4)
   tab.pointer_down()
   tab.pointer_up()
 }
@@ -154,11 +154,11 @@ test "a river that's grazed bare loses its green specks, and a full one has more
 test "a drag scatters more fruit, until it's let go" {
   set_time_limit(5m)
   tab = open_river()
-  tab.point_at(css("canvas"), 132.0 * 4, 20.0 * 4)
+  tab.point_at(css("main > canvas"), 132.0 * 4, 20.0 * 4)
   tab.pointer_down()
-  tab.point_at(css("canvas"), 148.0 * 4, 28.0 * 4)
+  tab.point_at(css("main > canvas"), 148.0 * 4, 28.0 * 4)
   tab.pointer_up()
-  tab.point_at(css("canvas"), 72.0 * 4, 30.0 * 4)
+  tab.point_at(css("main > canvas"), 72.0 * 4, 30.0 * 4)
   wait(500ms)
   expect shows_fruit_around(tab, vec2(148, 28)) and not shows_fruit_around(tab, vec2(72, 30))
 }
@@ -166,7 +166,7 @@ test "a drag scatters more fruit, until it's let go" {
 // The river holds twenty handfuls, and these fingers should only drop two.
 test "two fingers that rest on the river don't fill it with fruit" {
   set_time_limit(10m)
-  (tab, canvas) = (open_river(), css("canvas"))
+  (tab, canvas) = (open_river(), css("main > canvas"))
   tab.set_gpu_drawing(false)
   tab.click("Pause")
   tab.finger_down(canvas, 200.0, 100.0, finger: 1)
@@ -187,10 +187,10 @@ test "two fingers that rest on the river don't fill it with fruit" {
 test "a drag stops scattering fruit once another tool is chosen" {
   set_time_limit(5m)
   tab = open_river()
-  tab.point_at(css("canvas"), 132.0 * 4, 20.0 * 4)
+  tab.point_at(css("main > canvas"), 132.0 * 4, 20.0 * 4)
   tab.pointer_down()
   tab.press("3")
-  tab.point_at(css("canvas"), 148.0 * 4, 28.0 * 4)
+  tab.point_at(css("main > canvas"), 148.0 * 4, 28.0 * 4)
   tab.pointer_up()
   wait(500ms)
   expect shows_fruit_around(tab, vec2(132, 20)) and not shows_fruit_around(tab, vec2(148, 28))
@@ -250,7 +250,7 @@ test "no press or key does anything behind the notice, and they work again when 
   tab.click("Sandbar")
   without_gpu(tab, () => {
     touch(tab, vec2(60, 30))
-    tab.focus(css("canvas"))
+    tab.focus(css("main > canvas"))
     for key in ["up", "up", "up", "space", "left", "enter", "p", "h", "1", "3"] { tab.press(key) }
   })
 
@@ -266,14 +266,14 @@ test "no press or key does anything behind the notice, and they work again when 
 test "a drag scatters nothing behind the notice, and can be let go there" {
   set_time_limit(5m)
   tab = open_river()
-  tab.point_at(css("canvas"), 132.0 * 4, 20.0 * 4)
+  tab.point_at(css("main > canvas"), 132.0 * 4, 20.0 * 4)
   tab.pointer_down()
   without_gpu(tab, () => {
-    tab.point_at(css("canvas"), 148.0 * 4, 30.0 * 4)
+    tab.point_at(css("main > canvas"), 148.0 * 4, 30.0 * 4)
     tab.pointer_up()
   })
 
-  tab.point_at(css("canvas"), 147.0 * 4, 30.0 * 4)
+  tab.point_at(css("main > canvas"), 147.0 * 4, 30.0 * 4)
   skip_ahead(tab, 500ms)
   expect shows_fruit_around(tab, vec2(132, 20)) and not shows_fruit_around(tab, vec2(148, 30))
 }
@@ -339,7 +339,7 @@ test "a sandbar that can't help gets one message when it's raised, and none when
 test "the keyboard can choose a tool, aim it and use it" {
   set_time_limit(5m)
   tab = open_river()
-  tab.focus(css("canvas"))
+  tab.focus(css("main > canvas"))
   for key in ["2", "up", "up", "up", "up", "left"] { tab.press(key) }
   expect tab.attribute("Sandbar", "aria-pressed") == "true"
 
@@ -355,10 +355,10 @@ test "the keyboard can choose a tool, aim it and use it" {
 test "in a wide window, the arrow keys' aim stops at the edge of the picture" {
   set_time_limit(5m)
   tab = open_river(width: 640, height: 200)
-  tab.focus(css("canvas"))
+  tab.focus(css("main > canvas"))
   for key in ["2"] + List.filled(15, "up") + ["down"] { tab.press(key) }
   wait(100ms)
-  expect tab.color_at(css("canvas"), 83.6 * 4, 3.0 * 4).r > 180
+  expect tab.color_at(css("main > canvas"), 83.6 * 4, 3.0 * 4).r > 180
 }
 
 test "nothing moves during a pause, and a hurry makes up the time" {
@@ -565,7 +565,7 @@ test "following a fish shows its card, which keeps up with it" {
 // which the river runs to the right. It's too large to draw in software.
 test "in a window that's only just upright, a press picks the fish that's drawn under it" {
   set_time_limit(5m)
-  (tab, canvas) = (open_undrawn(2000, 2001), css("canvas"))
+  (tab, canvas) = (open_undrawn(2000, 2001), css("main > canvas"))
   expect tab.attribute(canvas, "width") == "1612" and tab.attribute(canvas, "height") == "1612"
 
   // A unit is 12.5 pixels, and the top of the window is at y = -35.
@@ -671,13 +671,13 @@ test "in a small window no panel runs off the screen or covers another, whatever
   tab.click("Stop following")
   tab.click("Sandbar")
   tab.point_at(
-    css("canvas"),
+    css("main > canvas"),
     if width < height { F64(width / 2) } else { 2.0 },
     if width < height { 2.0 } else { F64(height / 2) },
   )
   tab.pointer_down()
   wait(500ms)
-  expect is_inside(tab.bounding_box(css(".toast")), tab.bounding_box(css("canvas")))
+  expect is_inside(tab.bounding_box(css(".toast")), tab.bounding_box(css("main > canvas")))
 }
 
 // A unit of the river is eight pixels.
@@ -849,45 +849,25 @@ test "a berry shows by its fish from the toss until it's swallowed, with the car
   expect not shows_berry(tab)
 }
 
-// Whether one of the page's canvases has such a color near a point of the window, clear of any
-// panel or message that lies over that canvas.
-fn shows_at(
-  tab: BrowserTab,
-  canvas: Str,
-  x: F64,
-  y: F64,
-  is_wanted: fn(TestColor) -> Bool,
-) -> Bool {
-  frame = tab.bounding_box(canvas)
-  covers = tab.bounding_boxes(css(".glass, .toast")).filter(panel => not is_inside(frame, panel))
+const close_up = css(".fish-card canvas")
+
+// Reading a pixel is slow, so this works outward from the middle.
+fn shows_close_up(tab: BrowserTab, is_wanted: fn(TestColor) -> Bool) -> Bool {
+  gap = tab.bounding_box(close_up).width / 14
   List
-    .filled_by(32 * 32, k => (x - 31 + F64(k % 32) * 2, y - 31 + F64(k / 32) * 2))
-    .any(((left, top)) => {
-      spot = BoundingBox { x: left, y: top, width: 1.0, height: 1.0 }
-      is_inside(spot, frame)
-        and not covers.any(panel => panel.overlaps(spot))
-        and is_wanted(tab.color_at(canvas, left - frame.x, top - frame.y))
-    })
+    .filled_by(13 * 13, k => (k % 13 - 6, k / 13 - 6))
+    .sorted_by(((x, y)) => x * x + y * y)
+    .any(((x, y)) => is_wanted(tab.color_at(close_up, F64(x + 7) * gap, F64(y + 7) * gap)))
 }
 
-// Whether this color shows by the followed fish, in a close-up on the card or else in the river.
-fn shows_by_fish(tab: BrowserTab, at: Vec2, is_wanted: fn(TestColor) -> Bool) -> Bool {
-  if tab.count(css(".fish-card canvas")) == 1 {
-    frame = tab.bounding_box(css(".fish-card canvas"))
-    return shows_at(
-      tab,
-      css(".fish-card canvas"),
-      frame.x + frame.width / 2,
-      frame.y + frame.height / 2,
-      is_wanted,
-    )
-  }
-
-  window = tab.bounding_box(css("main > canvas"))
-  unit = max(window.width, window.height) / 160
-  (along, across) = (F64(at.x) * unit, F64(at.y - 45) * unit + min(window.width, window.height) / 2)
-  (x, y) = if window.height > window.width { (across, along) } else { (along, across) }
-  shows_at(tab, css("main > canvas"), x, y, is_wanted)
+// Nothing but its own card is where the close-up is.
+fn expect_close_up_clear(tab: BrowserTab) {
+  frame = tab.bounding_box(close_up)
+  card = tab.bounding_box(css(".fish-card"))
+  expect is_inside(frame, card) and is_inside(card, tab.bounding_box(css("main > canvas")))
+  expect tab.bounding_boxes(css(".glass, .toast, [role=tooltip]"))
+      .filter(panel => panel.overlaps(frame))
+    == [card]
 }
 
 fn draw_a_frame(tab: BrowserTab) {
@@ -905,14 +885,14 @@ fn follow_from_list(tab: BrowserTab, species: Species) {
 
 fn expect_fish_and_berry(tab: BrowserTab, species: Species) {
   draw_a_frame(tab)
-  at = World(1).shoals[Int(species)].center()
-  has_fish = shows_by_fish(tab, at, color => if Int(species) % 2 == 0 {
+  expect_close_up_clear(tab)
+  has_fish = shows_close_up(tab, color => if Int(species) % 2 == 0 {
     is_cyan(color)
   } else {
     is_crimson(color)
   })
 
-  expect (species, has_fish, shows_by_fish(tab, at, is_berry)) == (species, true, true)
+  expect (species, has_fish, shows_close_up(tab, is_berry)) == (species, true, true)
 }
 
 test "on a small phone, the card doesn't hide the hatchetfish that's fed" {
@@ -939,6 +919,47 @@ test "wherever the followed fish is, it shows with its berry, and Feed doesn't m
   }
 
   expect places == List.filled(8, places[0])
+}
+
+test "the close-up has only its own fish's berry, and outlasts a shut card and a lost GPU" {
+  set_time_limit(10m)
+  tab = open_undrawn(640, 360)
+  tab.click("Pause")
+  follow_from_list(tab, :pacus)
+  tab.click("Feed")
+  follow_from_list(tab, :tetras)
+  draw_a_frame(tab)
+  expect shows_close_up(tab, is_cyan) and not shows_close_up(tab, is_berry)
+
+  tab.click("Stop following")
+  wait(100ms)
+  follow_from_list(tab, :pacus)
+  expect_fish_and_berry(tab, :pacus)
+  without_gpu(tab, () => {})
+  expect_fish_and_berry(tab, :pacus)
+
+  // It goes with its fish, which has swallowed the berry by now.
+  tab.click("Pause")
+  wait(3s)
+  draw_a_frame(tab)
+  expect shows_close_up(tab, is_crimson) and not shows_close_up(tab, is_berry)
+}
+
+test "neither messages nor Feed's tooltip lie over the close-up" {
+  set_time_limit(5m)
+  tab = open_undrawn(640, 360)
+  tab.click("Pause")
+  tab.click("Sandbar")
+  for at in [vec2(60, 30), vec2(140, 46), vec2(80, 16)] { touch(tab, at) }
+  follow_from_list(tab, :tetras)
+  for (width, height) in [(320, 568), (390, 844), (568, 320), (1280, 720)] {
+    tab.resize(width, height)
+    tab.hover("Shoals")
+    tab.hover("Feed")
+    wait(400ms)
+    expect tab.count(css(".toast")) == 3 and tab.is_visible(role(:tooltip))
+    expect_close_up_clear(tab)
+  }
 }
 
 // Where Feed is in each of three small windows, and the height of the line on the fish's course.

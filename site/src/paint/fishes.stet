@@ -66,10 +66,22 @@ pub fn mouth_of(id: FishId, world: World) -> Vec2 {
 
 // `blur` is the size of a pixel.
 pub fn draw(edit pass: RenderPass, world: World, silt: Texture, blur: F32) {
-  figures = gpu.Buffer.of(
+  figures =
     world.shoals.flat_map(shoal => shoal.fish.map(fish => figure_of(fish, shoal.species, world)))
-  )
+  draw_figures(edit pass, figures, silt, blur)
+}
 
+pub fn draw_one(edit pass: RenderPass, id: FishId, world: World, silt: Texture, blur: F32) {
+  draw_figures(
+    edit pass,
+    [figure_of(world.fish(id), world.shoal_of(id).species, world)],
+    silt,
+    blur,
+  )
+}
+
+fn draw_figures(edit pass: RenderPass, fish: [Figure], silt: Texture, blur: F32) {
+  figures = gpu.Buffer.of(fish)
   pass.draw_quads(
     figures,
     :alpha,

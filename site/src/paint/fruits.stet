@@ -43,21 +43,29 @@ fn figure_of(fruit: Fruit, world: World) -> Figure {
   }
 }
 
-// A berry falls to its fish's mouth and stays there, but no farther than the picture's ends. Its
-// yellow is like no fish's color, and shows on both rivers.
-fn berry_of(fish: FishId, tossed: Int, world: World) -> Figure {
-  age = F32(world.steps - tossed) * step_seconds
-  height = height_at(age)
-  held = fishes.mouth_of(fish, world) + world.fish(fish).heading * (berry_radius * 0.6)
+// A berry at its fish's mouth. Its yellow is like no fish's color, and shows on both rivers.
+fn held_berry_of(fish: FishId, tossed: Int, world: World) -> Figure {
   Figure {
-    at: vec2(held.x.clamp(berry_radius, channel.length - berry_radius), held.y - height * 2),
-    radius: berry_radius * (1 + height * 1.2),
-    turn: age * 0.6,
-    height,
+    at: fishes.mouth_of(fish, world) + world.fish(fish).heading * (berry_radius * 0.6),
+    radius: berry_radius,
+    turn: F32(world.steps - tossed) * step_seconds * 0.6,
+    height: 0,
     eaten: 0,
     opacity: 1,
     skin: srgb(0xffee10),
     flesh: white,
+  }
+}
+
+// On the river, it falls there and stays, but no farther than the picture's ends.
+fn berry_of(fish: FishId, tossed: Int, world: World) -> Figure {
+  held = held_berry_of(fish, tossed, world)
+  height = height_at(F32(world.steps - tossed) * step_seconds)
+  Figure {
+    ..held,
+    at: vec2(held.at.x.clamp(berry_radius, channel.length - berry_radius), held.at.y - height * 2),
+    radius: berry_radius * (1 + height * 1.2),
+    height,
   }
 }
 
@@ -71,6 +79,12 @@ pub fn draw_berries(edit pass: RenderPass, world: World, blur: F32) {
     world.ledger.berries.map((fish, tossed) => berry_of(fish, tossed, world)),
     blur,
   )
+}
+
+// The close-up leaves out the fall, in which a berry is large enough to hide its fish.
+pub fn draw_held_berry(edit pass: RenderPass, fish: FishId, world: World, blur: F32) {
+  tossed = world.ledger.berries.get(fish) else return
+  draw_figures(edit pass, [held_berry_of(fish, tossed, world)], blur)
 }
 
 fn draw_figures(edit pass: RenderPass, fruit: [Figure], blur: F32) {

@@ -1,3 +1,5 @@
+import ./close_up
+
 test "a berry is large while it falls, and then stays at its fish's mouth wherever that swims" {
   var world = World(1)
   (small, large) = (4 * 28, 7 * 28)
@@ -11,6 +13,22 @@ test "a berry is large while it falls, and then stays at its fish's mouth wherev
       // Its nose is 0.45 of its length from its middle, and no two fish are quite the same length.
       nose = fish.at + fish.heading * (world.shoal_of(id).species.length * 0.45 * 1.05)
       expect (berry.at - nose).length() < 0.7
+    }
+
+    world.step()
+  }
+}
+
+// The feast has fish of every size dashing and turning.
+test "any fish's berry is all inside its close-up, and leaves the fish's middle clear" {
+  var world = World(1)
+  for _ in 0..4 { expect world.drop_fruit(vec2(30, 51)) }
+  for _ in 0..5 * 60 {
+    for id in 0..224 {
+      berry = held_berry_of(id, world.steps, world)
+      expect berry.radius
+        < (berry.at - world.fish(id).at).length()
+        < close_up.span / 2 - berry.radius
     }
 
     world.step()

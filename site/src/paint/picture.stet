@@ -3,9 +3,11 @@ import browser
 import graphics { Extent, Frame, RenderPass, Texture }
 import shading { black, transparent, vec2 }
 import ../river/channel
+import ../rules/ledger { FishId }
 import ../viewport { Viewport }
 import ../world { World }
 import ./boto
+import ./close_up
 import ./egrets
 import ./fishes
 import ./forest
@@ -34,8 +36,16 @@ pub fn Picture.fits(self, canvas: HTMLCanvasElement) -> Bool {
     == (if @viewport.is_upright { (@short, @long) } else { (@long, @short) })
 }
 
-// `seconds` is how far the world has moved since it was last drawn.
-pub fn Picture.draw(self, world: World, rings: [Mark], canvas: HTMLCanvasElement, seconds: F32) {
+// `seconds` is how far the world has moved since it was last drawn. `followed` is the fish to
+// draw close up, and the canvas for that.
+pub fn Picture.draw(
+  self,
+  world: World,
+  rings: [Mark],
+  canvas: HTMLCanvasElement,
+  followed: (FishId, HTMLCanvasElement)?,
+  seconds: F32,
+) {
   var frame = Frame.new(canvas)
   chart = silt.chart(edit frame, world.river)
   fine_silt = silt.carry(edit frame, chart, world.time(), seconds)
@@ -54,6 +64,8 @@ pub fn Picture.draw(self, world: World, rings: [Mark], canvas: HTMLCanvasElement
     vignette = 1.06 - (pixel.uv - vec2(0.5, 0.5)).length_squared() * 0.6
     scene.sample(viewport.lay_flat(pixel.uv)).rgb() * sunlight * vignette
   }))
+
+  if followed is some((id, inset)) { close_up.draw(world, id, fine_silt, viewport, inset) }
 }
 
 fn Picture.layer(self, edit frame: Frame, draw: fn(edit RenderPass)) -> Texture {

@@ -9,7 +9,8 @@ const water_colors: [u32; 9] = [
   0x0b151e, 0x281e1b, 0x432616, 0x603818, 0x7d4a20, 0x99622c, 0xb17e45, 0xc69a60, 0xd8b07a,
 ]
 
-pub view FishCard(portrait: Portrait, on.feed, on.close) {
+// `children` is the close-up of the fish.
+pub view FishCard(portrait: Portrait, children: view(), on.feed, on.close) {
   <aside class="glass fish-card" aria-label="The fish that you're following">
     <h2>{portrait.title}</h2>
     <button class="ghost icon small" aria-label="Stop following" on.click={on.close()}>
@@ -31,21 +32,23 @@ pub view FishCard(portrait: Portrait, on.feed, on.close) {
         <span>"{portrait.energy}"</span>
       </dd>
     </dl>
-    <div class="foot">
+    <div class="feeding">
+      children()
       // Enter repeats while it's held down, and would press this again each time.
       <button
         class="primary small"
         data-tip="Toss it a berry"
         data-tip-keys="F"
+        data-tip-side="right"
         on.click={on.feed()}
         on.keydown={if event.key == "Enter" and event.repeat { event.prevent_default() }}
       >
         "Feed"
       </button>
-      <div>
-        <p>{portrait.choice}</p>
-        <p class="muted">{portrait.refusal}</p>
-      </div>
+    </div>
+    <div class="sums">
+      <p>{portrait.choice}</p>
+      <p class="muted">{portrait.refusal}</p>
     </div>
   </aside>
 }

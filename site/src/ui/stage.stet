@@ -18,9 +18,9 @@ const missed_the_water = "Fruit has to fall on the water."
 pub var world = World(Random.below(1_000_000))
 pub var is_paused = false
 pub var is_hurried = false
+pub var followed: FishId? = none
 
 var hand = Hand()
-var followed: FishId? = none
 
 pub live tool = @hand.tool
 pub live followed_portrait = @followed.map(id => portrait.of(id, @world))
