@@ -304,6 +304,39 @@ test "the sandbar tool raises one on open water, sinks one that's pressed, and r
   expect tab.is_visible("A sandbar needs open water all around it.")
 }
 
+// The colors down the middle of the first sandbar, at 1280 x 720 and with no pointer over it.
+fn along_first_sandbar(tab: BrowserTab) -> List<TestColor> {
+  tab.hover("Hurry")
+  draw_a_frame(tab)
+  List.filled_by(11, k => tab.color_at(css("main > canvas"), F64(101 + k) * 8, 46.0 * 8))
+}
+
+fn count_changed(before: [TestColor], after: [TestColor]) -> Int {
+  List.filled_by(before.size, k => (before[k].r - after[k].r).abs()).count(change => change > 50)
+}
+
+test "a sandbar that's sunk in a pause looks it at once, and so does one that's raised in its place" {
+  set_time_limit(20m)
+  (tab, presses) = (open_undrawn(1280, 720), each(1, 2))
+  tab.click("Pause")
+  tab.click("Sandbar")
+  var seen = along_first_sandbar(tab)
+  expect seen.any(is_sand)
+  for least_change in [9, 3][..presses] {
+    tab.point_at(css("main > canvas"), 104.0 * 8, 46.0 * 8)
+    tab.pointer_down()
+    tab.pointer_up()
+    now = along_first_sandbar(tab)
+    expect count_changed(seen, now) >= least_change and not now.any(is_sand)
+    seen = now
+  }
+
+  expect season_line(tab).ends_with(" 3:00.")
+  tab.click("Pause")
+  wait(2s)
+  expect along_first_sandbar(tab).any(is_sand) == (presses == 2)
+}
+
 const too_far = "This sandbar is too far from the seam to be much help."
 const too_late = "This sandbar is too near the river's end to be much help."
 
