@@ -20,6 +20,9 @@ P pauses and H hurries. F, or Feed on its card, tosses the followed fish a berry
 With the focus on the river, the arrow keys aim and Enter presses. While the page says
 "This page needs WebGPU.", it says nothing else, and presses and keys do nothing.
 
+A sandbar goes dark as soon as it's sunk, and a new one has a ring of white water, even in a pause. A
+press on one that has gone dark raises a new one there.
+
 A sandbar is raised wherever there's room, even where it draws shoals and gives them no way across. The
 viewer gets the first of these messages that applies, if any. That goes by its place alone, whatever
 other sandbars there are. A sandbar that's refused or sunk gets neither. With this tool, a press goes
@@ -160,7 +163,7 @@ These are only tested:
   browser doesn't repeat that press, so it isn't tested.
 - That with no press of Feed the fish do just what they did before there were berries, and that a
   waiting berry changes nothing that they do.
-- Which message a sandbar gets.
+- Which message a sandbar gets, and that raising or sinking one changes the picture at once.
 - That a shoal does set out when it has a reason, which sandbar it takes, and when it gives up.
 - The season's line, the gauges, and that a season's message comes once with the right count.
 - That the list shows its rows, that a press on one follows the fish that was picked, and that a

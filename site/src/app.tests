@@ -322,12 +322,13 @@ test "a sandbar that's sunk in a pause looks it at once, and so does one that's 
   tab.click("Sandbar")
   var seen = along_first_sandbar(tab)
   expect seen.any(is_sand)
-  for least_change in [9, 3][..presses] {
+  for press in 1..=presses {
     tab.point_at(css("main > canvas"), 104.0 * 8, 46.0 * 8)
     tab.pointer_down()
     tab.pointer_up()
     now = along_first_sandbar(tab)
-    expect count_changed(seen, now) >= least_change and not now.any(is_sand)
+    expect count_changed(seen, now) >= if press == 1 { 9 } else { 3 }
+    if press == 1 { expect not now.any(is_sand) }
     seen = now
   }
 

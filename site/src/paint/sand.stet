@@ -14,15 +14,25 @@ pub fn draw(edit pass: RenderPass, bars: [Sandbar], time: F32) {
   )
 }
 
+// A press shows at once, even if the world is paused and no height has changed. A new bar has a
+// ring of white water, and one that's sinking goes dark.
 fn color_at(bar: Sandbar, at: Vec2, time: F32) -> Rgba {
   outside = bar.distance_to(at) + (mottle(at * 0.3) - 0.5) * 1.5
-  (shallows, foam) = (smoothstep(3, -0.3, outside).powi(2), foam_at(bar, at, outside, time))
+  if bar.is_sinking { return drowned(bar, at, outside, time) }
+  boil = coverage((outside - 1.4).abs() - 0.3, 0.2) * smoothstep(0.5, 0.1, bar.height)
+  (shallows, foam) =
+    (smoothstep(3, -0.3, outside).powi(2), max(foam_at(bar, at, outside, time), boil))
   dry = coverage(outside, 0.08) * smoothstep(0.25, 0.6, bar.height)
   color = srgb(0xc47a2c).mix(white, foam).mix(ground(bar, at, outside), dry)
+  color.with_alpha(max(max(shallows * 0.7, foam * 0.8), dry))
+}
 
-  // A new bar shows at once, even if the world is paused.
-  presence = if bar.is_sinking { smoothstep(0, 0.3, bar.height) } else { 1 }
-  color.with_alpha(max(max(shallows * 0.7, foam * 0.8), dry) * presence)
+// Dark mud, with the current streaming over it.
+fn drowned(bar: Sandbar, at: Vec2, outside: F32, time: F32) -> Rgba {
+  streaks = smoothstep(0.6, 0.9, noise(vec2(at.x * 0.45 - time * 2.5, at.y * 2.4)))
+  srgb(0x3a4238)
+    .mix(srgb(0x8a9a94), streaks * 0.6)
+    .with_alpha(coverage(outside, 0.6) * 0.95 * smoothstep(0, 0.3, bar.height))
 }
 
 // Wavelets break on the head of the bar, and trail off down its sides.
