@@ -253,6 +253,36 @@ test "fish get out of the dolphin's way" {
   }
 }
 
+// The steps at which the dolphin comes, goes and comes again, if it does within 140 seconds. Its
+// places at every step are added up too.
+fn dolphin_visits(sandbars: [Vec2]) -> (List<Int>, Int) {
+  var world = World(1), steps = List<Int>(), course = 0
+  for at in sandbars { expect world.toggle_sandbar(at) == :raised }
+  while steps.size < 3 and world.steps < 140 * 60 {
+    was_here = world.dolphin.is_here()
+    world.step()
+    if world.dolphin.is_here() != was_here { steps.push(world.steps) }
+    course += ((world.dolphin.at.x + world.dolphin.at.y) * 100).to_int_clamped(0, 30_000)
+  }
+
+  (steps, course)
+}
+
+test "a dolphin that sandbars have trapped has gone by 82 seconds, and is back 55 seconds later" {
+  set_time_limit(3m)
+  sandbars =
+    each<List<Vec2>>([vec2(119, 53), vec2(128, 38)], [vec2(71, 51), vec2(70, 37), vec2(50, 41)])
+  expect dolphin_visits(sandbars).0 is [1321, went, back]
+    and went <= 82 * 60
+    and back - went == 3301
+}
+
+// These figures were recorded before it could give up.
+test "with only the first sandbar, the dolphin takes its usual course" {
+  set_time_limit(3m)
+  expect dolphin_visits([]) == ([1321, 2856, 6157], 118_511_426)
+}
+
 // The viewer presses somewhere at random, five times a second.
 test "however the viewer meddles, the fish and the fruit stay on the river" {
   set_time_limit(3m)
