@@ -60,6 +60,8 @@ pub type World {
       and @ledger.grown == old @ledger.grown
       and @steps == old @steps
   }
+  // Only a step moves the dolphin, so no press can prolong its visit.
+  claim every method except [step] { identical(@dolphin, old @dolphin) }
   // Only Feed makes a berry, and only a fish's beat ends one.
   claim every method except [step, move_shoals, toss_berry] {
     identical(@ledger.berries, old @ledger.berries)
@@ -188,6 +190,8 @@ spec fn World.follows_from(self, was: World, pastures: Pastures) -> Bool {
 pub fn World.step(edit self) {
   spec grown = seasons.after_growth(old @ledger.pastures, old @steps + 1)
   claim @steps == old @steps + 1 and @follows_from(old self, grown)
+
+  claim @dolphin.keeps_time_from(old @dolphin)
 
   // While neither river has most of a shoal, its home stays as it was.
   claim every k, shoal in @shoals {

@@ -26,7 +26,31 @@ pub fn Dolphin.is_here(self) -> Bool { @due_in <= 0 }
 // From 0 at its deepest to 1 as it breathes.
 pub fn Dolphin.nearness_to_surface(self) -> F32 { smoothstep(0.1, 0.48, (@lung - 0.5).abs()) }
 
+// Whether a sixtieth of a second has brought any visit that much nearer to its end, but for
+// rounding.
+pub spec fn Dolphin.keeps_time_from(self, was: Dolphin) -> Bool {
+  not was.is_here() or not @is_here() or -59 < F64(@due_in) <= F64(was.due_in) - 0.0166
+}
+
+// Wherever it swims, no visit lasts for 3,600 steps, which is 60 seconds.
+pub proof fn no_visit_lasts_a_minute(states: [Dolphin]) {
+  require states.size == 3600, every k in 1..3600 { states[k].keeps_time_from(states[k - 1]) }
+  claim any one in states { not one.is_here() }
+
+  if states.all(one => one.is_here()) { its_time_adds_up(states, 3599) }
+}
+
+proof fn its_time_adds_up(states: [Dolphin], steps: Size) {
+  require states.size == 3600, every k in 1..3600 { states[k].keeps_time_from(states[k - 1]) }
+  require steps < 3600, every one in states { one.is_here() }
+  claim F64(states[steps].due_in) <= F64(steps) * -0.0165
+
+  if steps > 0 { its_time_adds_up(states, steps - 1) }
+}
+
 pub fn Dolphin.step(edit self, river: River, edit surface: Surface, seconds: F32) {
+  claim if seconds == 1.0 / 60.0 { @keeps_time_from(old self) }
+
   @due_in -= seconds
   if not @is_here() { return }
   @swim(river, seconds)
@@ -52,6 +76,8 @@ fn Dolphin.swim(edit self, river: River, seconds: F32) {
 
 // The velocity at which a fish would like to get out of its way.
 pub fn Dolphin.fright_at(self, place: Vec2) -> Vec2 {
+  claim @is_here() or result == Vec2.zero()
+
   if not @is_here() { return Vec2.zero() }
   offset = place - (@at + @heading * 2)
   offset.normalize_or_zero() * (smoothstep(12, 3, offset.length()) * 26)
