@@ -71,6 +71,8 @@ either river.
 - **A shoal *has crossed* as soon as more than half of its fish are at home in the other river.** That's
   15 of the 28, with a tolerance of 0 to 2 for the black river, or 6 to 8 for the brown. Its row changes
   in that step, and one message says so. While neither river has more than half, the row stays as it was.
+- **The dolphin first comes at 22 seconds, and then 55 seconds after it last went.** It usually passes in
+  25. If it's still here after 54, as when sandbars pen it in, it dives, and fades from sight over 4 more.
 - **Strain is charged only at beats,** for the water that a fish is in then. A dip into the other river
   that's over between two beats is free, and no fish can bite during one.
 - **A plan may count a bite that was taken in the same step,** since a fish plans from the fruit as it
@@ -137,6 +139,8 @@ These are proved, by `stet prove`, of every fish at every step of the world:
   doesn't change while neither has that many.
 - **A shoal's row has its own count of fish under 600,** and the fish that's picked for a press is the
   first of that shoal with the least energy.
+- **No visit of the dolphin lasts more than 60 seconds,** whatever the viewer does, and it frightens no
+  fish while it's away.
 
 Where the proofs stop:
 - The rule for crossing doesn't bind the river. The current, the shore or a passing eddy can put a fish
@@ -165,6 +169,7 @@ These are only tested:
   waiting berry changes nothing that they do.
 - Which message a sandbar gets, and that raising or sinking one changes the picture at once.
 - That a shoal does set out when it has a reason, which sandbar it takes, and when it gives up.
+- That the dolphin comes back on time, and that it fades as it dives.
 - The season's line, the gauges, and that a season's message comes once with the right count.
 - That the list shows its rows, that a press on one follows the fish that was picked, and that a
   crossing gets one message.

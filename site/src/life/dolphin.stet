@@ -12,7 +12,12 @@ const seconds_between_breaths: F32 = 5.5
 const entrance = vec2(channel.length + 12, 45)
 const seconds_away: F32 = 55
 
-// `heading` has a length of 1. `lung` runs from 0 to 1 between one breath and the next.
+// Sandbars can pen it in, so it ends a visit that has gone on this long by diving out of sight.
+const longest_visit: F32 = 58
+const diving_seconds: F32 = 4
+
+// `heading` has a length of 1. `lung` runs from 0 to 1 between one breath and the next. `due_in`
+// goes on down past 0 during a visit.
 pub data Dolphin {
   at: Vec2 = entrance,
   heading: Vec2 = vec2(-1, 0),
@@ -23,8 +28,13 @@ pub data Dolphin {
 
 pub fn Dolphin.is_here(self) -> Bool { @due_in <= 0 }
 
+// It's 1 until the dolphin dives out of sight, and 0 when it has.
+pub fn Dolphin.presence(self) -> F32 { smoothstep(0, diving_seconds, longest_visit + @due_in) }
+
 // From 0 at its deepest to 1 as it breathes.
-pub fn Dolphin.nearness_to_surface(self) -> F32 { smoothstep(0.1, 0.48, (@lung - 0.5).abs()) }
+pub fn Dolphin.nearness_to_surface(self) -> F32 {
+  smoothstep(0.1, 0.48, (@lung - 0.5).abs()) * @presence()
+}
 
 // Whether a sixtieth of a second has brought any visit that much nearer to its end, but for
 // rounding.
@@ -57,10 +67,10 @@ pub fn Dolphin.step(edit self, river: River, edit surface: Surface, seconds: F32
   @lung += seconds / seconds_between_breaths
   if @lung >= 1 {
     @lung = 0
-    surface.splash(@at + @heading * 2, 13)
+    if @presence() == 1 { surface.splash(@at + @heading * 2, 13) }
   }
 
-  if @at.x < -12 { self = Dolphin { due_in: seconds_away } }
+  if @at.x < -12 or @due_in <= -longest_visit { self = Dolphin { due_in: seconds_away } }
 }
 
 // It leaves by the black river, so as to miss the spit.
@@ -80,7 +90,7 @@ pub fn Dolphin.fright_at(self, place: Vec2) -> Vec2 {
 
   if not @is_here() { return Vec2.zero() }
   offset = place - (@at + @heading * 2)
-  offset.normalize_or_zero() * (smoothstep(12, 3, offset.length()) * 26)
+  offset.normalize_or_zero() * (smoothstep(12, 3, offset.length()) * 26 * @presence())
 }
 
 test "it swims the length of the river without running aground, and comes back" {

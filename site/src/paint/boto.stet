@@ -40,7 +40,7 @@ fn color_at(dolphin: Dolphin, at: Vec2, silt: F32, time: F32) -> Rgba {
   // Black water stains it amber as it goes down, and brown water hides it.
   risen = dolphin.nearness_to_surface()
   sunk = lit * srgb(0xd99060).mix(srgb(0xb09890), silt)
-  clarity = mix(mix(0.3, 0.45, silt), 1, risen)
+  clarity = mix(mix(0.3, 0.45, silt), 1, risen) * dolphin.presence()
   sunk.mix(lit, risen).with_alpha(coverage(outside(spot, time), mix(0.014, 0.004, risen)) * clarity)
 }
 
