@@ -672,9 +672,9 @@ fn panels(tab: BrowserTab) -> List<BoundingBox> {
 fn expect_panels_fit(tab: BrowserTab, width: Int, height: Int) {
   (window, boxes) =
     (BoundingBox { x: 0.0, y: 0.0, width: F64(width), height: F64(height) }, panels(tab))
-  expect (width, boxes.filter(panel => not is_inside(panel, window))) == (width, [])
-  expect (width, boxes.filter(panel => boxes.count(other => other.overlaps(panel)) > 1))
-    == (width, [])
+  expect (window, boxes.filter(panel => not is_inside(panel, window))) == (window, [])
+  expect (window, boxes.filter(panel => boxes.count(other => other.overlaps(panel)) > 1))
+    == (window, [])
   expect not tab.overflows_horizontally(css(".glass"))
 }
 
@@ -1008,17 +1008,64 @@ fn feed_on_phones(tab: BrowserTab) -> List<(BoundingBox, F64)> {
 
 test "Feed stays in one place on a phone, however the card's lines wrap" {
   set_time_limit(10m)
-  tab = open_undrawn(640, 360, has_touch: each(false, true))
-  for _ in 0..4 { touch(tab, vec2(30, 51)) }
-  tab.click("Follow")
-  touch(tab, vec2(26, 30))
+  tab = follow_by_a_feast(each(false, true))
   short = feed_on_phones(tab)
-
-  // The tetra leaps for the feast, which gives it the card's longest line.
-  expect becomes_true(10s, () => tab.has_text(css(".fish-card"), "It meets nothing worse"))
+  wait_for_longest_line(tab)
   for k, (feed, line_height) in feed_on_phones(tab) {
     expect feed == short[k].0 and line_height > short[k].1
   }
+}
+
+// Every part of the card is inside it, with nothing cut off or scrolled out of sight.
+fn expect_card_readable(tab: BrowserTab, width: Int, height: Int) {
+  card = tab.bounding_box(css(".fish-card"))
+  parts = tab.bounding_boxes(css(".fish-card :is(h2, dt, dd, p, .feeding > *)"))
+  expect (width, height, parts.filter(part => not is_inside(part, card))) == (width, height, [])
+  expect (width, height, parts.filter(part => parts.count(other => other.overlaps(part)) > 1))
+    == (width, height, [])
+  sums = tab.bounding_box(css(".sums"))
+  expect (width, height, tab.bounding_boxes(css(".sums p")).all(line => is_inside(line, sums)))
+    == (width, height, true)
+}
+
+// Where Feed is in each of these windows, which is the same with the list folded or open.
+fn feed_in(tab: BrowserTab, windows: [(Int, Int)]) -> List<BoundingBox> {
+  var places = List<List<BoundingBox>>()
+  for _ in 0..2 {
+    places.push(windows.map(((width, height)) => {
+      tab.resize(width, height)
+      expect_panels_fit(tab, width, height)
+      expect_card_readable(tab, width, height)
+      tab.bounding_box("Feed")
+    }))
+
+    tab.click("Shoals")
+  }
+
+  expect places[0] == places[1]
+  places[0]
+}
+
+// The tetra will leap for the feast, which gives it the card's longest line.
+fn follow_by_a_feast(has_touch: Bool) -> BrowserTab {
+  tab = open_undrawn(640, 360, has_touch: has_touch)
+  for _ in 0..4 { touch(tab, vec2(30, 51)) }
+  tab.click("Follow")
+  touch(tab, vec2(26, 30))
+  tab
+}
+
+fn wait_for_longest_line(tab: BrowserTab) {
+  line = "It meets nothing worse than the strain 98 that it's already in."
+  expect becomes_true(10s, () => tab.has_text(css(".fish-card"), line))
+}
+
+test "on a small phone that's on its side, Feed stays put and the card keeps off the toolbar" {
+  set_time_limit(10m)
+  (tab, windows) = (follow_by_a_feast(true), [(568, 300), (568, 320), (740, 300), (844, 300)])
+  before = feed_in(tab, windows)
+  wait_for_longest_line(tab)
+  expect feed_in(tab, windows) == before
 }
 
 test "Feed says why it can't toss a berry onto a rising sandbar" {
