@@ -1,3 +1,4 @@
+import random
 import shading { Vec2, vec2 }
 import test_tabs {
   BoundingBox, BrowserTab, TestColor, css, open_blank_tab, open_tab, role, wait, becomes_true,
@@ -1066,6 +1067,45 @@ test "on a small phone that's on its side, Feed stays put and the card keeps off
   before = feed_in(tab, windows)
   wait_for_longest_line(tab)
   expect feed_in(tab, windows) == before
+}
+
+// The windows on each side of every size at which the layout changes, and others at random. They're
+// all within README.md's limits.
+fn all_kinds_of_window(seed: Int) -> List<(Int, Int)> {
+  var rng = random.new(seed)
+  edges = [320, 440, 441, 568, 700, 701, 1099, 1100].flat_map(
+    width => [300, 480, 481, 568, 1100].map(height => (width, height))
+  )
+  others = List.filled_by(24, _ => (320 + rng.below(900), 300 + rng.below(500)))
+  (edges + others + [(3840, 300), (3840, 2160)]).filter(
+    ((width, height)) => width >= 568 or height >= 568
+  )
+}
+
+// The headstanders' card has the longest title.
+test "in any window, Feed stays put, the card can be read and no panel covers another" {
+  set_time_limit(20m)
+  (has_touch, seed) = each((false, 1), (true, 2))
+  (tab, windows) = (open_undrawn(640, 360, has_touch: has_touch), all_kinds_of_window(seed))
+  for _ in 0..4 { touch(tab, vec2(76, 38)) }
+  tab.click("Follow")
+  touch(tab, vec2(72, 60))
+  expect tab.texts(css(".fish-card h2")) == ["A headstander, at home in brown water"]
+  before = feed_in(tab, windows)
+
+  // The tools' hints aren't all the same length.
+  tab.resize(640, 360)
+  tab.click("Sandbar")
+  wait_for_longest_line(tab)
+  after = feed_in(tab, windows)
+  for k, window in windows { expect (window, after[k]) == (window, before[k]) }
+
+  tab.click("Stop following")
+  tab.click("Shoals")
+  for (width, height) in windows {
+    tab.resize(width, height)
+    expect_panels_fit(tab, width, height)
+  }
 }
 
 test "Feed says why it can't toss a berry onto a rising sandbar" {
