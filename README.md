@@ -40,6 +40,10 @@ energy, or the first such, whatever the tool. The list begins folded in a window
 wide or 480 high, and scrolls if there isn't room for it. At 1280 x 720, no panel covers the first
 sandbar's lee, from 104 to 160 units down the river and from 30 to 62 across.
 
+The page fits any window from 568 x 300 up, or from 320 x 568 up if it's upright. In those, no panel
+covers another, every line of the card can be read, and Feed stays put. If a browser's text is too
+large for that, the card's sums scroll.
+
 ## The rules
 Water has nine grades, from black to brown, and a fish's *tolerance* is one of them. Water more than
 one grade from it is a *strain*, which grows with the square of the gap. Each fish feels the water
@@ -173,10 +177,10 @@ These are only tested:
 - The season's line, the gauges, and that a season's message comes once with the right count.
 - That the list shows its rows, that a press on one follows the fish that was picked, and that a
   crossing gets one message.
-- That no panel runs off the screen or covers another at 320 x 568, 390 x 844 and 844 x 330. A message
-  may lie over a panel until it fades.
-- That Feed stays put at those sizes as the card's lines wrap, and that the panels keep off the lee at
-  1280 x 720.
+- That no panel runs off the screen or covers another, and that the card can be read, in some 70 windows
+  within the limits above, with Chromium's fonts. A message may lie over a panel until it fades.
+- That Feed stays put in those as the card's lines wrap, the list opens or the tool changes, and that
+  the panels keep off the lee at 1280 x 720.
 - That the close-up shows the followed fish and its own berry, with nothing over it.
 - That the shoals begin with no fish on another.
 - How many fish come through a season well fed (below).
@@ -245,7 +249,8 @@ It's all in site/src. Start with world.stet, which moves everything and doesn't 
 | ui/ | The page's state, tools and panels. |
 
 The page uses Stet's look, icons, toasts, tooltips and shortcuts, and its data table for the list of
-shoals. It has no dialog or menu, so it needs none of the other parts.
+shoals. It has no dialog or menu, and the close-up isn't to be panned or zoomed, so it needs none of
+the other parts.
 
     stet prove --thorough
     stet test --thorough --scripts    # takes several minutes, since the GPU is drawn in software

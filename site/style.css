@@ -31,7 +31,10 @@ main > footer { align-items: end; justify-content: end; }
 [role="toolbar"] { --gap: 0.2rem; flex: none; flex-wrap: nowrap; padding: 0.3rem; pointer-events: auto; }
 [role="toolbar"] [aria-pressed="true"] { color: #21140a; background: #f0c98c; }
 
-.hint { margin: 0 auto 0 0; padding: 0.45rem 0.8rem; font-size: 0.9rem; }
+/* There's always room for the longest hint, so a change of tool doesn't move the card above it. */
+.hints { display: grid; place-items: end start; margin-right: auto; }
+.hint:not(.glass) { visibility: hidden; }
+.hint { grid-area: 1 / 1; margin: 0; padding: 0.45rem 0.8rem; font-size: 0.9rem; }
 .notice { position: fixed; inset: 40% 1rem auto; text-align: center; }
 main:has(.notice) canvas { cursor: default; outline: none; }
 .toasts { --toasts-inset: auto 0.75rem 4.25rem auto; }
@@ -71,8 +74,9 @@ h1 { margin: 0; padding: 0.4rem 0.9rem; font: italic 500 clamp(1rem, 2.2vw, 1.5r
 .shoals td:last-child { min-width: 5rem; }
 
 .fish-card {
-  position: relative; margin-top: auto; width: min(26rem, 100%);
-  display: grid; grid-template: "title title" auto "feeding chart" auto "feeding sums" 1fr / 4rem minmax(0, 1fr); gap: 0.4rem 0.6rem;
+  position: relative; margin-top: auto; width: min(26rem, 100%); max-height: 100%;
+  display: grid; gap: 0.4rem 0.6rem;
+  grid-template: "title title" auto "feeding chart" auto "feeding sums" minmax(0, 1fr) / 4rem minmax(0, 1fr);
   padding: 0.6rem 0.8rem; font-size: 0.8rem; font-variant-numeric: tabular-nums;
 }
 .fish-card h2 { grid-area: title; margin: 0 1.5rem 0 0; font-size: 0.95rem; }
@@ -85,6 +89,8 @@ h1 { margin: 0; padding: 0.4rem 0.9rem; font: italic 500 clamp(1rem, 2.2vw, 1.5r
 .feeding canvas { width: 4rem; height: 4rem; border-radius: 0.4rem; outline: 1px solid rgb(255 255 255 / 0.2); }
 .feeding button { padding-inline: 0; touch-action: manipulation; }
 main:has(.fish-card) .toasts { max-width: calc(100vw - 7rem); }
+/* Only text that's larger than usual needs to scroll. The padding is for a font with long descenders. */
+.sums { overflow-y: auto; padding-bottom: 2px; margin-bottom: -2px; }
 .strip { display: flex; height: 0.8rem; overflow: hidden; border-radius: 3px; outline: 1px solid rgb(255 255 255 / 0.2); }
 .strip span, .energy meter { flex: 1; }
 .fish-card .time-axis { grid-column: 2; display: flex; justify-content: space-between; font-size: 0.7rem; line-height: 1; }
@@ -107,6 +113,7 @@ main:has(.fish-card) .toasts { max-width: calc(100vw - 7rem); }
   .census h2 { font-size: 0.65rem; }
   .census ul { font-size: 0.75rem; }
   .hint { font-size: 0.75rem; }
+  main:has(.fish-card) .hints { display: none; }
 }
 
 @media (max-width: 700px) and (orientation: portrait) {
@@ -115,8 +122,8 @@ main:has(.fish-card) .toasts { max-width: calc(100vw - 7rem); }
   .beside { flex-direction: column; }
   .shoals { flex: 0 1 auto; align-self: end; }
   main > footer { flex-direction: column; align-items: center; }
-  .hint { margin: 0; font-size: 0.8rem; text-align: center; }
-  main:has(.fish-card) .hint { display: none; }
+  .hints { margin: 0; justify-items: center; }
+  .hint { font-size: 0.8rem; text-align: center; }
   .toasts { --toasts-inset: auto 0.75rem 8rem auto; }
 }
 
@@ -127,10 +134,17 @@ main:has(.fish-card) .toasts { max-width: calc(100vw - 7rem); }
   [role="toolbar"] button:not(.icon) { padding-inline: 0.4rem; gap: 0.2rem; font-size: 0.8rem; }
 }
 
+/* A phone on its side. At 568 x 300 this leaves room for the card's longest lines, beside the open list. */
 @media (max-height: 480px) {
-  main { padding: 0.5rem; gap: 0.4rem; }
+  main { padding: 0.35rem; gap: 0.3rem; }
+  main > header, .beside { gap: 0.3rem; }
+  h1 { font-size: 0.9rem; }
+  .season { min-width: 16rem; font-size: 0.75rem; }
   .census h2 { display: none; }
-  .shoals td { height: 1.3rem; }
-  .fish-card { width: min(30rem, 100%); padding-block: 0.4rem; }
-  main:has(.fish-card) .hint { display: none; }
+  [role="toolbar"] { padding: 0.15rem; }
+  .shoals td { height: 1.3rem; padding-inline: 0.35rem; font-size: 0.75rem; }
+  .shoals td:last-child { min-width: 4.25rem; }
+  .fish-card { width: min(30rem, 100%); padding: 0.35rem 0.5rem; gap: 0.25rem 0.5rem; font-size: 0.75rem; line-height: 1.2; }
+  .fish-card h2 { font-size: 0.85rem; }
+  .fish-card > button { top: 0; right: 0; }
 }

@@ -1082,23 +1082,21 @@ fn all_kinds_of_window(seed: Int) -> List<(Int, Int)> {
   )
 }
 
-// The headstanders' card has the longest title.
 test "in any window, Feed stays put, the card can be read and no panel covers another" {
   set_time_limit(20m)
   (has_touch, seed) = each((false, 1), (true, 2))
-  (tab, windows) = (open_undrawn(640, 360, has_touch: has_touch), all_kinds_of_window(seed))
-  for _ in 0..4 { touch(tab, vec2(76, 38)) }
-  tab.click("Follow")
-  touch(tab, vec2(72, 60))
-  expect tab.texts(css(".fish-card h2")) == ["A headstander, at home in brown water"]
+  (tab, windows) = (follow_by_a_feast(has_touch), all_kinds_of_window(seed))
   before = feed_in(tab, windows)
 
   // The tools' hints aren't all the same length.
   tab.resize(640, 360)
   tab.click("Sandbar")
   wait_for_longest_line(tab)
-  after = feed_in(tab, windows)
-  for k, window in windows { expect (window, after[k]) == (window, before[k]) }
+  expect feed_in(tab, windows) == before
+
+  // The headstanders' card has the longest title.
+  follow_from_list(tab, :headstanders)
+  expect feed_in(tab, windows) == before
 
   tab.click("Stop following")
   tab.click("Shoals")

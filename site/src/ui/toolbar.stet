@@ -36,7 +36,11 @@ fn icon_of(tool: Tool) -> icons.Drawing {
 
 pub view Toolbar() {
   <footer>
-    <p class="glass hint">{stage.tool.hint}</p>
+    <div class="hints">
+      for tool in Tool.all {
+        <p class="hint" class.glass={stage.tool == tool}>{tool.hint}</p>
+      }
+    </div>
     <div class="glass row" role="toolbar" aria-label="Tools">
       for tool in Tool.all {
         <button
