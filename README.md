@@ -220,8 +220,8 @@ Above Feed is a close-up of the fish, alone in its water, with its berry if it h
 wherever the fish swims, even under a panel or a tree, and no message lies over them. A berry is at the
 fish's mouth there from the toss, and only the river shows it falling.
 
-The card gives the sums as the fish did them at its last beat, with the water that it was in then. The strain
-S is that of the strangest water on its way. Its course reads as the first of these that applies:
+The card gives the sums as the fish did them at its last beat, with the water that it was in then. The
+strain S is that of the strangest water on its way. Its course reads as the first of these that applies:
 
 | When | "Its course: …" |
 |-|-|
@@ -253,4 +253,4 @@ shoals. It has no dialog or menu, and the close-up isn't to be panned or zoomed,
 the other parts.
 
     stet prove --thorough
-    stet test --thorough --scripts    # takes several minutes, since the GPU is drawn in software
+    stet test --thorough --scripts    # takes a quarter of an hour, since the GPU is drawn in software

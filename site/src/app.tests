@@ -1009,7 +1009,7 @@ fn feed_on_phones(tab: BrowserTab) -> List<(BoundingBox, F64)> {
 
 test "Feed stays in one place on a phone, however the card's lines wrap" {
   set_time_limit(10m)
-  tab = follow_by_a_feast(each(false, true))
+  tab = open_with_a_feast(each(false, true))
   short = feed_on_phones(tab)
   wait_for_longest_line(tab)
   for k, (feed, line_height) in feed_on_phones(tab) {
@@ -1047,8 +1047,8 @@ fn feed_in(tab: BrowserTab, windows: [(Int, Int)]) -> List<BoundingBox> {
   places[0]
 }
 
-// The tetra will leap for the feast, which gives it the card's longest line.
-fn follow_by_a_feast(has_touch: Bool) -> BrowserTab {
+// Follows a tetra that will leap for the feast, which gives it the card's longest line.
+fn open_with_a_feast(has_touch: Bool) -> BrowserTab {
   tab = open_undrawn(640, 360, has_touch: has_touch)
   for _ in 0..4 { touch(tab, vec2(30, 51)) }
   tab.click("Follow")
@@ -1063,7 +1063,7 @@ fn wait_for_longest_line(tab: BrowserTab) {
 
 test "on a small phone that's on its side, Feed stays put and the card keeps off the toolbar" {
   set_time_limit(10m)
-  (tab, windows) = (follow_by_a_feast(true), [(568, 300), (568, 320), (740, 300), (844, 300)])
+  (tab, windows) = (open_with_a_feast(true), [(568, 300), (568, 320), (740, 300), (844, 300)])
   before = feed_in(tab, windows)
   wait_for_longest_line(tab)
   expect feed_in(tab, windows) == before
@@ -1085,7 +1085,7 @@ fn all_kinds_of_window(seed: Int) -> List<(Int, Int)> {
 test "in any window, Feed stays put, the card can be read and no panel covers another" {
   set_time_limit(20m)
   (has_touch, seed) = each((false, 1), (true, 2))
-  (tab, windows) = (follow_by_a_feast(has_touch), all_kinds_of_window(seed))
+  (tab, windows) = (open_with_a_feast(has_touch), all_kinds_of_window(seed))
   before = feed_in(tab, windows)
 
   // The tools' hints aren't all the same length.
