@@ -4,50 +4,16 @@ import test_tabs {
   BoundingBox, BrowserTab, TestColor, css, open_blank_tab, open_tab, role, wait, becomes_true,
 }
 import ./life/species { Species }
+import ./page_tests/pixels {
+  color_of, colors_of, is_berry, is_black_water, is_crimson, is_cyan, is_foam, is_sand,
+  shows_fruit_around, shows_near,
+}
+import ./page_tests/viewer {
+  draw_a_frame, gauges, messages, open_river, point_to, river, season_line, skip_ahead, touch,
+}
 import ./ui/reading { adds_up }
 
 with test_tabs
-
-// At this size, each unit of the river is four pixels.
-fn open_river(width: Int = 640, height: Int = 360) -> BrowserTab {
-  tab = open_blank_tab()
-  tab.add_gpu()
-  tab.resize(width, height)
-  tab.set_frame_rate(10)
-  tab.visit("/")
-  wait(300ms)
-  tab
-}
-
-// Drawing in software is slow, so only the last frames are drawn.
-fn skip_ahead(tab: BrowserTab, time: Duration) {
-  tab.set_gpu_drawing(false)
-  wait(time - 200ms)
-  tab.set_gpu_drawing(true)
-  wait(200ms)
-}
-
-fn color_of(tab: BrowserTab, at: Vec2) -> TestColor {
-  tab.color_at(css("main > canvas"), at.x * 4, at.y * 4)
-}
-
-fn is_black_water(color: TestColor) -> Bool { color.r < 50 and color.r < color.b < 80 }
-
-fn is_brown_water(color: TestColor) -> Bool { color.r > 150 and color.r > color.g > color.b > 60 }
-
-test "the black river runs above the brown one" {
-  set_time_limit(5m)
-  tab = open_river()
-  expect is_black_water(color_of(tab, vec2(8, 24)))
-  expect is_brown_water(color_of(tab, vec2(8, 68)))
-}
-
-test "in an upright window they run side by side" {
-  set_time_limit(5m)
-  tab = open_river(width: 360, height: 640)
-  expect is_black_water(color_of(tab, vec2(24, 8)))
-  expect is_brown_water(color_of(tab, vec2(68, 8)))
-}
 
 test "a browser with no GPU is told why there's no picture" {
   tab = open_tab("/")
@@ -64,49 +30,10 @@ test "the page with no GPU says nothing else, however it's pressed" {
   tab.visit("/")
   wait(100ms)
   for key in ["2", "1"] {
-    tab.point_at(css("main > canvas"), 640.0, 10.0)
-    tab.pointer_down()
-    tab.pointer_up()
+    touch(tab, vec2(80, 1.25))
     expect tab.screen().trim() == only_the_notice
     tab.press(key)
   }
-}
-
-fn is_sand(color: TestColor) -> Bool { color.r > 215 and color.g > 200 and 160 < color.b < color.g }
-
-test "the river starts with one sandbar" {
-  set_time_limit(5m)
-  expect is_sand(color_of(open_river(), vec2(101.7, 46)))
-}
-
-// Whether any pixel passes the test, on a short line across the river through `center`.
-fn shows_near(tab: BrowserTab, center: Vec2, is_wanted: fn(TestColor) -> Bool) -> Bool {
-  List
-    .filled_by(25, k => center + vec2(0, F32(k - 12) * 0.25))
-    .any(at => is_wanted(color_of(tab, at)))
-}
-
-fn is_cyan(color: TestColor) -> Bool { color.r < 130 and color.g > 150 and color.b > 170 }
-
-fn is_crimson(color: TestColor) -> Bool { color.r > 140 and color.g < 70 and color.b < 70 }
-
-test "fish of the black river are cyan, and those of the brown river are crimson" {
-  set_time_limit(5m)
-  tab = open_river()
-  expect shows_near(tab, vec2(56, 26), is_cyan) and not shows_near(tab, vec2(72, 26), is_cyan)
-  expect shows_near(tab, vec2(72, 64), is_crimson) and not shows_near(tab, vec2(56, 64), is_crimson)
-}
-
-fn touch(tab: BrowserTab, at: Vec2) {
-  tab.point_at(css("main > canvas"), at.x * 4, at.y * 4)
-  tab.pointer_down()
-  tab.pointer_up()
-}
-
-fn is_guava(color: TestColor) -> Bool { color.g > 150 and color.g > color.r > 90 and color.b < 90 }
-
-fn shows_fruit_around(tab: BrowserTab, center: Vec2) -> Bool {
-  [-1.5, 0.0, 1.5].any(aside => shows_near(tab, center + vec2(F32(aside), 0), is_guava))
 }
 
 test "a touch drops fruit on the water" {
@@ -118,48 +45,14 @@ test "a touch drops fruit on the water" {
   expect shows_fruit_around(tab, vec2(148, 28))
 }
 
-fn is_green(color: TestColor) -> Bool {
-  color.g > 70 and color.g > color.r + 10 and color.g > color.b + 20
-}
-
-test "there's forest on both banks and on the spit" {
-  set_time_limit(5m)
-  tab = open_river()
-  expect [vec2(80, 6), vec2(70, 84), vec2(4, 46)].all(at => shows_near(tab, at, is_green))
-  expect not shows_near(tab, vec2(8, 24), is_green)
-}
-
-// How many of 800 pixels along the river are green, from `y` to 5 units below it.
-fn specks_along(tab: BrowserTab, y: F32) -> Int {
-  List
-    .filled_by(800, k => color_of(tab, vec2(F32(k % 160), y + F32(k / 160))))
-    .count(color => color.g > color.r and color.g > color.b + 15)
-}
-
-test "a river that's grazed bare loses its green specks, and a full one has more" {
-  set_time_limit(10m)
-  tab = open_river()
-  (black, brown) = (specks_along(tab, 24), specks_along(tab, 62))
-  expect black > 0 and brown > 0
-
-  tab.click("Sandbar")
-  touch(tab, vec2(104, 46))
-  tab.click("Hurry")
-  skip_ahead(tab, 33s)
-  expect gauges(tab).map(stock => stock?.to_int()) is [some(11_000..=12_000), some(0..=60)]
-
-  // A few of the floating leaves are green too.
-  expect specks_along(tab, 24) > black and specks_along(tab, 62) < brown / 4
-}
-
 test "a drag scatters more fruit, until it's let go" {
   set_time_limit(5m)
   tab = open_river()
-  tab.point_at(css("main > canvas"), 132.0 * 4, 20.0 * 4)
+  point_to(tab, vec2(132, 20))
   tab.pointer_down()
-  tab.point_at(css("main > canvas"), 148.0 * 4, 28.0 * 4)
+  point_to(tab, vec2(148, 28))
   tab.pointer_up()
-  tab.point_at(css("main > canvas"), 72.0 * 4, 30.0 * 4)
+  point_to(tab, vec2(72, 30))
   wait(500ms)
   expect shows_fruit_around(tab, vec2(148, 28)) and not shows_fruit_around(tab, vec2(72, 30))
 }
@@ -167,14 +60,13 @@ test "a drag scatters more fruit, until it's let go" {
 // The river holds twenty handfuls, and these fingers should only drop two.
 test "two fingers that rest on the river don't fill it with fruit" {
   set_time_limit(10m)
-  (tab, canvas) = (open_river(), css("main > canvas"))
-  tab.set_gpu_drawing(false)
+  tab = open_river(is_drawn: false)
   tab.click("Pause")
-  tab.finger_down(canvas, 200.0, 100.0, finger: 1)
-  tab.finger_down(canvas, 400.0, 260.0, finger: 2)
+  tab.finger_down(river, 200.0, 100.0, finger: 1)
+  tab.finger_down(river, 400.0, 260.0, finger: 2)
   for k in 1..=11 {
-    tab.finger_move(canvas, 200.0 + F64(k % 2), 100.0, finger: 1)
-    tab.finger_move(canvas, 400.0 + F64(k % 2), 260.0, finger: 2)
+    tab.finger_move(river, 200.0 + F64(k % 2), 100.0, finger: 1)
+    tab.finger_move(river, 400.0 + F64(k % 2), 260.0, finger: 2)
   }
 
   tab.finger_up(finger: 1)
@@ -188,17 +80,14 @@ test "two fingers that rest on the river don't fill it with fruit" {
 test "a drag stops scattering fruit once another tool is chosen" {
   set_time_limit(5m)
   tab = open_river()
-  tab.point_at(css("main > canvas"), 132.0 * 4, 20.0 * 4)
+  point_to(tab, vec2(132, 20))
   tab.pointer_down()
   tab.press("3")
-  tab.point_at(css("main > canvas"), 148.0 * 4, 28.0 * 4)
+  point_to(tab, vec2(148, 28))
   tab.pointer_up()
   wait(500ms)
   expect shows_fruit_around(tab, vec2(132, 20)) and not shows_fruit_around(tab, vec2(148, 28))
 }
-
-// Foam on the black river is gray, where the water and its reflections are blue.
-fn is_foam(color: TestColor) -> Bool { color.r > 70 and (color.r - color.b).abs() < 30 }
 
 test "a sandbar that's raised sends out a ring of foam" {
   set_time_limit(5m)
@@ -208,15 +97,6 @@ test "a sandbar that's raised sends out a ring of foam" {
   touch(tab, vec2(8, 27))
   wait(400ms)
   expect shows_near(tab, vec2(8, 22), is_foam)
-}
-
-test "the water behind the sandbar is neither black nor brown" {
-  set_time_limit(5m)
-  expect shows_near(
-    open_river(),
-    vec2(126, 40),
-    color => 60 < color.r < 150 and color.r > color.b + 25,
-  )
 }
 
 test "the world goes on as it was after the GPU is lost, and after the window is turned" {
@@ -231,7 +111,7 @@ test "the world goes on as it was after the GPU is lost, and after the window is
 
   tab.resize(360, 640)
   wait(300ms)
-  expect is_sand(color_of(tab, vec2(30, 60))) and is_black_water(color_of(tab, vec2(24, 4)))
+  expect is_sand(color_of(tab, vec2(60, 30))) and is_black_water(color_of(tab, vec2(4, 24)))
 }
 
 // The page looks for a GPU every two seconds, and shows the notice once it has found none.
@@ -251,7 +131,7 @@ test "no press or key does anything behind the notice, and they work again when 
   tab.click("Sandbar")
   without_gpu(tab, () => {
     touch(tab, vec2(60, 30))
-    tab.focus(css("main > canvas"))
+    tab.focus(river)
     for key in ["up", "up", "up", "space", "left", "enter", "p", "h", "1", "3"] { tab.press(key) }
   })
 
@@ -267,22 +147,21 @@ test "no press or key does anything behind the notice, and they work again when 
 test "a drag scatters nothing behind the notice, and can be let go there" {
   set_time_limit(5m)
   tab = open_river()
-  tab.point_at(css("main > canvas"), 132.0 * 4, 20.0 * 4)
+  point_to(tab, vec2(132, 20))
   tab.pointer_down()
   without_gpu(tab, () => {
-    tab.point_at(css("main > canvas"), 148.0 * 4, 30.0 * 4)
+    point_to(tab, vec2(148, 30))
     tab.pointer_up()
   })
 
-  tab.point_at(css("main > canvas"), 147.0 * 4, 30.0 * 4)
+  point_to(tab, vec2(147, 30))
   skip_ahead(tab, 500ms)
   expect shows_fruit_around(tab, vec2(132, 20)) and not shows_fruit_around(tab, vec2(148, 30))
 }
 
 test "a message that's raised just before the notice isn't left beside it" {
   set_time_limit(5m)
-  tab = open_river()
-  tab.set_gpu_drawing(false)
+  tab = open_river(is_drawn: false)
   tab.lose_gpu()
   wait(1500ms)
   touch(tab, vec2(80, 3))
@@ -309,7 +188,7 @@ test "the sandbar tool raises one on open water, sinks one that's pressed, and r
 fn along_first_sandbar(tab: BrowserTab) -> List<TestColor> {
   tab.hover("Hurry")
   draw_a_frame(tab)
-  List.filled_by(11, k => tab.color_at(css("main > canvas"), F64(101 + k) * 8, 46.0 * 8))
+  colors_of(tab, List.filled_by(11, k => vec2(F32(101 + k), 46)))
 }
 
 fn count_changed(before: [TestColor], after: [TestColor]) -> Int {
@@ -318,15 +197,13 @@ fn count_changed(before: [TestColor], after: [TestColor]) -> Int {
 
 test "a sandbar that's sunk in a pause looks it at once, and so does one that's raised in its place" {
   set_time_limit(20m)
-  (tab, presses) = (open_undrawn(1280, 720), each(1, 2))
+  (tab, presses) = (open_river(width: 1280, height: 720, is_drawn: false), each(1, 2))
   tab.click("Pause")
   tab.click("Sandbar")
   var seen = along_first_sandbar(tab)
   expect seen.any(is_sand)
   for press in 1..=presses {
-    tab.point_at(css("main > canvas"), 104.0 * 8, 46.0 * 8)
-    tab.pointer_down()
-    tab.pointer_up()
+    touch(tab, vec2(104, 46))
     now = along_first_sandbar(tab)
     expect count_changed(seen, now) >= if press == 1 { 9 } else { 3 }
     if press == 1 { expect not now.any(is_sand) }
@@ -342,14 +219,9 @@ test "a sandbar that's sunk in a pause looks it at once, and so does one that's 
 const too_far = "This sandbar is too far from the seam to be much help."
 const too_late = "This sandbar is too near the river's end to be much help."
 
-fn messages(tab: BrowserTab) -> List<Text> {
-  tab.texts(css(".toast")).map(words => words.replace("×", "").trim())
-}
-
 test "a sandbar that can't help gets one message when it's raised, and none when it's sunk" {
   set_time_limit(20m)
-  tab = open_river()
-  tab.set_gpu_drawing(false)
+  tab = open_river(is_drawn: false)
   tab.click("Pause")
   tab.click("Sandbar")
   cases: List<(F32, F32, List<Text>)> = [
@@ -374,7 +246,7 @@ test "a sandbar that can't help gets one message when it's raised, and none when
 test "the keyboard can choose a tool, aim it and use it" {
   set_time_limit(5m)
   tab = open_river()
-  tab.focus(css("main > canvas"))
+  tab.focus(river)
   for key in ["2", "up", "up", "up", "up", "left"] { tab.press(key) }
   expect tab.attribute("Sandbar", "aria-pressed") == "true"
 
@@ -390,10 +262,10 @@ test "the keyboard can choose a tool, aim it and use it" {
 test "in a wide window, the arrow keys' aim stops at the edge of the picture" {
   set_time_limit(5m)
   tab = open_river(width: 640, height: 200)
-  tab.focus(css("main > canvas"))
+  tab.focus(river)
   for key in ["2"] + List.filled(15, "up") + ["down"] { tab.press(key) }
   wait(100ms)
-  expect tab.color_at(css("main > canvas"), 83.6 * 4, 3.0 * 4).r > 180
+  expect color_of(tab, vec2(83.6, 23)).r > 180
 }
 
 test "nothing moves during a pause, and a hurry makes up the time" {
@@ -414,8 +286,7 @@ test "nothing moves during a pause, and a hurry makes up the time" {
 
 test "a shortcut that's held down acts once, whichever it is" {
   set_time_limit(5m)
-  tab = open_river()
-  tab.set_gpu_drawing(false)
+  tab = open_river(is_drawn: false)
   for k in 1..=tab.count(css("[data-tip-keys]")) {
     button = css("[data-tip-keys]:nth-child({k})")
     key = (tab.attribute(button, "data-tip-keys") else panic("it was found by that")).lower_ascii()
@@ -466,16 +337,9 @@ test "the census follows the fish, and a shoal that changes sides is announced o
   expect not becomes_true(14s, () => tab.is_visible(first))
 }
 
-fn gauges(tab: BrowserTab) -> List<Text?> {
-  ["Black", "Brown"].map(side => tab.attribute(css("meter[aria-label='{side} pasture']"), "value"))
-}
-
-fn season_line(tab: BrowserTab) -> Text { tab.texts(css(".season p"))[0] }
-
 test "the season's clock runs down and the gauges fill, except in a pause" {
   set_time_limit(5m)
-  tab = open_river()
-  tab.set_gpu_drawing(false)
+  tab = open_river(is_drawn: false)
   tab.click("Pause")
   for _ in 0..2 {
     expect season_line(tab) == "High water: the black river is rich for 3:00."
@@ -497,8 +361,7 @@ fn season_reports(tab: BrowserTab) -> List<Text> {
 
 test "a season's end gets one message, even in a hurry, and then the other river is rich" {
   set_time_limit(40m)
-  tab = open_river()
-  tab.set_gpu_drawing(false)
+  tab = open_river(is_drawn: false)
   tab.click("Hurry")
   wait(59s)
   expect season_reports(tab) == [] and season_line(tab).starts_with("High water: ")
@@ -511,23 +374,10 @@ test "a season's end gets one message, even in a hurry, and then the other river
   expect season_reports(tab) == []
 }
 
-// It's never drawn, since a large window is slow to draw in software.
-fn open_undrawn(width: Int, height: Int, has_touch: Bool = false) -> BrowserTab {
-  tab = open_blank_tab()
-  if has_touch { tab.add_touch_screen() }
-  tab.add_gpu()
-  tab.set_gpu_drawing(false)
-  tab.resize(width, height)
-  tab.set_frame_rate(10)
-  tab.visit("/")
-  wait(300ms)
-  tab
-}
-
 test "the list has the eight shoals, and begins folded in a small window" {
   set_time_limit(5m)
   (width, height, is_small) = each((1280, 720, false), (390, 844, true), (844, 330, true))
-  tab = open_undrawn(width, height)
+  tab = open_river(width: width, height: height, is_drawn: false)
   expect tab.is_visible("pacus") == not is_small
   if is_small { tab.click("Shoals") }
   expect tab.texts(css(".shoals td")) == Species.all.flat_map(species => {
@@ -540,7 +390,7 @@ test "the list has the eight shoals, and begins folded in a small window" {
 
 test "a press anywhere on a row follows a fish of that shoal, and doesn't use or change the tool" {
   set_time_limit(5m)
-  tab = open_undrawn(1280, 720)
+  tab = open_river(width: 1280, height: 720, is_drawn: false)
   tab.click("Pause")
 
   // The list lies over the river, which would be full of fruit after twenty handfuls.
@@ -568,8 +418,7 @@ test "a press anywhere on a row follows a fish of that shoal, and doesn't use or
 
 test "following a fish shows its card, which keeps up with it" {
   set_time_limit(5m)
-  tab = open_river()
-  tab.set_gpu_drawing(false)
+  tab = open_river(is_drawn: false)
   tab.click("Follow")
   touch(tab, vec2(40, 64))
   expect tab.texts(css(".fish-card h2")) == ["A pacu, at home in brown water"]
@@ -600,20 +449,19 @@ test "following a fish shows its card, which keeps up with it" {
 // which the river runs to the right. It's too large to draw in software.
 test "in a window that's only just upright, a press picks the fish that's drawn under it" {
   set_time_limit(5m)
-  (tab, canvas) = (open_undrawn(2000, 2001), css("main > canvas"))
-  expect tab.attribute(canvas, "width") == "1612" and tab.attribute(canvas, "height") == "1612"
+  tab = open_river(width: 2000, height: 2001, is_drawn: false)
+  expect tab.attribute(river, "width") == "1612" and tab.attribute(river, "height") == "1612"
 
   // A unit is 12.5 pixels, and the top of the window is at y = -35.
   tab.click("Follow")
-  tab.point_at(canvas, 40 * 12.5, (64 + 35) * 12.5)
+  tab.point_at(river, 40 * 12.5, (64 + 35) * 12.5)
   tab.pointer_down()
   expect tab.texts(css(".fish-card h2")) == ["A pacu, at home in brown water"]
 }
 
 // Heaps fruit just inside the brown river, and follows a tetra that will leap for it.
 fn follow_to_a_feast() -> BrowserTab {
-  tab = open_river()
-  tab.set_gpu_drawing(false)
+  tab = open_river(is_drawn: false)
   wait(2s)
   for _ in 0..4 { touch(tab, vec2(30, 51)) }
   tab.click("Follow")
@@ -682,7 +530,7 @@ fn expect_panels_fit(tab: BrowserTab, width: Int, height: Int) {
 test "in a small window no panel runs off the screen or covers another, whatever is open" {
   set_time_limit(10m)
   (width, height) = each((320, 568), (390, 844), (844, 330))
-  tab = open_undrawn(width, height, has_touch: each(false, true))
+  tab = open_river(width: width, height: height, is_drawn: false, has_touch: each(false, true))
   expect panels(tab).size == 6
   for tool in ["Fruit", "Sandbar", "Follow"] {
     tab.click(tool)
@@ -705,20 +553,15 @@ test "in a small window no panel runs off the screen or covers another, whatever
   // A sandbar that's tried on the spit gets a message.
   tab.click("Stop following")
   tab.click("Sandbar")
-  tab.point_at(
-    css("main > canvas"),
-    if width < height { F64(width / 2) } else { 2.0 },
-    if width < height { 2.0 } else { F64(height / 2) },
-  )
-  tab.pointer_down()
+  touch(tab, vec2(0.5, 45))
   wait(500ms)
-  expect is_inside(tab.bounding_box(css(".toast")), tab.bounding_box(css("main > canvas")))
+  expect is_inside(tab.bounding_box(css(".toast")), tab.bounding_box(river))
 }
 
 // A unit of the river is eight pixels.
 test "at 1280 x 720 the whole list shows, and no panel covers the first sandbar's lee" {
   set_time_limit(5m)
-  tab = open_undrawn(1280, 720, has_touch: each(false, true))
+  tab = open_river(width: 1280, height: 720, is_drawn: false, has_touch: each(false, true))
   lee = BoundingBox { x: 104 * 8.0, y: 30 * 8.0, width: 56 * 8.0, height: 32 * 8.0 }
   tab.click("headstanders")
   for tool in ["Fruit", "Sandbar", "Follow"] {
@@ -749,8 +592,7 @@ test "the card's longest line fits, on an upright phone too" {
 test "the card says when a fish is drawing back, and that fits a phone too" {
   set_time_limit(5m)
   line = "Its course: nowhere is worth going, so it's drawing back to the brown river."
-  tab = open_river()
-  tab.set_gpu_drawing(false)
+  tab = open_river(is_drawn: false)
   tab.click("Sandbar")
   touch(tab, vec2(40, 22))
   tab.click("Follow")
@@ -775,7 +617,7 @@ fn gain_over(tab: BrowserTab, seconds: Int) -> Int {
 
 test "Feed and F give the followed fish one berry at a time, and leave the tool as it was" {
   set_time_limit(5m)
-  tab = open_undrawn(1280, 720)
+  tab = open_river(width: 1280, height: 720, is_drawn: false)
   tab.click("Sandbar")
   tab.click("jaraquis")
   for _ in 0..3 { tab.click("Feed") }
@@ -788,7 +630,7 @@ test "Feed and F give the followed fish one berry at a time, and leave the tool 
 // In a pause, a row picks the same fish each time.
 test "with the card shut, F does nothing" {
   set_time_limit(5m)
-  tab = open_undrawn(1280, 720)
+  tab = open_river(width: 1280, height: 720, is_drawn: false)
   tab.click("Pause")
   tab.click("jaraquis")
   tab.click("Stop following")
@@ -801,7 +643,7 @@ test "with the card shut, F does nothing" {
 
 test "holding F for five seconds gives one berry" {
   set_time_limit(5m)
-  tab = open_undrawn(1280, 720)
+  tab = open_river(width: 1280, height: 720, is_drawn: false)
   tab.click("jaraquis")
   tab.key_down("f")
   var gained = 0
@@ -816,8 +658,7 @@ test "holding F for five seconds gives one berry" {
 
 test "a berry that's tossed in a pause waits, and stays its fish's own when another is followed" {
   set_time_limit(5m)
-  tab = open_river()
-  tab.set_gpu_drawing(false)
+  tab = open_river(is_drawn: false)
   tab.click("Pause")
   tab.click("Follow")
   touch(tab, vec2(24, 26))
@@ -842,8 +683,7 @@ test "a berry that's tossed in a pause waits, and stays its fish's own when anot
 
 test "Feed works when the river is full of fruit, and gets no message" {
   set_time_limit(5m)
-  tab = open_river()
-  tab.set_gpu_drawing(false)
+  tab = open_river(is_drawn: false)
   tab.click("Pause")
   for _ in 0..21 { touch(tab, vec2(110, 30)) }
   expect messages(tab) == ["The river is full of fruit."]
@@ -855,8 +695,6 @@ test "Feed works when the river is full of fruit, and gets no message" {
   tab.click("Pause")
   expect gain_over(tab, 2) == 100
 }
-
-fn is_berry(color: TestColor) -> Bool { color.r > 190 and color.g > 180 and color.b < 70 }
 
 // Whether a berry shows among the pencilfish, near where they begin.
 fn shows_berry(tab: BrowserTab) -> Bool {
@@ -899,16 +737,10 @@ fn shows_close_up(tab: BrowserTab, is_wanted: fn(TestColor) -> Bool) -> Bool {
 fn expect_close_up_clear(tab: BrowserTab) {
   frame = tab.bounding_box(close_up)
   card = tab.bounding_box(css(".fish-card"))
-  expect is_inside(frame, card) and is_inside(card, tab.bounding_box(css("main > canvas")))
+  expect is_inside(frame, card) and is_inside(card, tab.bounding_box(river))
   expect tab.bounding_boxes(css(".glass, .toast, [role=tooltip]"))
       .filter(panel => panel.overlaps(frame))
     == [card]
-}
-
-fn draw_a_frame(tab: BrowserTab) {
-  tab.set_gpu_drawing(true)
-  wait(100ms)
-  tab.set_gpu_drawing(false)
 }
 
 // Presses a shoal's row, and leaves the list folded.
@@ -932,7 +764,7 @@ fn expect_fish_and_berry(tab: BrowserTab, species: Species) {
 
 test "on a small phone, the card doesn't hide the hatchetfish that's fed" {
   set_time_limit(5m)
-  tab = open_undrawn(320, 568, has_touch: true)
+  tab = open_river(width: 320, height: 568, is_drawn: false, has_touch: true)
   tab.click("Pause")
   follow_from_list(tab, :hatchetfish)
   tab.click("Feed")
@@ -943,7 +775,7 @@ test "on a small phone, the card doesn't hide the hatchetfish that's fed" {
 test "wherever the followed fish is, it shows with its berry, and Feed doesn't make way" {
   set_time_limit(20m)
   (width, height) = each((320, 568), (390, 844), (568, 320), (844, 330), (1280, 720))
-  tab = open_undrawn(width, height)
+  tab = open_river(width: width, height: height, is_drawn: false)
   tab.click("Pause")
   var places = List<BoundingBox>()
   for species in Species.all {
@@ -958,7 +790,7 @@ test "wherever the followed fish is, it shows with its berry, and Feed doesn't m
 
 test "the close-up has only its own fish's berry, and outlasts a shut card and a lost GPU" {
   set_time_limit(10m)
-  tab = open_undrawn(640, 360)
+  tab = open_river(is_drawn: false)
   tab.click("Pause")
   follow_from_list(tab, :pacus)
   tab.click("Feed")
@@ -982,7 +814,7 @@ test "the close-up has only its own fish's berry, and outlasts a shut card and a
 
 test "neither messages nor Feed's tooltip lie over the close-up" {
   set_time_limit(5m)
-  tab = open_undrawn(640, 360)
+  tab = open_river(is_drawn: false)
   tab.click("Pause")
   tab.click("Sandbar")
   for at in [vec2(60, 30), vec2(140, 46), vec2(80, 16)] { touch(tab, at) }
@@ -1049,7 +881,7 @@ fn feed_in(tab: BrowserTab, windows: [(Int, Int)]) -> List<BoundingBox> {
 
 // Follows a tetra that will leap for the feast, which gives it the card's longest line.
 fn open_with_a_feast(has_touch: Bool) -> BrowserTab {
-  tab = open_undrawn(640, 360, has_touch: has_touch)
+  tab = open_river(is_drawn: false, has_touch: has_touch)
   for _ in 0..4 { touch(tab, vec2(30, 51)) }
   tab.click("Follow")
   touch(tab, vec2(26, 30))
@@ -1108,15 +940,7 @@ test "in any window, Feed stays put, the card can be read and no panel covers an
 
 test "Feed says why it can't toss a berry onto a rising sandbar" {
   set_time_limit(5m)
-  tab = open_blank_tab()
-  tab.add_gpu()
-  tab.set_gpu_drawing(false)
-  tab.resize(640, 360)
-  tab.visit("/")
-
-  // No step is taken, so the fish is where every world begins with it.
-  tab.click("Pause")
-  wait(100ms)
+  tab = open_river(is_drawn: false, is_paused: true)
   for tool in ["Follow", "Sandbar"] {
     tab.click(tool)
     touch(tab, World(1).fish(56).at)
@@ -1124,19 +948,4 @@ test "Feed says why it can't toss a berry onto a rising sandbar" {
 
   tab.click("Feed")
   expect messages(tab) == ["Fruit has to fall on the water.", too_far]
-}
-
-test "half a minute in, the dolphin comes up for air beside the sandbar" {
-  set_time_limit(5m)
-  tab = open_river()
-  skip_ahead(tab, 32800ms)
-  color = color_of(tab, vec2(94, 45.2))
-  expect color.r > 180 and color.r > color.b > color.g - 10 and color.g > 100
-}
-
-test "egrets fly over the middle of the river after twelve seconds" {
-  set_time_limit(5m)
-  tab = open_river()
-  skip_ahead(tab, 11700ms)
-  expect shows_near(tab, vec2(80, 45), color => min(color.r, color.b) > 190)
 }
