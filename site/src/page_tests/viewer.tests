@@ -1,8 +1,14 @@
 // What a viewer does and reads, for all of the page's tests. Places are in the river's units.
 import shading { Vec2 }
 import test_tabs { BoundingBox, BrowserTab, css, open_blank_tab, wait }
+import ../life/species { Species }
 
 pub const river = css("main > canvas")
+
+// The river that a shoal begins in, as the page names it.
+pub fn born_in(species: Species) -> Str {
+  if Int(species) % 2 == 0 { "black" } else { "brown" }
+}
 
 // ## Opening the page
 
