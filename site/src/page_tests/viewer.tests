@@ -1,5 +1,5 @@
 // What a viewer does and reads, for all of the page's tests. Places are in the river's units.
-import shading { Vec2 }
+import shading { Vec2, vec2 }
 import test_tabs { BoundingBox, BrowserTab, css, open_blank_tab, wait }
 import ../life/species { Species }
 
@@ -68,6 +68,41 @@ pub fn touch(tab: BrowserTab, at: Vec2) {
   tab.pointer_up()
 }
 
+// ## Following a fish
+
+// Presses a shoal's row, and leaves the list folded.
+pub fn follow_from_list(tab: BrowserTab, species: Species) {
+  if not tab.is_visible(species.title) { tab.click("Shoals") }
+  tab.click(species.title)
+  tab.click("Shoals")
+}
+
+// Heaps fruit just inside the brown river, and follows a tetra that will leap for it.
+pub fn follow_to_a_feast(has_touch: Bool = false) -> BrowserTab {
+  tab = open_river(is_drawn: false, has_touch: has_touch)
+  for _ in 0..4 { touch(tab, vec2(30, 51)) }
+  tab.click("Follow")
+  touch(tab, vec2(26, 30))
+  expect tab.texts(css(".fish-card h2")) == ["A tetra, at home in black water"]
+  tab
+}
+
+// ## Losing the GPU
+
+// A screen's first line is its address.
+pub const only_the_notice = "at /\nThis page needs WebGPU."
+
+// The page looks for a GPU every two seconds, and shows the notice once it has found none.
+pub fn without_gpu(tab: BrowserTab, meddle: fn()) {
+  tab.set_gpu_drawing(false)
+  tab.lose_gpu(missing_for: 3s)
+  wait(2500ms)
+  expect tab.is_visible("This page needs WebGPU.")
+  meddle()
+  expect tab.screen().trim() == only_the_notice
+  wait(2s)
+}
+
 // ## Reading the page
 
 pub fn messages(tab: BrowserTab) -> List<Text> {
@@ -78,4 +113,11 @@ pub fn season_line(tab: BrowserTab) -> Text { tab.texts(css(".season p"))[0] }
 
 pub fn gauges(tab: BrowserTab) -> List<Text?> {
   ["Black", "Brown"].map(side => tab.attribute(css("meter[aria-label='{side} pasture']"), "value"))
+}
+
+pub fn is_inside(inner: BoundingBox, outer: BoundingBox) -> Bool {
+  outer.x <= inner.x
+    and inner.x + inner.width <= outer.x + outer.width
+    and outer.y <= inner.y
+    and inner.y + inner.height <= outer.y + outer.height
 }
