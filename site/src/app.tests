@@ -4,7 +4,7 @@ import shading { vec2 }
 import test_tabs { css, open_blank_tab, open_tab, wait }
 import ./page_tests/pixels { color_of, is_black_water, is_sand, shows_fruit_around }
 import ./page_tests/viewer {
-  only_the_notice, open_river, point_to, river, skip_ahead, touch, without_gpu,
+  only_the_notice, open_river, point_to, river, season_line, skip_ahead, touch, without_gpu,
 }
 
 with test_tabs
@@ -107,4 +107,13 @@ test "nothing moves during a pause, and a hurry makes up the time" {
   tab.click("Hurry")
   wait(500ms)
   expect is_sand(color_of(tab, vec2(60, 30)))
+}
+
+test "at 5 frames a second the world runs at half speed, since a frame takes at most 6 steps" {
+  set_time_limit(5m)
+  tab = open_river(is_drawn: false, is_paused: true)
+  tab.set_frame_rate(5)
+  tab.click("Pause")
+  wait(20s)
+  expect season_line(tab) == "High water: the black river is rich for 2:50."
 }

@@ -53,3 +53,9 @@ test "the river runs along the window's longer side" {
   expect Viewport(800, 400).place_under(vec2(0.25, 0)) == vec2(40, 5)
   expect Viewport(400, 800).place_under(vec2(0, 0.25)) == vec2(40, 5)
 }
+
+test "in an upright window, up is upstream and left is toward the black bank" {
+  viewport = Viewport(360, 640)
+  expect viewport.nudged(vec2(80, 45), vec2(-3, -12)) == vec2(68, 42)
+  expect (viewport.place_under(vec2(168.0 / 360.0, 272.0 / 640.0)) - vec2(68, 42)).length() < 0.001
+}

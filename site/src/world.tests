@@ -110,6 +110,22 @@ test "fruit can't be dropped on land, and what's on the water matches the ledger
   expect world.fruit.map(one => one.id).sorted() == world.ledger.fruit.keys().sorted()
 }
 
+test "the first windfall comes at step 240, even to a full river, and doesn't cost a handful" {
+  var world = World(1)
+  for _ in 0..239 { world.step() }
+  expect world.fruit.is_empty()
+
+  is_windfall_first = each(false, true)
+  if is_windfall_first {
+    world.step()
+    expect world.fruit.size == 1
+  }
+
+  for k in 0..21 { expect world.drop_fruit(vec2(140, 70)) == (k < 20) }
+  if not is_windfall_first { world.step() }
+  expect world.fruit.size == 61
+}
+
 test "a handful that's dropped beside the bank, a sandbar or the river's end all falls on the water" {
   var world = World(1)
   at = each(vec2(80, channel.black_bank(80) + 0.3), vec2(104, 42), vec2(159.9, 60), vec2(0.1, 60))

@@ -172,6 +172,30 @@ test sets_out_for {
   8, 40, 9000, 5000  => none
 }
 
+test "a shoal sets out at once, if it's less than 45 units from a point 20 behind a sandbar" {
+  (x, crossing_to) = each<(F32, Side?)>((80, some(:black)), (78, none))
+  ledger = Ledger(List.filled(shoal_size, brown), pastures: Pastures { black: 12_000, brown: 0 })
+  var shoal = Shoal(:tetras, vec2(x, 64), ledger, 1)
+  expect (shoal.center() - vec2(x, 64)).length() < 0.5
+  shoal.roam(ledger, river_with_lee(), 1.0 / 60.0)
+  expect shoal.haunt.crossing?.to == crossing_to
+}
+
+test "a shoal that gets no nearer to the other river thinks again after 75 seconds" {
+  (tolerances, river) = (List<Grade>.filled(shoal_size, brown), river_with_lee())
+  tempting = Ledger(tolerances, pastures: Pastures { black: 10_000, brown: 6000 })
+  even = Ledger(tolerances, pastures: Pastures { black: 6000, brown: 6000 })
+  var shoal = Shoal(:tetras, vec2(110, 64), tempting, 1)
+  shoal.roam(tempting, river, 1.0 / 60.0)
+  for _ in 0..74 * 60 {
+    shoal.roam(even, river, 1.0 / 60.0)
+    expect shoal.haunt.crossing?.to == :black
+  }
+
+  for _ in 0..2 * 60 { shoal.roam(even, river, 1.0 / 60.0) }
+  expect shoal.haunt.crossing is none
+}
+
 test "a shoal goes on with its crossing when the pastures even out, but not once they're reversed" {
   tolerances: List<Grade> = List.filled(shoal_size, brown)
   river = river_with_lee()

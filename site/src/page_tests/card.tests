@@ -43,6 +43,16 @@ test "following a fish shows its card, which keeps up with it" {
   expect tab.count(css(".fish-card")) == 0
 }
 
+test "a press on the bank follows the nearest fish, however far that is" {
+  set_time_limit(5m)
+  tab = open_river(width: 1280, height: 720, is_drawn: false, is_paused: true)
+  tab.click("Follow")
+  touch(tab, vec2(56, 3))
+  expect tab.texts(css(".fish-card h2")) == ["A pencilfish, at home in black water"]
+  touch(tab, vec2(72, 87))
+  expect tab.texts(css(".fish-card h2")) == ["A headstander, at home in brown water"]
+}
+
 // This window has more pixels than the picture may, and the smaller picture rounds to a square, in
 // which the river runs to the right. It's too large to draw in software.
 test "in a window that's only just upright, a press picks the fish that's drawn under it" {

@@ -63,6 +63,24 @@ test "a drag stops scattering fruit once another tool is chosen" {
   expect shows_fruit_around(tab, vec2(132, 20)) and not shows_fruit_around(tab, vec2(148, 28))
 }
 
+test "a drag onto land drops nothing there and gets no message, but a press there gets one" {
+  set_time_limit(5m)
+  tab = open_river(is_drawn: false, is_paused: true)
+  point_to(tab, vec2(80, 30))
+  tab.pointer_down()
+  point_to(tab, vec2(104, 46))
+  tab.pointer_up()
+  expect messages(tab) == []
+  touch(tab, vec2(104, 46))
+  expect messages(tab) == ["Fruit has to fall on the water."]
+
+  wait(3s)
+  for _ in 0..19 { touch(tab, vec2(80, 30)) }
+  expect messages(tab) == []
+  touch(tab, vec2(80, 30))
+  expect messages(tab) == ["The river is full of fruit."]
+}
+
 // ## Sandbars
 
 test "the sandbar tool raises one on open water, sinks one that's pressed, and refuses the bank" {
@@ -163,6 +181,24 @@ test "the keyboard can choose a tool, aim it and use it" {
   tab.press("enter")
   skip_ahead(tab, 2s)
   expect is_sand(color_of(tab, vec2(77, 33)))
+}
+
+// The sandbar is at (68, 42), and a unit is four pixels. A nudge is 12, so one more or less would
+// move sand onto one of the pixels beside it or above it, or off one of its own.
+test "in an upright window, the arrow keys go the way that they point" {
+  set_time_limit(5m)
+  tab = open_river(width: 360, height: 640)
+  tab.focus(river)
+  for key in ["2", "up", "up", "up", "up", "left", "enter"] { tab.press(key) }
+
+  // Follow's ring is too small to lie on any of those pixels.
+  tab.press("3")
+  skip_ahead(tab, 2s)
+  for (x, y, is_on_it) in [
+    (168, 272, true), (168, 263, true), (168, 251, false), (150, 272, false), (186, 272, false),
+  ] {
+    expect (x, y, is_sand(tab.color_at(river, F64(x), F64(y)))) == (x, y, is_on_it)
+  }
 }
 
 // This window shows the river from y = 20 to 70, and the ring is 3.6 units from the aim.
