@@ -12,7 +12,6 @@ import ./life/turn { Scene, has_moved_on }
 import ./river/channel
 import ./river/river { River }
 import ./river/surface { Surface }
-import ./rules/grades { Grade }
 import ./rules/ledger { FishId, Ledger, berry_falling_steps }
 import ./rules/pastures { Pastures }
 import ./rules/seasons
@@ -84,20 +83,16 @@ pub fn World.new(seed: Int) -> World {
   _ = river.raise_sandbar(vec2(104, 46))
   for _ in 0..150 { river.step(0.2) }
 
-  ledger = Ledger(Species.all.flat_map(species => List.filled(shoal_size, birthplace(species))))
+  ledger =
+    Ledger(Species.all.flat_map(species => List.filled(shoal_size, species.birthplace().grade())))
   prove ledger.bodies.size == 8 * shoal_size
   shoals = Species.all.map(species => {
-    y: F32 = if birthplace(species) == grades.black { 26 } else { 64 }
+    y: F32 = if species.birthplace() == :black { 26 } else { 64 }
     Shoal(species, vec2(24 + F32(Int(species)) * 16, y), ledger, seed)
   })
 
   histories = ledger.bodies.map(body => History(body.tolerance))
   World { river, ledger, shoals, histories, rng: random.new(seed + 1) }
-}
-
-// Half of the shoals begin in each river.
-fn birthplace(species: Species) -> Grade {
-  if Int(species) % 2 == 0 { grades.black } else { grades.brown }
 }
 
 pub fn World.time(self) -> F32 { F32(@steps) * step_seconds }

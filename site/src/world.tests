@@ -1,6 +1,7 @@
 import ./life/fish { Fish }
 import ./river/channel
 import ./rules/body { Body, Energy, starved_to }
+import ./rules/grades { Grade }
 import ./rules/ledger { ledger_of, ledger_with }
 
 fn run_for(edit world: World, seconds: Int) {
@@ -33,7 +34,9 @@ pub fn with_tolerances(start: World, species: Species, tolerances: [Grade]) -> W
 }
 
 fn strays_of(shoal: Shoal, world: World) -> Int {
-  shoal.fish.count(fish => grades.gap(world.river.grade_at(fish.at), birthplace(shoal.species)) > 2)
+  shoal.fish.count(
+    fish => grades.gap(world.river.grade_at(fish.at), shoal.species.birthplace().grade()) > 2
+  )
 }
 
 // Fruit can string a shoal out for a few seconds, and an eddy can sweep over a fish, so both are
@@ -51,7 +54,7 @@ test "with no sandbar, each shoal keeps together in the river that it was born i
 
   expect together >= 60 * 8 * 24 and strays <= 60 * 2
   for shoal in world.shoals {
-    home = birthplace(shoal.species)
+    home = shoal.species.birthplace().grade()
     expect shoal.fish.all(fish => grades.gap(world.ledger.bodies[fish.id].tolerance, home) <= 1)
   }
 }
@@ -69,7 +72,7 @@ test "a sandbar in one river doesn't scatter the shoals of the other" {
 
 fn has_changed_sides(shoal: Shoal, world: World) -> Bool {
   shoal.tolerances(world.ledger)
-    .all(tolerance => grades.gap(tolerance, birthplace(shoal.species)) >= 6)
+    .all(tolerance => grades.gap(tolerance, shoal.species.birthplace().grade()) >= 6)
 }
 
 test "a whole shoal changes sides by way of a sandbar's lee" {

@@ -7,7 +7,7 @@ import ../river/river { River }
 import ../river/sandbars { Sandbar }
 import ../rules/grades { Grade, Side }
 import ../rules/pastures { Pastures }
-import ./census { Home }
+import ./census
 import ./choices { Attraction }
 
 // The river that a shoal means to reach, by the lee of the sandbar that's at this place.
@@ -49,8 +49,7 @@ fn river_to_reach(tolerances: [Grade], pastures: Pastures) -> Side? {
 }
 
 fn have_reached(side: Side, tolerances: [Grade]) -> Bool {
-  home: Home = if side == :black { :black } else { :brown }
-  tolerances.all(tolerance => census.home_of(tolerance) == home)
+  tolerances.all(tolerance => census.home_of(tolerance) == side)
 }
 
 // The next haunt of a shoal that's at `center`.

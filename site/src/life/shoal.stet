@@ -4,10 +4,10 @@ import random { Rng }
 import shading { Vec2, vec2 }
 import ../river/river { River }
 import ../river/surface { Surface }
-import ../rules/grades { Grade }
+import ../rules/grades { Grade, Side }
 import ../rules/ledger { FishId, Ledger }
 import ../rules/pastures { Pastures }
-import ./census { Home }
+import ./census
 import ./choices
 import ./dolphin { Dolphin }
 import ./fish { Fish }
@@ -21,11 +21,12 @@ pub const shoal_size = 28
 // Each fish feels the water, and thinks again, once in this many steps.
 pub const steps_per_beat = 30
 
-// `home` is the river that more than half of its fish were last at home in.
+// `home` is the river that more than half of its fish were last at home in, or else its
+// birthplace.
 pub type Shoal {
   pub readonly species: Species,
   pub readonly fish: List<Fish>,
-  pub readonly home: Home,
+  pub readonly home: Side,
   haunt: Haunt,
   rng: Rng,
 }
@@ -42,7 +43,7 @@ pub spec fn Shoal.is_in(self, ledger: Ledger) -> Bool {
 }
 
 // The river that more than half of its fish are at home in, if there is one.
-pub spec fn Shoal.majority(self, ledger: Ledger) -> Home? {
+pub spec fn Shoal.majority(self, ledger: Ledger) -> Side? {
   require @is_in(ledger)
 
   if @fish.count(fish => ledger.bodies[fish.id].tolerance <= 2) > 14 { return :black }
@@ -65,7 +66,7 @@ pub proof fn one_beat_in_any_half_second(id: FishId, first_step: Size) {
 // The ledger has each species' fish together, in the order of the table.
 pub fn Shoal.new(species: Species, center: Vec2, ledger: Ledger, seed: Int) -> Shoal {
   claim result.species == species
-  claim result.is_in(ledger) and result.home == (result.majority(ledger) else :mixed)
+  claim result.is_in(ledger) and result.home == (result.majority(ledger) else species.birthplace())
 
   fish = List.filled_by(shoal_size, k => {
     id = Int(species) * shoal_size + k
@@ -73,7 +74,14 @@ pub fn Shoal.new(species: Species, center: Vec2, ledger: Ledger, seed: Int) -> S
   })
 
   haunt = Haunt { at: center, home_x: center.x }
-  var shoal = Shoal { species, fish, home: :mixed, haunt, rng: random.stream(seed, Int(species)) }
+  var shoal = Shoal {
+    species,
+    fish,
+    home: species.birthplace(),
+    haunt,
+    rng: random.stream(seed, Int(species)),
+  }
+
   shoal.update_home(ledger)
   shoal
 }

@@ -6,8 +6,13 @@ pub const brown = 8
 
 pub type Grade = Int where black <= it <= brown
 
-// One of the two rivers.
+// One of the two rivers. Its `name` is what the page calls it.
 pub type Side = black | brown
+
+// The grade of a river's own water.
+pub fn Side.grade(self) -> Grade {
+  if self == :black { black } else { brown }
+}
 
 pub const worst_strain = 98
 

@@ -1,5 +1,5 @@
 // A chart of how many fish have each tolerance. It's also the key to their colors.
-import ../life/census { Home }
+import ../life/census
 import ../paint/fishes
 import ../rules/grades { Grade }
 
@@ -18,8 +18,8 @@ pub view CensusChart(tolerances: [Grade]) {
       }
     </div>
     <ul>
-      for home in Home.all {
-        <li><b>"{census.count_in(tolerances, home)}"</b>" {home.title}"</li>
+      for k, home in census.homes key k {
+        <li><b>"{census.count_in(tolerances, home)}"</b>" {census.name_of(home)}"</li>
       }
     </ul>
   </section>

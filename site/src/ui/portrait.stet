@@ -13,8 +13,9 @@ pub data Portrait { title: Text, energy: Int, history: List<Entry>, choice: Text
 pub fn of(id: FishId, world: World) -> Portrait {
   (plan, body) = (world.fish(id).plan, world.ledger.bodies[id])
   name = world.shoal_of(id).species.singular
+  water = census.name_of(census.home_of(body.tolerance))
   Portrait {
-    title: "A {name}, at home in {census.home_of(body.tolerance).title} water",
+    title: "A {name}, at home in {water} water",
     energy: body.energy,
     history: world.histories[id].entries,
     choice: course_line(plan, body),

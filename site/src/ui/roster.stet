@@ -3,10 +3,11 @@ import fields
 import ../life/shoal { shoal_size }
 import ../life/species { Species }
 import ../rules/body { Body }
+import ../rules/grades { Side }
 import ../rules/ledger { FishId }
 import ../world { World }
 
-pub data Row { species: Species, river: Text, hungry: Int }
+pub data Row { species: Species, river: Side, hungry: Int }
 
 pub Row is fields.Fields
 
@@ -14,7 +15,7 @@ pub fn rows(world: World) -> List<Row> {
   claim result.size == world.shoals.size
   claim every k, row in result {
     Int(row.species) == k
-      and row.river == world.shoals[k].home.title
+      and row.river == world.shoals[k].home
       and row.hungry
         == world.shoals[k].fish.count(fish => world.ledger.bodies[fish.id].energy < 600)
   }
@@ -22,14 +23,14 @@ pub fn rows(world: World) -> List<Row> {
   // A row never names one river while more than half of its shoal is at home in the other.
   claim every k, row in result {
     tolerances = world.shoals[k].fish.map(fish => world.ledger.bodies[fish.id].tolerance)
-    (row.river == "black" or 2 * tolerances.count(tolerance => tolerance <= 2) <= tolerances.size)
-      and (row.river == "brown"
+    (row.river == :black or 2 * tolerances.count(tolerance => tolerance <= 2) <= tolerances.size)
+      and (row.river == :brown
         or 2 * tolerances.count(tolerance => tolerance >= 6) <= tolerances.size)
   }
 
   world.shoals.map(shoal => Row {
     species: shoal.species,
-    river: shoal.home.title,
+    river: shoal.home,
     hungry: shoal.fish.count(fish => world.ledger.bodies[fish.id].is_hungry()),
   })
 }

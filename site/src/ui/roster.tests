@@ -9,14 +9,14 @@ test "a row counts its own hungry fish, and a press follows the first with the l
   // The last tetra and the first pencilfish are on either side of the pacus.
   (energies[27], energies[56]) = (100, 599)
   world = with_energies(World(1), energies)
-  expect rows(world)[1] == Row { species: :pacus, river: "brown", hungry: 2 }
+  expect rows(world)[1] == Row { species: :pacus, river: :brown, hungry: 2 }
   expect rows(world).map(row => row.hungry) == [1, 2, 1, 0, 0, 0, 0, 0]
   expect Species.all.map(species => hungriest(species, world.ledger.bodies))
     == [27, 29, 56, 84, 112, 140, 168, 196]
 }
 
 // Gives the pacus so many fish of each tolerance, and reads their row after the next step.
-fn pacus_row_with(edit world: World, groups: [(Size, Grade)]) -> Text {
+fn pacus_row_with(edit world: World, groups: [(Size, Grade)]) -> Side {
   tolerances = groups.flat_map(((count, tolerance)) => List.filled(count, tolerance))
   world = with_tolerances(world, :pacus, tolerances)
   world.step()
@@ -25,18 +25,18 @@ fn pacus_row_with(edit world: World, groups: [(Size, Grade)]) -> Text {
 
 test "a row changes when 15 of the 28 are at home in the other river, and not before" {
   var world = World(1)
-  expect pacus_row_with(edit world, [(14, 2), (14, 3)]) == "brown"
-  expect pacus_row_with(edit world, [(15, 2), (13, 3)]) == "black"
-  expect pacus_row_with(edit world, [(26, 2), (2, 3)]) == "black"
-  expect pacus_row_with(edit world, [(14, 2), (14, 6)]) == "black"
-  expect pacus_row_with(edit world, [(28, 4)]) == "black"
-  expect pacus_row_with(edit world, [(15, 6), (13, 0)]) == "brown"
+  expect pacus_row_with(edit world, [(14, 2), (14, 3)]) == :brown
+  expect pacus_row_with(edit world, [(15, 2), (13, 3)]) == :black
+  expect pacus_row_with(edit world, [(26, 2), (2, 3)]) == :black
+  expect pacus_row_with(edit world, [(14, 2), (14, 6)]) == :black
+  expect pacus_row_with(edit world, [(28, 4)]) == :black
+  expect pacus_row_with(edit world, [(15, 6), (13, 0)]) == :brown
 }
 
 // The counts of well fed fish were recorded when a row waited for 26 of its fish.
 test "in world 1 the jaraquis' row follows them to the black river and back, and fish fare as ever" {
   set_time_limit(10m)
-  var world = World(1), jaraquis = List<Text>(), well_fed = List<Int>()
+  var world = World(1), jaraquis = List<Side>(), well_fed = List<Int>()
   for step in 1..=4 * 10_800 {
     world.step()
     if [420 * 60, 500 * 60, 590 * 60].has(step) { jaraquis.push(rows(world)[7].river) }
@@ -44,5 +44,5 @@ test "in world 1 the jaraquis' row follows them to the black river and back, and
   }
 
   expect well_fed == [224, 221, 221, 214]
-  expect jaraquis == ["black", "black", "brown"]
+  expect jaraquis == [:black, :black, :brown]
 }

@@ -33,7 +33,7 @@ pub view ShoalList() {
             >
               {row.species.title}
             </button>
-            "river" => "{row.river}"
+            "river" => "{row.river.name}"
             else => <span class.warning={row.hungry > 0}>"{row.hungry} hungry"</span>
           }
         }

@@ -62,7 +62,7 @@ pub fn advance(due: Int) -> Int {
 
   for k, shoal in @world.shoals {
     if shoal.home == homes[k] { continue }
-    toasts.show("The {shoal.species.title} have crossed to the {shoal.home.title} river.")
+    toasts.show("The {shoal.species.title} have crossed to the {shoal.home.name} river.")
   }
 
   steps
