@@ -23,7 +23,7 @@ import ./world { World, step_seconds }
 claim never uses Ledger.drop_fruit except [World.let_fall]
 claim never uses Ledger.wash_away except [World.move_fruit]
 claim never uses Ledger.toss_berry except [World.toss_berry]
-claim never uses Ledger.swallow_berry except [Shoal.feed]
+claim never uses Ledger.swallow_berry except [Shoal.eat]
 
 // Likewise, the pastures only grow in a step of the world.
 claim never uses Ledger.grow except [World.step]

@@ -52,7 +52,7 @@ pub type World {
     every earlier in 0..later { @fruit[earlier].id != @fruit[later].id }
   }
   // Nothing that the viewer does changes a fish or a pasture, or makes time pass.
-  claim every method except [step, move_shoals] {
+  claim every method except [step, step_shoals] {
     identical(@shoals, old @shoals)
       and identical(@ledger.bodies, old @ledger.bodies)
       and @ledger.pastures == old @ledger.pastures
@@ -62,7 +62,7 @@ pub type World {
   // Only a step moves the dolphin, so no press can prolong its visit.
   claim every method except [step] { identical(@dolphin, old @dolphin) }
   // Only Feed makes a berry, and only a fish's beat ends one.
-  claim every method except [step, move_shoals, toss_berry] {
+  claim every method except [step, step_shoals, toss_berry] {
     identical(@ledger.berries, old @ledger.berries)
   }
 
@@ -202,12 +202,15 @@ pub fn World.step(edit self) {
   if @steps % steps_per_flow == 0 { @river.step(step_seconds * steps_per_flow) }
   if @steps % steps_per_windfall == 0 { @drop_windfall() }
   @ledger.grow(@steps)
+
+  // The claims above are about the world as this step found it, and `step_shoals` starts from here.
+  // So the pastures have to be the `grown` ones, and a windfall mustn't have added to any heap.
   prove @ledger.pastures == grown
   prove every at: Vec2 {
     heap_at(at, @fruit, @ledger) == heap_at(at, old @fruit, old @ledger)
   }
 
-  @move_shoals()
+  @step_shoals()
   @move_fruit()
   @splash_berries()
   @dolphin.step(@river, edit @surface, step_seconds)
@@ -258,7 +261,9 @@ fn World.let_fall(edit self, kind: fruit.Kind, at: Vec2) {
   @fruit.push(Fruit { id, kind, at })
 }
 
-fn World.move_shoals(edit self) {
+// Each shoal in turn decides where to roam. Its fish that are due then have their beats, and all of
+// them swim. Last, each shoal's home is brought up to date.
+fn World.step_shoals(edit self) {
   claim @follows_from(old self, old @ledger.pastures) and @steps == old @steps
   claim @ledger.pastures.has_not_grown(old @ledger.pastures) and @ledger.grown == old @ledger.grown
   claim every k, shoal in @shoals {
@@ -282,15 +287,20 @@ fn World.move_shoals(edit self) {
     }
 
     shoal.roam(@ledger, @river, step_seconds)
-    shoal.feed(edit @ledger, edit @surface, @fruit, @steps)
+    shoal.eat(edit @ledger, edit @surface, @fruit, @steps)
+
+    // Earlier shoals have left these fish's berries and bodies alone, so a berry was ready just now
+    // if it was when the step began. That's how turn.stet puts it.
     prove every fish in shoal.fish {
       is_swallowed = is_due(fish.id, @steps) and (old @ledger).is_berry_ready(fish.id, @steps)
       @ledger.berries.get(fish.id)
         == if is_swallowed { none } else { (old @ledger.berries).get(fish.id) }
     }
 
-    shoal.live(edit @ledger, scents, pastures, @river, @steps)
+    shoal.soak_and_plan(edit @ledger, scents, pastures, @river, @steps)
     shoal.swim(@ledger, crowd, @dolphin, @river, step_seconds)
+
+    // The parts add up to a lawful step for this shoal, which the last invariant then takes in.
     prove has_moved_on(shoal, @ledger, (old self).scene_for(turn, @river, pastures, @steps))
   }
 

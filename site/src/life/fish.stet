@@ -34,14 +34,14 @@ pub spec fn Plan.expects_only_grazing(self, pastures: Pastures, river: River) ->
     == if @drawing_back_to is none { pastures.food_in(river.grade_at(@goal)) } else { 0 }
 }
 
-// `heading` has a length of 1. `beat` is the angle that its tail has reached in its cycle, and
-// `bend` is how sharply it's turning.
+// `heading` has a length of 1. `tail_phase` is the angle that its tail has reached in its cycle,
+// and `bend` is how sharply it's turning.
 pub type Fish {
   pub readonly id: FishId,
   pub readonly at: Vec2,
   pub readonly heading: Vec2 = vec2(-1, 0),
   pub readonly speed: F32 = slowest,
-  pub readonly beat: F32 = 0,
+  pub readonly tail_phase: F32 = 0,
   pub readonly bend: F32 = 0,
   pub plan: Plan,
 }
@@ -86,7 +86,7 @@ pub fn Fish.steer(edit self, wanted: Vec2, top_speed: F32, river: River, seconds
   // It slows for a sharp turn.
   pace = effort.length() * (1 - off_course.abs() * 0.2)
   @speed = mix(@speed, min(max(pace, slowest), top_speed), seconds * 4)
-  @beat = shading.modulo(@beat + (5 + @speed * 1.7) * seconds, math.tau)
+  @tail_phase = shading.modulo(@tail_phase + (5 + @speed * 1.7) * seconds, math.tau)
 }
 
 pub fn Fish.would_enter(self, place: Vec2, body: Body, river: River) -> Bool {

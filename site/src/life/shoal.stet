@@ -127,7 +127,7 @@ pub fn Shoal.roam(edit self, ledger: Ledger, river: River, seconds: F32) {
 }
 
 // Whether a fish that was due has soaked once and made a true plan, and any other is as it was.
-spec fn has_lived(
+spec fn has_soaked_and_planned(
   was: Fish,
   fish: Fish,
   before: Ledger,
@@ -156,7 +156,7 @@ spec fn has_lived(
 
 // The fish take turns at their beats, which spreads the work and keeps them from acting as one.
 // They plan from the `scents` and the `pastures` as they were before any fish ate in this step.
-pub fn Shoal.live(
+pub fn Shoal.soak_and_plan(
   edit self,
   edit ledger: Ledger,
   scents: [Scent],
@@ -172,12 +172,22 @@ pub fn Shoal.live(
   claim ledger.pastures.has_not_grown(old ledger.pastures) and ledger.grown == old ledger.grown
   claim every id, body in old ledger.bodies { @has(id) or ledger.bodies[id] == body }
   claim every k, was in old @fish {
-    has_lived(was, @fish[k], old ledger, ledger, old @fish, scents, pastures, river, step)
+    has_soaked_and_planned(
+      was,
+      @fish[k],
+      old ledger,
+      ledger,
+      old @fish,
+      scents,
+      pastures,
+      river,
+      step,
+    )
   }
 
   for k in 0..@fish.size {
     invariant every j in 0..k {
-      has_lived(
+      has_soaked_and_planned(
         (old @fish)[j],
         @fish[j],
         old ledger,
@@ -211,7 +221,7 @@ pub fn Shoal.live(
 
 // Whether the fish has swallowed its berry if that was ready. Otherwise it has had one bite of a
 // fruit in its reach, or else had none to take.
-spec fn has_fed(fish: Fish, fruit: [Fruit], before: Ledger, after: Ledger, step: Int) -> Bool {
+spec fn has_eaten(fish: Fish, fruit: [Fruit], before: Ledger, after: Ledger, step: Int) -> Bool {
   require fish.id < before.bodies.size, fish.id < after.bodies.size
 
   if before.is_berry_ready(fish.id, step) {
@@ -233,7 +243,7 @@ spec fn has_fed(fish: Fish, fruit: [Fruit], before: Ledger, after: Ledger, step:
 
 // A fish takes a bite on each beat that it's beside a fruit that has anything left in it, unless it
 // swallows its berry instead.
-pub fn Shoal.feed(self, edit ledger: Ledger, edit surface: Surface, fruit: [Fruit], step: Int) {
+pub fn Shoal.eat(self, edit ledger: Ledger, edit surface: Surface, fruit: [Fruit], step: Int) {
   proved require @is_in(ledger)
   claim ledger.bodies.size == old ledger.bodies.size and ledger.has_only_been_bitten(old ledger)
   claim ledger.pastures == old ledger.pastures and ledger.grown == old ledger.grown
@@ -246,12 +256,12 @@ pub fn Shoal.feed(self, edit ledger: Ledger, edit surface: Surface, fruit: [Frui
   }
 
   claim every fish in @fish {
-    if is_due(fish.id, step) { has_fed(fish, fruit, old ledger, ledger, step) }
+    if is_due(fish.id, step) { has_eaten(fish, fruit, old ledger, ledger, step) }
   }
 
   for k, fish in @fish {
     invariant every j in 0..k {
-      if is_due(@fish[j].id, step) { has_fed(@fish[j], fruit, old ledger, ledger, step) }
+      if is_due(@fish[j].id, step) { has_eaten(@fish[j], fruit, old ledger, ledger, step) }
     }
 
     invariant identical(ledger, old ledger) or any j in 0..k { is_due(@fish[j].id, step) }

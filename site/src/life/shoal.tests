@@ -25,9 +25,9 @@ test "a fish takes one bite at its beat, from a fruit that has landed within its
     afloat_at(at, 500, edit ledger),
   ]
 
-  shoal.feed(edit ledger, edit surface, fruit, 30)
+  shoal.eat(edit ledger, edit surface, fruit, 30)
   expect ledger.fruit.values() == [500, 500, 380, 500] and ledger.bodies[0].energy == 1220
-  for step in 31..60 { shoal.feed(edit ledger, edit surface, fruit, step) }
+  for step in 31..60 { shoal.eat(edit ledger, edit surface, fruit, step) }
   expect ledger.bodies[0].energy == 1220
 }
 
@@ -37,7 +37,7 @@ test "a fruit that has just been finished doesn't keep a fish from the one besid
   at = shoal.fish[0].at
   fruit = [afloat_at(at, 100, edit ledger), afloat_at(at, 500, edit ledger)]
   expect ledger.bite(1, fruit[0].id) == 100
-  shoal.feed(edit ledger, edit surface, fruit, 30)
+  shoal.eat(edit ledger, edit surface, fruit, 30)
   expect ledger.bodies[0].from_fruit == 120
 }
 
@@ -45,7 +45,9 @@ test "in any 30 steps each fish has one beat, in the water that it's in" {
   (river, first) = (River(1), each(0, 1, 29, 1_000_003))
   var ledger = Ledger(List.filled(shoal_size, black))
   var shoal = Shoal(:tetras, vec2(70, 44), ledger, 1)
-  for step in first..first + 30 { shoal.live(edit ledger, [], ledger.pastures, river, step) }
+  for step in first..first + 30 {
+    shoal.soak_and_plan(edit ledger, [], ledger.pastures, river, step)
+  }
 
   // The shoal lies across the seam. A beat costs 3, and the strain.
   waters = shoal.fish.map(fish => river.grade_at(fish.at))
@@ -100,7 +102,7 @@ fn Visit.stragglers(self) -> List<FishId> {
   river = River(1)
   var hemmed_in = Set<FishId>()
   for step in 0..20 * 60 {
-    shoal.live(edit ledger, [], ledger.pastures, river, step)
+    shoal.soak_and_plan(edit ledger, [], ledger.pastures, river, step)
     shoal.swim(ledger, shoal.fish.map(fish => fish.at), Dolphin {}, river, 1.0 / 60.0)
     for fish in shoal.fish {
       if step >= 15 * 60 and grades.is_mixed(river.grade_at(fish.at)) { hemmed_in.add(fish.id) }
@@ -235,8 +237,8 @@ fn after_its_berry(energy: Energy, water: Grade, black_stock: Stock) -> Int {
     else panic("the seam has every grade")
   shoal.fish[0] = Fish(0, at, ledger.bodies[0])
   ledger.toss_berry(0, 0)
-  shoal.feed(edit ledger, edit surface, [], 30)
-  shoal.live(edit ledger, [], ledger.pastures, river, 30)
+  shoal.eat(edit ledger, edit surface, [], 30)
+  shoal.soak_and_plan(edit ledger, [], ledger.pastures, river, 30)
   ledger.bodies[0].energy
 }
 
@@ -252,7 +254,7 @@ test "a berry is its beat's one bite, and comes before other fruit once it has l
   fruit = [afloat_at(shoal.fish[0].at, 500, edit ledger)]
   ledger.toss_berry(0, 10)
   for (step, gained, left) in [(30, 120, 380), (60, 220, 380), (90, 340, 260)] {
-    shoal.feed(edit ledger, edit surface, fruit, step)
+    shoal.eat(edit ledger, edit surface, fruit, step)
     expect (ledger.bodies[0].from_fruit, ledger.left_in(fruit[0].id)) == (gained, left)
   }
 }

@@ -26,7 +26,7 @@ pub fn coat(tolerance: Grade) -> u32 { coats[tolerance] }
 data Figure {
   at: Vec2,
   heading: Vec2,
-  beat: F32,
+  tail_phase: F32,
   bend: F32,
   length: F32,
   girth: F32,
@@ -44,7 +44,7 @@ fn figure_of(fish: Fish, species: Species, world: World) -> Figure {
   Figure {
     at: fish.at,
     heading: fish.heading,
-    beat: fish.beat,
+    tail_phase: fish.tail_phase,
     bend: fish.bend,
     length: species.length * (0.9 + random(fish.id) * 0.3),
     girth: species.girth * (0.75 + fullness * 0.45),
@@ -126,7 +126,8 @@ fn Figure.spot(self, at: Vec2) -> Vec2 {
 
 // How far the spine is bent to one side.
 fn Figure.spine(self, along: F32) -> F32 {
-  sin(@beat - along * 5.5) * (0.012 + along * along * 0.1) + @bend * (along - 0.35).powi(2) * 0.6
+  sin(@tail_phase - along * 5.5) * (0.012 + along * along * 0.1)
+    + @bend * (along - 0.35).powi(2) * 0.6
 }
 
 fn Figure.half_width(self, along: F32) -> F32 {
@@ -141,7 +142,7 @@ fn Figure.outside_body(self, spot: Vec2) -> F32 {
 // A forked tail, and a pair of fins that sweep back from behind the gills.
 fn Figure.outside_fins(self, spot: Vec2) -> F32 {
   tail = max(spot.y - (spot.x - 0.72) * 0.55, spot.x - min(0.93 + spot.y * 0.9, 1.06))
-  swept = spot.x - 0.2 - spot.y * (0.75 + sin(@beat) * 0.15)
+  swept = spot.x - 0.2 - spot.y * (0.75 + sin(@tail_phase) * 0.15)
   pectoral =
     max(swept.abs() - 0.06 * (1 - (spot.y / (@fins + 0.06)).powi(2)), spot.y - @fins - 0.06)
   min(tail, pectoral)
@@ -156,7 +157,7 @@ fn Figure.color_at(self, spot: Vec2, blur: F32) -> Rgba {
   eye = coverage((spot - vec2(0.11, @girth * 0.62)).length() - 0.026, blur * 0.7)
   body = coverage(@outside_body(spot), blur * 0.7)
   fins = coverage(@outside_fins(spot), blur * 0.7) * 0.7
-  flicker = @stress * (0.3 + sin(@beat * 2) * 0.2)
+  flicker = @stress * (0.3 + sin(@tail_phase * 2) * 0.2)
   color
     .mix(back.mix(black, eye), body)
     .mix(white, flicker)

@@ -4,7 +4,14 @@ fn first_figure() -> Figure {
 }
 
 test "a fish is drawn nose first, and is broader at the front" {
-  figure = Figure { ..first_figure(), at: vec2(50, 50), heading: vec2(0, 1), length: 10, beat: 0 }
+  figure = Figure {
+    ..first_figure(),
+    at: vec2(50, 50),
+    heading: vec2(0, 1),
+    length: 10,
+    tail_phase: 0,
+  }
+
   expect figure.spot(vec2(50, 54.5)).x.abs() < 0.001 and figure.spot(vec2(50, 45)).x > 0.9
   expect figure.half_width(0.3) > 2 * figure.half_width(0.75)
   expect figure.color_at(figure.spot(vec2(50, 52)), 0.01).a > 0.6
