@@ -15,6 +15,7 @@ import ./fruit { Fruit, Scent }
 import ./haunts { Haunt }
 import ./species { Species }
 import ./steering
+import ./turn { Scene, has_eaten, has_soaked_and_planned }
 
 pub const shoal_size = 28
 
@@ -102,6 +103,9 @@ pub fn Shoal.update_home(edit self, ledger: Ledger) {
   @home = census.shared_river(@tolerances(ledger)) else @home
 }
 
+// ## A step
+// World.step_shoals calls these four in this order, and turn.stet says what they add up to.
+
 pub fn Shoal.roam(edit self, ledger: Ledger, river: River, seconds: F32) {
   claim identical(@fish, old @fish)
 
@@ -124,121 +128,6 @@ pub fn Shoal.roam(edit self, ledger: Ledger, river: River, seconds: F32) {
   tolerances = @tolerances(ledger)
   if not @haunt.is_over(@center(), tolerances, ledger.pastures, river) { return }
   @haunt = @haunt.next(@center(), tolerances, ledger.pastures, river, edit @rng)
-}
-
-// Whether a fish that was due has soaked once and made a true plan, and any other is as it was.
-spec fn has_soaked_and_planned(
-  was: Fish,
-  fish: Fish,
-  before: Ledger,
-  after: Ledger,
-  mates: [Fish],
-  scents: [Scent],
-  pastures: Pastures,
-  river: River,
-  step: Int,
-) -> Bool {
-  require was.id < before.bodies.size, was.id < after.bodies.size
-
-  (body, now) = (before.bodies[was.id], after.bodies[was.id])
-  fish.id == was.id
-    and identical(fish.at, was.at)
-    and if is_due(was.id, step) {
-      after.has_soaked(was.id, body.condition(), river.grade_at(was.at))
-        and choices.is_true_to_life(fish.plan, was, now, mates, river)
-        and (fish.plan.expects_only_grazing(pastures, river) or any scent in scents {
-          identical(scent.at, fish.plan.goal) and 40 * fish.plan.prospect.food <= scent.energy
-        })
-    } else {
-      now == body and identical(fish.plan, was.plan)
-    }
-}
-
-// The fish take turns at their beats, which spreads the work and keeps them from acting as one.
-// They plan from the `scents` and the `pastures` as they were before any fish ate in this step.
-pub fn Shoal.soak_and_plan(
-  edit self,
-  edit ledger: Ledger,
-  scents: [Scent],
-  pastures: Pastures,
-  river: River,
-  step: Int,
-) {
-  proved require @is_in(ledger)
-
-  // A fish that's due has one beat, in the water that it's in, and nothing else changes.
-  claim ledger.bodies.size == old ledger.bodies.size and identical(ledger.fruit, old ledger.fruit)
-  claim identical(ledger.berries, old ledger.berries)
-  claim ledger.pastures.has_not_grown(old ledger.pastures) and ledger.grown == old ledger.grown
-  claim every id, body in old ledger.bodies { @has(id) or ledger.bodies[id] == body }
-  claim every k, was in old @fish {
-    has_soaked_and_planned(
-      was,
-      @fish[k],
-      old ledger,
-      ledger,
-      old @fish,
-      scents,
-      pastures,
-      river,
-      step,
-    )
-  }
-
-  for k in 0..@fish.size {
-    invariant every j in 0..k {
-      has_soaked_and_planned(
-        (old @fish)[j],
-        @fish[j],
-        old ledger,
-        ledger,
-        old @fish,
-        scents,
-        pastures,
-        river,
-        step,
-      )
-    }
-
-    // At most one fish of a shoal is due, so it finds its mates as the step did.
-    invariant (identical(self, old self) and identical(ledger, old ledger))
-      or any j in 0..k { is_due((old @fish)[j].id, step) }
-    invariant every id, body in old ledger.bodies {
-      0 <= id - Int(@species) * shoal_size < k or ledger.bodies[id] == body
-    }
-
-    (id, at) = (@fish[k].id, @fish[k].at)
-    if (id + step) % steps_per_beat != 0 { continue }
-    ledger.soak(id, river.grade_at(at))
-    body = ledger.bodies[id]
-    waypoint = @haunt.waypoint(@center())
-    attractions = @haunt.places(waypoint, pastures, river)
-      + scents.filter_map(scent => scent.attraction_for(body, at))
-    plan = choices.choose(@fish[k], body, @fish, attractions, waypoint.x, river)
-    @fish[k].plan = plan
-  }
-}
-
-// Whether the fish has swallowed its berry if that was ready. Otherwise it has had one bite of a
-// fruit in its reach, or else had none to take.
-spec fn has_eaten(fish: Fish, fruit: [Fruit], before: Ledger, after: Ledger, step: Int) -> Bool {
-  require fish.id < before.bodies.size, fish.id < after.bodies.size
-
-  if before.is_berry_ready(fish.id, step) {
-    return after.bodies[fish.id].condition() == before.bodies[fish.id].condition().after_eating(100)
-      and not after.berries.has(fish.id)
-      and identical(after.fruit, before.fruit)
-  }
-
-  if not identical(after.berries, before.berries) { return false }
-  (any one in fruit {
-    one.is_within_reach(fish.at)
-      and before.left_in(one.id) > 0
-      and after.is_after_bite(before, fish.id, one.id)
-  })
-    or (identical(after, before) and every one in fruit {
-      not one.is_within_reach(fish.at) or before.left_in(one.id) == 0
-    })
 }
 
 // A fish takes a bite on each beat that it's beside a fruit that has anything left in it, unless it
@@ -275,6 +164,52 @@ pub fn Shoal.eat(self, edit ledger: Ledger, edit surface: Surface, fruit: [Fruit
     nearby = fruit.first_where(one => one.is_within_reach(fish.at) and ledger.left_in(one.id) > 0)
       else continue
     if ledger.bite(fish.id, nearby.id) > 0 { surface.splash(fish.at + fish.heading, 2.4) }
+  }
+}
+
+// The fish take turns at their beats, which spreads the work and keeps them from acting as one.
+// They plan from the `scents` and the `pastures` as they were before any fish ate in this step.
+pub fn Shoal.soak_and_plan(
+  edit self,
+  edit ledger: Ledger,
+  scents: [Scent],
+  pastures: Pastures,
+  river: River,
+  step: Int,
+) {
+  proved require @is_in(ledger)
+
+  // A fish that's due has one beat, in the water that it's in, and nothing else changes.
+  claim ledger.bodies.size == old ledger.bodies.size and identical(ledger.fruit, old ledger.fruit)
+  claim identical(ledger.berries, old ledger.berries)
+  claim ledger.pastures.has_not_grown(old ledger.pastures) and ledger.grown == old ledger.grown
+  claim every id, body in old ledger.bodies { @has(id) or ledger.bodies[id] == body }
+
+  // The eating is over by now, and a fish knows of fruit only by its scent.
+  spec scene = Scene { step, river, mates: old @fish, fruit: [], ledger: old ledger, pastures }
+  claim every k, was in old @fish { has_soaked_and_planned(was, @fish[k], ledger, scents, scene) }
+
+  for k in 0..@fish.size {
+    invariant every j in 0..k {
+      has_soaked_and_planned((old @fish)[j], @fish[j], ledger, scents, scene)
+    }
+
+    // At most one fish of a shoal is due, so it finds its mates as the step did.
+    invariant (identical(self, old self) and identical(ledger, old ledger))
+      or any j in 0..k { is_due((old @fish)[j].id, step) }
+    invariant every id, body in old ledger.bodies {
+      0 <= id - Int(@species) * shoal_size < k or ledger.bodies[id] == body
+    }
+
+    (id, at) = (@fish[k].id, @fish[k].at)
+    if (id + step) % steps_per_beat != 0 { continue }
+    ledger.soak(id, river.grade_at(at))
+    body = ledger.bodies[id]
+    waypoint = @haunt.waypoint(@center())
+    attractions = @haunt.places(waypoint, pastures, river)
+      + scents.filter_map(scent => scent.attraction_for(body, at))
+    plan = choices.choose(@fish[k], body, @fish, attractions, waypoint.x, river)
+    @fish[k].plan = plan
   }
 }
 

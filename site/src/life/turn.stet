@@ -1,5 +1,12 @@
 // All that one step of the world may do to one fish. World.step claims it of every fish. It's only
 // for proofs, and none of it runs.
+//
+// The proof goes up in three stages:
+// 1. Each part of a shoal's step claims its own share. Shoal.eat claims `has_eaten`,
+//    Shoal.soak_and_plan claims `has_soaked_and_planned`, and Shoal.swim `Fish.has_swum_from`.
+// 2. World.step_shoals runs those in that order, and proves that they add up to `has_moved_on`,
+//    which says that each fish's step `is_lawful`.
+// 3. The lemmas at the end get README.md's promises from `is_lawful` alone.
 import ../river/river { River }
 import ../rules/body { Body }
 import ../rules/crossing { is_willing }
@@ -8,7 +15,7 @@ import ../rules/ledger { FishId, Ledger }
 import ../rules/pastures { Pastures }
 import ./choices { is_true_to_life, water_on_the_way }
 import ./fish { Fish, carried }
-import ./fruit { Fruit, heap_at }
+import ./fruit { Fruit, Scent, heap_at }
 import ./shoal { Shoal, is_due, shoal_size }
 
 // A fish and its body at one moment. If it has a berry waiting, `berry` is the step that it was
@@ -24,8 +31,9 @@ spec fn Life.swallows_berry(self, step: Int) -> Bool {
     and @body.energy + 100 <= 2000
 }
 
-// What a fish has around it in a step. Its mates, the fruit and the ledger are as the step found
-// them, and the river has already flowed. `pastures` have had the step's growth, and no grazing.
+// What a fish has around it in a step, or in one part of a step. Its mates, the fruit and the
+// ledger are as that found them, and the river has already flowed. `pastures` have had the step's
+// growth, and no grazing.
 pub spec data Scene {
   step: Int,
   river: River,
@@ -34,6 +42,62 @@ pub spec data Scene {
   ledger: Ledger,
   pastures: Pastures,
 }
+
+// ## The parts of a beat
+
+// Whether the fish has swallowed its berry if that was ready. Otherwise it has had one bite of a
+// fruit in its reach, or else had none to take.
+pub spec fn has_eaten(
+  fish: Fish,
+  fruit: [Fruit],
+  before: Ledger,
+  after: Ledger,
+  step: Int,
+) -> Bool {
+  require fish.id < before.bodies.size, fish.id < after.bodies.size
+
+  if before.is_berry_ready(fish.id, step) {
+    return after.bodies[fish.id].condition() == before.bodies[fish.id].condition().after_eating(100)
+      and not after.berries.has(fish.id)
+      and identical(after.fruit, before.fruit)
+  }
+
+  if not identical(after.berries, before.berries) { return false }
+  (any one in fruit {
+    one.is_within_reach(fish.at)
+      and before.left_in(one.id) > 0
+      and after.is_after_bite(before, fish.id, one.id)
+  })
+    or (identical(after, before) and every one in fruit {
+      not one.is_within_reach(fish.at) or before.left_in(one.id) == 0
+    })
+}
+
+// Whether a fish that was due has soaked once and made a true plan, and any other is as it was.
+pub spec fn has_soaked_and_planned(
+  was: Fish,
+  fish: Fish,
+  ledger: Ledger,
+  scents: [Scent],
+  scene: Scene,
+) -> Bool {
+  require was.id < scene.ledger.bodies.size, was.id < ledger.bodies.size
+
+  (body, now) = (scene.ledger.bodies[was.id], ledger.bodies[was.id])
+  fish.id == was.id
+    and identical(fish.at, was.at)
+    and if is_due(was.id, scene.step) {
+      ledger.has_soaked(was.id, body.condition(), scene.river.grade_at(was.at))
+        and is_true_to_life(fish.plan, was, now, scene.mates, scene.river)
+        and (fish.plan.expects_only_grazing(scene.pastures, scene.river) or any scent in scents {
+          identical(scent.at, fish.plan.goal) and 40 * fish.plan.prospect.food <= scent.energy
+        })
+    } else {
+      now == body and identical(fish.plan, was.plan)
+    }
+}
+
+// ## A whole step
 
 // Whether the step from this scene was lawful for each fish of the shoal.
 pub spec fn has_moved_on(shoal: Shoal, ledger: Ledger, scene: Scene) -> Bool {
