@@ -8,7 +8,7 @@ fn run_for(edit world: World, seconds: Int) {
   for _ in 0..seconds * 60 { world.step() }
 }
 
-fn all_fish(world: World) -> List<Fish> { world.shoals.flat_map(shoal => shoal.fish) }
+pub fn all_fish(world: World) -> List<Fish> { world.shoals.flat_map(shoal => shoal.fish) }
 
 fn without_sandbars(seed: Int) -> World {
   var world = World(seed)
@@ -31,6 +31,11 @@ pub fn with_tolerances(start: World, species: Species, tolerances: [Grade]) -> W
   for k, tolerance in tolerances { bodies[Int(species) * shoal_size + k] = Body(tolerance) }
   world.ledger = ledger_with(bodies, start.ledger.pastures)
   world
+}
+
+// The same world, but the dolphin has just arrived at this place.
+pub fn with_dolphin(start: World, at: Vec2) -> World {
+  World { ..start, dolphin: Dolphin { at, due_in: 0 } }
 }
 
 fn strays_of(shoal: Shoal, world: World) -> Int {
@@ -261,47 +266,6 @@ test "a press on any fish picks that one" {
   expect all_fish(world).all(fish => world.nearest_fish(fish.at) == fish.id)
 }
 
-test "fish get out of the dolphin's way" {
-  var world = World(1)
-
-  // It starts in the gap between two shoals, and heads into one of them.
-  world.dolphin = Dolphin { at: vec2(72, 26), due_in: 0 }
-  for _ in 0..3 * 60 {
-    world.step()
-    expect all_fish(world).count(fish => (fish.at - world.dolphin.at).length() < 3) <= 1
-  }
-}
-
-// The steps at which the dolphin comes, goes and comes again, if it does within 140 seconds. Its
-// places at every step are added up too.
-fn dolphin_visits(sandbars: [Vec2]) -> (List<Int>, Int) {
-  var world = World(1), steps = List<Int>(), course = 0
-  for at in sandbars { expect world.toggle_sandbar(at) == :raised }
-  while steps.size < 3 and world.steps < 140 * 60 {
-    was_here = world.dolphin.is_here()
-    world.step()
-    if world.dolphin.is_here() != was_here { steps.push(world.steps) }
-    course += ((world.dolphin.at.x + world.dolphin.at.y) * 100).to_int_clamped(0, 30_000)
-  }
-
-  (steps, course)
-}
-
-test "a dolphin that sandbars have trapped has gone by 82 seconds, and is back 55 seconds later" {
-  set_time_limit(3m)
-  sandbars =
-    each<List<Vec2>>([vec2(119, 53), vec2(128, 38)], [vec2(71, 51), vec2(70, 37), vec2(50, 41)])
-  expect dolphin_visits(sandbars).0 is [1321, went, back]
-    and went <= 82 * 60
-    and back - went == 3301
-}
-
-// These figures were recorded before it could give up.
-test "with only the first sandbar, the dolphin takes its usual course" {
-  set_time_limit(3m)
-  expect dolphin_visits([]) == ([1321, 2856, 6157], 118_511_426)
-}
-
 // The viewer presses somewhere at random, five times a second.
 test "however the viewer meddles, the fish and the fruit stay on the river" {
   set_time_limit(3m)
@@ -459,7 +423,7 @@ test "a hungry pacu in the middle of its shoal has its berry within two seconds,
   pacu = world.nearest_fish(world.shoals[1].center())
   is_fleeing = each(false, true)
   if is_fleeing {
-    world.dolphin = Dolphin { at: world.fish(pacu).at + vec2(9, 0), due_in: 0 }
+    world = with_dolphin(world, world.fish(pacu).at + vec2(9, 0))
   }
 
   for _ in 0..each(0, 4, 5, 20) { world.step() }

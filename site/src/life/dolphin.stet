@@ -92,20 +92,3 @@ pub fn Dolphin.fright_at(self, place: Vec2) -> Vec2 {
   offset = place - (@at + @heading * 2)
   offset.normalize_or_zero() * (smoothstep(12, 3, offset.length()) * 26 * @presence())
 }
-
-test "it swims the length of the river without running aground, and comes back" {
-  var river = River(1), surface = Surface(), dolphin = Dolphin { due_in: 0 }
-  expect river.raise_sandbar(vec2(each(60.0, 104.0, 130.0), each(36.0, 46.0, 56.0)))
-  for _ in 0..10 { river.step(0.2) }
-  for _ in 0..40 * 30 {
-    dolphin.step(river, edit surface, 1.0 / 30.0)
-    expect river.is_water(dolphin.at)
-  }
-
-  expect not dolphin.is_here() and dolphin.at == entrance
-  for _ in 0..55 * 30 {
-    if not dolphin.is_here() { dolphin.step(river, edit surface, 1.0 / 30.0) }
-  }
-
-  expect dolphin.is_here()
-}

@@ -6,8 +6,8 @@ import ../river/channel
 import ../rules/ledger { FishId }
 import ../viewport { Viewport }
 import ../world { World }
-import ./boto
 import ./close_up
+import ./dolphins
 import ./egrets
 import ./fishes
 import ./forest
@@ -86,7 +86,7 @@ fn Picture.draw_underwater(self, edit pass: RenderPass, world: World, fine_silt:
     pastures.over(water.color(seen.r, seen.g, at), seen.r, at, time, blur)
   })
 
-  boto.draw(edit pass, world.dolphin, fine_silt, world.time())
+  dolphins.draw(edit pass, world.dolphin, fine_silt, world.time())
   fishes.draw(edit pass, world, fine_silt, @blur())
 }
 

@@ -22,7 +22,7 @@ pub fn draw(edit pass: RenderPass, dolphin: Dolphin, silt: Texture, time: F32) {
   )
 }
 
-fn color_at(dolphin: Dolphin, at: Vec2, silt: F32, time: F32) -> Rgba {
+pub fn color_at(dolphin: Dolphin, at: Vec2, silt: F32, time: F32) -> Rgba {
   offset = (at - dolphin.at) / length
   along = 0.5 - offset.dot(dolphin.heading)
   spine =
