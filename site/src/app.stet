@@ -9,6 +9,7 @@ import widgets/tooltips
 import ./life/shoal { Shoal }
 import ./paint/picture { Picture }
 import ./rules/ledger { FishId, Ledger }
+import ./rules/timing { step_seconds }
 import ./ui/census_chart { CensusChart }
 import ./ui/fish_card { FishCard }
 import ./ui/season_panel { SeasonPanel }
@@ -16,7 +17,7 @@ import ./ui/shoal_list { ShoalList }
 import ./ui/stage
 import ./ui/toolbar { Toolbar }
 import ./viewport { Viewport }
-import ./world { World, step_seconds }
+import ./world { World }
 
 // Fruit has one way into the river and one way out, and so does a berry. The claims of those
 // functions cover all of it.

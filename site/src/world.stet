@@ -15,8 +15,7 @@ import ./river/surface { Surface }
 import ./rules/ledger { FishId, Ledger, berry_falling_steps }
 import ./rules/pastures { Pastures }
 import ./rules/seasons
-
-pub const step_seconds: F32 = 1.0 / 60.0
+import ./rules/timing { step_seconds }
 
 // The water changes slowly, so it only moves on every few steps.
 const steps_per_flow = 4
@@ -213,7 +212,7 @@ pub fn World.step(edit self) {
   @step_shoals()
   @move_fruit()
   @splash_berries()
-  @dolphin.step(@river, edit @surface, step_seconds)
+  @dolphin.step(@river, edit @surface)
   @surface.step(@river, step_seconds)
   if @steps % steps_per_entry == 0 { @record_histories() }
 }

@@ -35,7 +35,7 @@ pub fn with_tolerances(start: World, species: Species, tolerances: [Grade]) -> W
 
 // The same world, but the dolphin has just arrived at this place.
 pub fn with_dolphin(start: World, at: Vec2) -> World {
-  World { ..start, dolphin: Dolphin { at, due_in: 0 } }
+  World { ..start, dolphin: Dolphin { at, whereabouts: :visiting(0) } }
 }
 
 fn strays_of(shoal: Shoal, world: World) -> Int {

@@ -4,17 +4,17 @@ import ../world { World, all_fish, with_dolphin }
 // ## A usual visit
 
 test "it swims the length of the river without running aground, and comes back" {
-  var river = River(1), surface = Surface(), dolphin = Dolphin { due_in: 0 }
+  var river = River(1), surface = Surface(), dolphin = Dolphin { whereabouts: :visiting(0) }
   expect river.raise_sandbar(vec2(each(60.0, 104.0, 130.0), each(36.0, 46.0, 56.0)))
   for _ in 0..10 { river.step(0.2) }
-  for _ in 0..40 * 30 {
-    dolphin.step(river, edit surface, 1.0 / 30.0)
+  for _ in 0..40 * 60 {
+    dolphin.step(river, edit surface)
     expect river.is_water(dolphin.at)
   }
 
   expect not dolphin.is_here() and dolphin.at == entrance
-  for _ in 0..55 * 30 {
-    if not dolphin.is_here() { dolphin.step(river, edit surface, 1.0 / 30.0) }
+  for _ in 0..55 * 60 {
+    if not dolphin.is_here() { dolphin.step(river, edit surface) }
   }
 
   expect dolphin.is_here()
@@ -63,7 +63,7 @@ test "a dolphin that sandbars have trapped has gone by 82 seconds, and is back 5
 }
 
 test "a dolphin that's penned in fades from sight over seconds, and so does the fright that it gives" {
-  var river = River(1), surface = Surface(), dolphin = Dolphin { due_in: 0 }
+  var river = River(1), surface = Surface(), dolphin = Dolphin { whereabouts: :visiting(0) }
   for at in [vec2(104, 46), vec2(119, 53), vec2(128, 38)] { expect river.raise_sandbar(at) }
   for _ in 0..10 { river.step(0.2) }
 
@@ -72,7 +72,7 @@ test "a dolphin that's penned in fades from sight over seconds, and so does the 
   while dolphin.is_here() {
     opacities.push(color_at(dolphin, dolphin.at, 0, 0).a)
     frights.push(dolphin.fright_at(dolphin.at).length())
-    dolphin.step(river, edit surface, 1.0 / 60.0)
+    dolphin.step(river, edit surface)
   }
 
   last = opacities.size - 1

@@ -67,7 +67,7 @@ test "however hard it's pressed, a fish swims no faster than 17 units a second, 
 
   river = River(1)
   for _ in 0..60 {
-    dolphin = Dolphin { at: shoal.fish[0].at + vec2(6, 0), due_in: 0 }
+    dolphin = Dolphin { at: shoal.fish[0].at + vec2(6, 0), whereabouts: :visiting(0) }
     shoal.swim(ledger, [], dolphin, river, 1.0 / 60.0)
     for fish in shoal.fish { fastest = max(fastest, fish.heading.length() * fish.speed) }
   }

@@ -7,7 +7,8 @@ import shading {
 import ../life/fruit { Fruit, falling_seconds, floating_seconds }
 import ../river/channel
 import ../rules/ledger { FishId }
-import ../world { World, step_seconds }
+import ../rules/timing { step_seconds }
+import ../world { World }
 import ./fishes
 import ./light
 import ./patterns { coverage }

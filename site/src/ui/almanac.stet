@@ -1,8 +1,7 @@
 // What the page says of the seasons.
 import ../rules/body { Body }
 import ../rules/seasons { season_of, steps_per_season }
-
-const steps_per_second = 60
+import ../rules/timing { steps_per_second }
 
 // The season that the next step falls in, once the world has taken this many.
 pub fn season_line(steps: Int) -> Text {
