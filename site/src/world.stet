@@ -111,17 +111,21 @@ pub fn World.nearest_fish(self, at: Vec2) -> FishId {
 
 // ## What the viewer does
 
+pub type Drop = dropped | over_land | past_the_end | river_full
+
 // Drops one fruit of each kind around a place. Any that would miss the water falls on the place
-// itself. Returns false if that isn't on the water, or the river is full of fruit.
-pub fn World.drop_fruit(edit self, at: Vec2) -> Bool {
-  if not fruit.can_fall_at(at, @river) or @fruit.size >= most_fruit { return false }
+// itself.
+pub fn World.drop_fruit(edit self, at: Vec2) -> Drop {
+  if not @river.is_water(at) { return :over_land }
+  if not fruit.can_fall_at(at, @river) { return :past_the_end }
+  if @fruit.size >= most_fruit { return :river_full }
   turn = F32(@rng.float()) * 6
   for kind in fruit.Kind.all {
     aside = at + direction(turn + F32(Int(kind)) * 2.1) * 1.9
     @let_fall(kind, if fruit.can_fall_at(aside, @river) { aside } else { at })
   }
 
-  true
+  :dropped
 }
 
 pub type Toss = tossed | already_waiting | over_land

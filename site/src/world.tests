@@ -93,7 +93,7 @@ test "a whole shoal changes sides by way of a sandbar's lee" {
 
 test "the fish gain exactly what the fruit that they finish contained" {
   var world = World(1), contained = Map<Int, Int>()
-  expect world.drop_fruit(vec2(56, 26))
+  expect world.drop_fruit(vec2(56, 26)) == :dropped
   for _ in 0..8 * 60 {
     world.step()
     for one in world.fruit { contained[one.id] = one.kind.energy }
@@ -108,9 +108,11 @@ test "the fish gain exactly what the fruit that they finish contained" {
 
 test "fruit can't be dropped on land, and what's on the water matches the ledger" {
   var world = World(1)
-  expect not world.drop_fruit(vec2(80, 3)) and not world.drop_fruit(vec2(104, 46))
+  expect world.drop_fruit(vec2(80, 3)) == :over_land
+    and world.drop_fruit(vec2(104, 46)) == :over_land
   for k in 0..25 {
-    expect world.drop_fruit(vec2(150 + F32(k) * 0.3, 70)) == (k < 20)
+    expect world.drop_fruit(vec2(150 + F32(k) * 0.3, 70))
+      == if k < 20 { :dropped } else { :river_full }
   }
 
   run_for(edit world, 8)
@@ -129,7 +131,10 @@ test "the first windfall comes at step 240, even to a full river, and doesn't co
     expect world.fruit.size == 1
   }
 
-  for k in 0..21 { expect world.drop_fruit(vec2(140, 70)) == (k < 20) }
+  for k in 0..21 {
+    expect world.drop_fruit(vec2(140, 70)) == if k < 20 { :dropped } else { :river_full }
+  }
+
   if not is_windfall_first { world.step() }
   expect world.fruit.size == 61
 }
@@ -137,19 +142,19 @@ test "the first windfall comes at step 240, even to a full river, and doesn't co
 test "a handful that's dropped beside the bank, a sandbar or the river's end all falls on the water" {
   var world = World(1)
   at = each(vec2(80, channel.black_bank(80) + 0.3), vec2(104, 42), vec2(159.9, 60), vec2(0.1, 60))
-  expect world.drop_fruit(at) and world.fruit.size == 3
+  expect world.drop_fruit(at) == :dropped and world.fruit.size == 3
   expect world.fruit.all(one => world.river.is_water(one.at) and 0 <= one.at.x <= 160)
 }
 
 // A drag goes on outside the window.
 test "fruit can't be dropped past either end of the river" {
   var world = World(1)
-  expect not world.drop_fruit(vec2(each(-8.0, 168.0), 64)) and world.fruit.is_empty()
+  expect world.drop_fruit(vec2(each(-8.0, 168.0), 64)) == :past_the_end and world.fruit.is_empty()
 }
 
 test "fruit that's dropped on a shoal takes 0.45 seconds to land, and isn't bitten until then" {
   var world = World(1)
-  expect world.drop_fruit(world.shoals[2].center())
+  expect world.drop_fruit(world.shoals[2].center()) == :dropped
   for _ in 0..26 { world.step() }
   expect world.fruit.map(one => (one.is_afloat(), world.ledger.left_in(one.id)))
     == [(false, 1800), (false, 2800), (false, 3800)]
@@ -164,7 +169,10 @@ fn most_tetras_tempted(start: World, handfuls: Int) -> Int {
   var world = copy start, most = 0
   run_for(edit world, 2)
   x = world.shoals[0].center().x + 6
-  for _ in 0..handfuls { expect world.drop_fruit(vec2(x, channel.midline(x) + 6)) }
+  for _ in 0..handfuls {
+    expect world.drop_fruit(vec2(x, channel.midline(x) + 6)) == :dropped
+  }
+
   for _ in 0..40 {
     for _ in 0..10 { world.step() }
     most =
@@ -192,7 +200,7 @@ test "with both pastures full, a handful still draws a shoal, and fish still lea
   expect world.shoals[2].fish.all(fish => fish.plan.prospect.food == 28)
   expect most_tetras_tempted(world, 4) >= 10
 
-  expect world.drop_fruit(world.shoals[2].center() - vec2(0, 8))
+  expect world.drop_fruit(world.shoals[2].center() - vec2(0, 8)) == :dropped
   run_for(edit world, 5)
   expect world.shoals[2].fish.count(fish => world.ledger.bodies[fish.id].from_fruit > 0) >= 14
 }
@@ -215,7 +223,7 @@ test "fish stay in the water, and their tolerance follows the water that they're
 test "each fish pays for one beat every half second, in the water that it's in, and never between" {
   set_time_limit(2m)
   var world = World(1), last_beats = Map<Int, Int>(), strained = 0
-  for _ in 0..4 { expect world.drop_fruit(vec2(30, 51)) }
+  for _ in 0..4 { expect world.drop_fruit(vec2(30, 51)) == :dropped }
   for step in 1..=6 * 60 {
     (fish_before, bodies_before) = (all_fish(world), world.ledger.bodies)
     world.step()
@@ -385,7 +393,10 @@ test "two well placed sandbars keep nearly every fish fed" {
 fn totals_without_berries(seed: Int) -> (Int, Int, Int, Int) {
   var world = World(seed)
   for second in 0..90 {
-    if second % 30 == 10 { expect world.drop_fruit(vec2(30 + F32(second), 51)) }
+    if second % 30 == 10 {
+      expect world.drop_fruit(vec2(30 + F32(second), 51)) == :dropped
+    }
+
     run_for(edit world, 1)
   }
 
@@ -481,7 +492,10 @@ test "every fish can have a berry at once, and each swallows its own at its firs
 test "a berry needs no room in the river, and leaves room for as much fruit" {
   var world = hungry_world()
   for id in 0..3 { expect world.toss_berry(id) == :tossed }
-  for k in 0..21 { expect world.drop_fruit(vec2(140, 70)) == (k < 20) }
+  for k in 0..21 {
+    expect world.drop_fruit(vec2(140, 70)) == if k < 20 { :dropped } else { :river_full }
+  }
+
   expect world.fruit.size == 60 and world.toss_berry(3) == :tossed
   run_for(edit world, 1)
   expect world.ledger.bodies[..5].map(body => body.from_fruit) == [100, 100, 100, 100, 0]

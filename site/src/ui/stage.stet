@@ -9,11 +9,10 @@ import ../viewport { Viewport }
 import ../world { World }
 import ./almanac
 import ./hand { Hand, PointerId }
+import ./messages { Message }
 import ./portrait
 import ./roster
 import ./tools { Tool }
-
-const missed_the_water = "Fruit has to fall on the water."
 
 pub var world = World(Random.below(1_000_000))
 pub var is_paused = false
@@ -32,6 +31,10 @@ pub live tolerances = @world.ledger.bodies.map(body => body.tolerance)
 // Where the pointer or the arrow keys have left the viewer's hand.
 var aim: Vec2? = none
 
+fn tell(due: Message?) {
+  if due is some(message) { toasts.show(message.words, duration: message.duration) }
+}
+
 pub fn choose(tool: Tool) { @hand.choose(tool) }
 
 pub fn follow_hungriest(species: Species) {
@@ -42,7 +45,7 @@ pub fn stop_following() { @followed = none }
 
 pub fn feed_followed() {
   id = @followed else return
-  if @world.toss_berry(id) == :over_land { toasts.show(missed_the_water, duration: 2s) }
+  tell(messages.after_toss(@world.toss_berry(id)))
 }
 
 pub fn toggle_pause() { @is_paused = not @is_paused }
@@ -55,14 +58,11 @@ pub fn advance(due: Int) -> Int {
   homes = @world.shoals.map(shoal => shoal.home)
   for _ in 0..steps {
     @world.step()
-    if almanac.season_report(@world.steps, @world.ledger.bodies) is some(report) {
-      toasts.show(report)
-    }
+    tell(messages.after_step(@world.steps, @world.ledger.bodies))
   }
 
   for k, shoal in @world.shoals {
-    if shoal.home == homes[k] { continue }
-    toasts.show("The {shoal.species.title} have crossed to the {shoal.home.name} river.")
+    if shoal.home != homes[k] { tell(messages.after_crossing(shoal.species, shoal.home)) }
   }
 
   steps
@@ -93,18 +93,9 @@ pub fn nudge(viewport: Viewport, by: Vec2) {
 pub fn use_tool() {
   at = @aim else channel.size / 2
   match @tool {
-    :fruit => if not @world.drop_fruit(at) {
-      toasts.show(
-        if @world.river.is_water(at) { "The river is full of fruit." } else { missed_the_water },
-        duration: 2s,
-      )
-    }
+    :fruit => tell(messages.after_drop(@world.drop_fruit(at)))
     :follow => @followed = @world.nearest_fish(at)
-    :sandbar => match @world.toggle_sandbar(at) {
-      :raised => if tools.sandbar_warning(at) is some(warning) { toasts.show(warning) }
-      :sunk => {}
-      :refused => toasts.show("A sandbar needs open water all around it.", duration: 2s)
-    }
+    :sandbar => tell(messages.after_sandbar(@world.toggle_sandbar(at), at))
   }
 }
 

@@ -10,19 +10,6 @@ pub table Tool | label: Str | key: Str | hint: Str {
   follow       | "Follow"   | "3"      | "Pick a fish, to see its last two minutes and what it's weighing up."
 }
 
-// What to tell a viewer who has raised a sandbar here, if it won't be much help.
-pub fn sandbar_warning(at: Vec2) -> Str? {
-  if sandbars.is_far_from_seam(at) {
-    return "This sandbar is too far from the seam to be much help."
-  }
-
-  if sandbars.is_near_the_end(at) {
-    return "This sandbar is too near the river's end to be much help."
-  }
-
-  none
-}
-
 pub fn mark_for(tool: Tool, at: Vec2, world: World) -> Mark {
   match tool {
     :fruit => Mark { at, radius: 3, is_warning: not world.river.is_water(at) }
