@@ -7,8 +7,9 @@ import widgets/shortcuts
 import widgets/toasts
 import widgets/tooltips
 import ./life/shoal { Shoal }
+import ./paint/close_up { CloseUp }
 import ./paint/picture { Picture }
-import ./rules/ledger { FishId, Ledger }
+import ./rules/ledger { Ledger }
 import ./rules/timing { step_seconds }
 import ./ui/census_chart { CensusChart }
 import ./ui/fish_card { FishCard }
@@ -75,12 +76,12 @@ task play {
   }
 }
 
-// Sizes the canvas on the card, if that's open, and returns it with the fish that it's to show.
-fn fit_close_up() -> (FishId, HTMLCanvasElement)? {
-  (id, canvas) = (try stage.followed, try @close_up_screen)
+// Sizes the canvas on the card, if that's open.
+fn fit_close_up() -> CloseUp? {
+  (fish, canvas) = (try stage.followed, try @close_up_screen)
   if not canvas.is_connected { return none }
   graphics.resize_to_display(canvas)
-  (id, canvas)
+  CloseUp { fish, canvas }
 }
 
 fn place_of(event: PointerEvent) -> Vec2 {

@@ -2,11 +2,9 @@
 import browser
 import graphics { Extent, Frame, RenderPass, Texture }
 import shading { black, transparent, vec2 }
-import ../river/channel
-import ../rules/ledger { FishId }
 import ../viewport { Viewport }
 import ../world { World }
-import ./close_up
+import ./close_up { CloseUp }
 import ./dolphins
 import ./egrets
 import ./fishes
@@ -36,14 +34,14 @@ pub fn Picture.fits(self, canvas: HTMLCanvasElement) -> Bool {
     == (if @viewport.is_upright { (@short, @long) } else { (@long, @short) })
 }
 
-// `seconds` is how far the world has moved since it was last drawn. `followed` is the fish to
-// draw close up, and the canvas for that.
+// `seconds` is how far the world has moved since it was last drawn. A close-up is drawn along
+// with the river, since it shows the same fine silt.
 pub fn Picture.draw(
   self,
   world: World,
   rings: [Mark],
   canvas: HTMLCanvasElement,
-  followed: (FishId, HTMLCanvasElement)?,
+  inset: CloseUp?,
   seconds: F32,
 ) {
   var frame = Frame.new(canvas)
@@ -65,7 +63,7 @@ pub fn Picture.draw(
     scene.sample(viewport.lay_flat(pixel.uv)).rgb() * sunlight * vignette
   }))
 
-  if followed is some((id, inset)) { close_up.draw(world, id, fine_silt, viewport, inset) }
+  if inset is some(shown) { shown.draw(world, fine_silt, viewport) }
 }
 
 fn Picture.layer(self, edit frame: Frame, draw: fn(edit RenderPass)) -> Texture {
@@ -82,8 +80,8 @@ fn Picture.draw_underwater(self, edit pass: RenderPass, world: World, fine_silt:
   (pastures, time, blur) = (Grazing.of(world.ledger.pastures), world.time(), @blur())
   pass.fill(pixel => {
     at = pixel.position_2d()
-    seen = fine_silt.sample(at / channel.size)
-    pastures.over(water.color(seen.r, seen.g, at), seen.r, at, time, blur)
+    seen = water.seen_at(at, fine_silt)
+    pastures.over(seen.color, seen.silt, at, time, blur)
   })
 
   dolphins.draw(edit pass, world.dolphin, fine_silt, world.time())

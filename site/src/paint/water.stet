@@ -1,8 +1,18 @@
 // The color of the water, and of the muddy banks that hold it.
+import graphics { Texture }
 import shading { Rgb, Vec2, noise, smoothstep, srgb }
 import ../river/channel
 import ./light
 import ./patterns { coverage }
+
+// The water that's drawn at a place, and how much silt it holds.
+pub data Water { color: Rgb, silt: F32 }
+
+// `fine_silt` is the texture that silt.stet carries.
+pub fn seen_at(at: Vec2, fine_silt: Texture) -> Water {
+  sample = fine_silt.sample(at / channel.size)
+  Water { color: color(sample.r, sample.g, at), silt: sample.r }
+}
 
 // `clouds` runs from 0 to 1, and drifts with the current.
 pub fn color(silt: F32, clouds: F32, at: Vec2) -> Rgb {
