@@ -4,6 +4,8 @@ import ./rules/body { Body, Energy, starved_to }
 import ./rules/grades { Grade }
 import ./rules/ledger { ledger_of, ledger_with }
 
+// ## Helpers, some of which other tests share
+
 fn run_for(edit world: World, seconds: Int) {
   for _ in 0..seconds * 60 { world.step() }
 }
@@ -16,26 +18,65 @@ fn without_sandbars(seed: Int) -> World {
   world
 }
 
-// The same world, but its fish have only these energies.
-pub fn with_energies(start: World, energies: [Energy]) -> World {
-  var world = copy start
-  bodies =
-    List.filled_by(energies.size, id => starved_to(energies[id], start.ledger.bodies[id].tolerance))
-  world.ledger = ledger_with(bodies, start.ledger.pastures)
-  world
+// The same world, but its fish have these bodies, which haven't yet eaten anything.
+pub fn with_bodies(start: World, bodies: List<Body>) -> World {
+  World { ..start, ledger: ledger_with(bodies, start.ledger.pastures) }
 }
 
-// The same world, but one shoal's fish are fresh ones with these tolerances.
-pub fn with_tolerances(start: World, species: Species, tolerances: [Grade]) -> World {
-  var world = copy start, bodies = copy start.ledger.bodies
-  for k, tolerance in tolerances { bodies[Int(species) * shoal_size + k] = Body(tolerance) }
-  world.ledger = ledger_with(bodies, start.ledger.pastures)
-  world
+pub fn with_energies(start: World, energies: [Energy]) -> World {
+  with_bodies(
+    start,
+    List.filled_by(
+      energies.size,
+      id => starved_to(energies[id], start.ledger.bodies[id].tolerance),
+    ),
+  )
 }
 
 // The same world, but the dolphin has just arrived at this place.
 pub fn with_dolphin(start: World, at: Vec2) -> World {
   World { ..start, dolphin: Dolphin { at, whereabouts: :visiting(0) } }
+}
+
+// A place in the brown river that's across the seam from where the tetras begin.
+pub const first_feast = vec2(30, 51)
+
+// Such a place for wherever they've got to.
+pub fn across_from_tetras(world: World) -> Vec2 {
+  x = world.shoals[0].center().x + 6
+  vec2(x, channel.midline(x) + 6)
+}
+
+// Four handfuls in one heap are worth a leap.
+pub fn lay_a_feast(edit world: World, at: Vec2, handfuls: Int = 4) {
+  for _ in 0..handfuls { expect world.drop_fruit(at) == :dropped }
+}
+
+// ## Shoals
+
+// Fish begin by facing up the river, and a typical one is 3 units long and 1 wide.
+test "the shoals begin with no fish on another, and with no gaps in them" {
+  world = World(1)
+  for fish in all_fish(world) {
+    gaps = all_fish(world)
+      .filter(other => other.id != fish.id)
+      .map(other => ((other.at - fish.at) / vec2(3, 1)).length())
+    expect gaps.min() is some(nearest) and 1 < nearest < 2
+  }
+
+  for shoal in world.shoals {
+    for across in -2..=2 {
+      for along in -2..=2 {
+        place = shoal.center() + vec2(F32(along) * 4, F32(across) * 1.5)
+        expect shoal.fish.any(fish => ((fish.at - place) / vec2(3, 1)).length() < 1.3)
+      }
+    }
+  }
+}
+
+test "a press on any fish picks that one" {
+  world = World(1)
+  expect all_fish(world).all(fish => world.nearest_fish(fish.at) == fish.id)
 }
 
 fn strays_of(shoal: Shoal, world: World) -> Int {
@@ -90,6 +131,8 @@ test "a whole shoal changes sides by way of a sandbar's lee" {
 
   expect world.shoals.any(shoal => has_changed_sides(shoal, world))
 }
+
+// ## Fruit
 
 test "the fish gain exactly what the fruit that they finish contained" {
   var world = World(1), contained = Map<Int, Int>()
@@ -168,11 +211,7 @@ test "fruit that's dropped on a shoal takes 0.45 seconds to land, and isn't bitt
 fn most_tetras_tempted(start: World, handfuls: Int) -> Int {
   var world = copy start, most = 0
   run_for(edit world, 2)
-  x = world.shoals[0].center().x + 6
-  for _ in 0..handfuls {
-    expect world.drop_fruit(vec2(x, channel.midline(x) + 6)) == :dropped
-  }
-
+  lay_a_feast(edit world, across_from_tetras(world), handfuls: handfuls)
   for _ in 0..40 {
     for _ in 0..10 { world.step() }
     most =
@@ -205,6 +244,8 @@ test "with both pastures full, a handful still draws a shoal, and fish still lea
   expect world.shoals[2].fish.count(fish => world.ledger.bodies[fish.id].from_fruit > 0) >= 14
 }
 
+// ## Beats and strokes
+
 test "fish stay in the water, and their tolerance follows the water that they're in" {
   set_time_limit(2m)
   var world = World(3)
@@ -223,7 +264,7 @@ test "fish stay in the water, and their tolerance follows the water that they're
 test "each fish pays for one beat every half second, in the water that it's in, and never between" {
   set_time_limit(2m)
   var world = World(1), last_beats = Map<Int, Int>(), strained = 0
-  for _ in 0..4 { expect world.drop_fruit(vec2(30, 51)) == :dropped }
+  lay_a_feast(edit world, first_feast)
   for step in 1..=6 * 60 {
     (fish_before, bodies_before) = (all_fish(world), world.ledger.bodies)
     world.step()
@@ -247,31 +288,6 @@ test "each fish pays for one beat every half second, in the water that it's in, 
 
   expect (world.time() - 6).abs() < 0.001 and strained > 20
   expect last_beats.size == 224 and last_beats.values().all(last => last > 6 * 60 - 30)
-}
-
-// Fish begin by facing up the river, and a typical one is 3 units long and 1 wide.
-test "the shoals begin with no fish on another, and with no gaps in them" {
-  world = World(1)
-  for fish in all_fish(world) {
-    gaps = all_fish(world)
-      .filter(other => other.id != fish.id)
-      .map(other => ((other.at - fish.at) / vec2(3, 1)).length())
-    expect gaps.min() is some(nearest) and 1 < nearest < 2
-  }
-
-  for shoal in world.shoals {
-    for across in -2..=2 {
-      for along in -2..=2 {
-        place = shoal.center() + vec2(F32(along) * 4, F32(across) * 1.5)
-        expect shoal.fish.any(fish => ((fish.at - place) / vec2(3, 1)).length() < 1.3)
-      }
-    }
-  }
-}
-
-test "a press on any fish picks that one" {
-  world = World(1)
-  expect all_fish(world).all(fish => world.nearest_fish(fish.at) == fish.id)
 }
 
 // The viewer presses somewhere at random, five times a second.
@@ -333,6 +349,8 @@ test "a fish only swims into worse water that's on its way" {
   expect astray == [] and on_the_way > 100
 }
 
+// ## Pastures and seasons
+
 test "a new world's pastures grow at every 30th step, up to their limit" {
   var world = World(1)
   for (steps, black, brown) in [
@@ -388,6 +406,8 @@ test "two well placed sandbars keep nearly every fish fed" {
   expect runs.sum(((well_fed, _)) => well_fed) >= 12 * 210
 }
 
+// ## A recording
+
 // All that the fish have had from fruit, grazed and spent, and their places added up, after a
 // minute and a half with three handfuls of fruit.
 fn totals_without_berries(seed: Int) -> (Int, Int, Int, Int) {
@@ -409,8 +429,9 @@ fn totals_without_berries(seed: Int) -> (Int, Int, Int, Int) {
   )
 }
 
-// These figures were recorded before there were berries. Any change to how fish live moves them.
-test "if nobody presses Feed, the fish do just what they did before" {
+// These figures guard against a change to how fish live that wasn't meant, since any would move
+// them.
+test "if nobody presses Feed, the fish eat, graze and swim just as recorded" {
   set_time_limit(3m)
   expect totals_without_berries(1) == (65_680, 27_140, 140_196, 2_478_600)
   expect totals_without_berries(2) == (66_376, 22_559, 133_930, 2_476_796)

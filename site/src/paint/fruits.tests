@@ -1,3 +1,4 @@
+import ../world { first_feast, lay_a_feast }
 import ./close_up
 
 test "a berry is large while it falls, and then stays at its fish's mouth wherever that swims" {
@@ -22,7 +23,7 @@ test "a berry is large while it falls, and then stays at its fish's mouth wherev
 // The feast has fish of every size dashing and turning.
 test "any fish's berry is all inside its close-up, and leaves the fish's middle clear" {
   var world = World(1)
-  for _ in 0..4 { expect world.drop_fruit(vec2(30, 51)) == :dropped }
+  lay_a_feast(edit world, first_feast)
   for _ in 0..5 * 60 {
     for id in 0..224 {
       berry = held_berry_of(id, world.steps, world)

@@ -6,6 +6,7 @@ import ../river/channel
 import ../river/river { River }
 import ../rules/crossing { Worth }
 import ../rules/grades { Grade }
+import ../world { across_from_tetras, lay_a_feast }
 import ./reading { adds_up }
 
 // In a new river, all nine grades lie within a unit of the midline.
@@ -185,17 +186,11 @@ test "the card says that a fish is drawing back exactly when it's bound for no p
   }
 }
 
-// Four handfuls, just across the seam from the tetras.
-fn lay_a_feast(edit world: World) {
-  x = world.shoals[0].center().x + 6
-  for _ in 0..4 { _ = world.drop_fruit(vec2(x, channel.midline(x) + 6)) }
-}
-
 test "with a feast every 20 seconds, every fish's card always adds up" {
   set_time_limit(3m)
   var world = World(1), lines = Set<Text>()
   for step in 0..120 * 60 {
-    if step % (20 * 60) == 2 * 60 { lay_a_feast(edit world) }
+    if step % (20 * 60) == 2 * 60 { lay_a_feast(edit world, across_from_tetras(world)) }
     world.step()
     if step % steps_per_beat != 0 { continue }
     for id in 0..world.ledger.bodies.size {
@@ -217,7 +212,7 @@ test "a card has the sums of the last beat until the next, whatever water the fi
   var cards = List.filled_by(shoal_size, id => of(id, world))
   var waters = List.filled(shoal_size, grades.black)
   for step in 1..=15 * 60 {
-    if step == 2 * 60 { lay_a_feast(edit world) }
+    if step == 2 * 60 { lay_a_feast(edit world, across_from_tetras(world)) }
     places = world.shoals[0].fish.map(fish => fish.at)
     world.step()
     for id, at in places {
@@ -244,7 +239,7 @@ test "a card's history has that fish's own water and tolerance, from every two s
     tolerance: body.tolerance,
   }))
 
-  lay_a_feast(edit world)
+  lay_a_feast(edit world, across_from_tetras(world))
   for _ in 0..5 {
     for _ in 0..2 * 60 { world.step() }
     for id, body in world.ledger.bodies {

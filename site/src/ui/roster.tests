@@ -1,6 +1,6 @@
 import ../rules/body { Energy }
 import ../rules/grades { Grade }
-import ../world { with_energies, with_tolerances }
+import ../world { with_bodies, with_energies }
 
 test "a row counts its own hungry fish, and a press follows the first with the least energy" {
   var energies: List<Energy> = List.filled(224, 800)
@@ -18,7 +18,9 @@ test "a row counts its own hungry fish, and a press follows the first with the l
 // Gives the pacus so many fish of each tolerance, and reads their row after the next step.
 fn pacus_row_with(edit world: World, groups: [(Size, Grade)]) -> Side {
   tolerances = groups.flat_map(((count, tolerance)) => List.filled(count, tolerance))
-  world = with_tolerances(world, :pacus, tolerances)
+  bodies = world.ledger.bodies
+  world =
+    with_bodies(world, bodies[..28] + tolerances.map(tolerance => Body(tolerance)) + bodies[56..])
   world.step()
   rows(world)[1].river
 }
@@ -33,8 +35,9 @@ test "a row changes when 15 of the 28 are at home in the other river, and not be
   expect pacus_row_with(edit world, [(15, 6), (13, 0)]) == :brown
 }
 
-// The counts of well fed fish were recorded when a row waited for 26 of its fish.
-test "in world 1 the jaraquis' row follows them to the black river and back, and fish fare as ever" {
+// The counts of well fed fish are those in README.md's table. They guard against the rule for rows
+// coming to affect how fish live.
+test "in world 1 the jaraquis' row follows them to the black river and back, and the rows count the hungry" {
   set_time_limit(10m)
   var world = World(1), jaraquis = List<Side>(), well_fed = List<Int>()
   for step in 1..=4 * 10_800 {
