@@ -112,7 +112,11 @@ fn obey_shortcut(event: KeyEvent) {
 }
 
 view Page() {
-  <main class="dark" on.keydown={if not @shows_notice { obey_shortcut(event) }}>
+  <main
+    class="dark"
+    class.holding-sandbar={stage.tool == :sandbar}
+    on.keydown={if not @shows_notice { obey_shortcut(event) }}
+  >
     <canvas
       role="application"
       tabindex="0"

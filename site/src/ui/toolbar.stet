@@ -38,7 +38,7 @@ pub view Toolbar() {
   <footer>
     <div class="hints">
       for tool in Tool.all {
-        <p class="hint" class.glass={stage.tool == tool}>{tool.hint}</p>
+        <p class="glass hint" class.current={stage.tool == tool}>{tool.hint}</p>
       }
     </div>
     <div class="glass row" role="toolbar" aria-label="Tools">
