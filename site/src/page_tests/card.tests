@@ -6,8 +6,8 @@ import ../ui/reading { adds_up }
 import ../world { World }
 import ./pixels { is_berry, is_crimson, is_cyan, shows_near }
 import ./viewer {
-  born_in, draw_a_frame, follow_from_list, follow_to_a_feast, is_inside, messages, open_river,
-  river, skip_ahead, touch, without_gpu,
+  born_in, draw_a_frame, energy_shown, follow_from_list, follow_to_a_feast, is_inside, messages,
+  open_river, river, skip_ahead, touch, without_gpu,
 }
 
 with test_tabs
@@ -93,10 +93,6 @@ test "the card agrees with a fish that leaps for a feast, until it's back in bla
 }
 
 // ## Feed
-
-fn energy_shown(tab: BrowserTab) -> Int {
-  tab.texts(css(".energy span"))[0].to_int() else panic("the card shows a number")
-}
 
 // What the followed fish gains in some whole seconds, beyond its upkeep of 6 a second. A new fish
 // has too much energy to graze.

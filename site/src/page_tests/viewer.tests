@@ -115,6 +115,10 @@ pub fn gauges(tab: BrowserTab) -> List<Text?> {
   ["Black", "Brown"].map(side => tab.attribute(css("meter[aria-label='{side} pasture']"), "value"))
 }
 
+pub fn energy_shown(tab: BrowserTab) -> Int {
+  tab.texts(css(".energy span"))[0].to_int() else panic("the card shows a number")
+}
+
 pub fn is_inside(inner: BoundingBox, outer: BoundingBox) -> Bool {
   outer.x <= inner.x
     and inner.x + inner.width <= outer.x + outer.width
